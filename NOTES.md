@@ -1,0 +1,18 @@
+# Notes
+
+## Open questions
+SPEC.md is a short brief. These are the readings that its owner may want to change.
+- **Does a draft hold its pearls?** Here it does, so that nobody can take a pearl that another grader has pinned or is looking at. The price is that two drafts can't be compared if they need the same pearl.
+- **How long does a rejection last?** Here it's for good and for every piece, and it can't be taken back.
+- **What does the tolerance cover?** Here it's diameter, color and luster, each with its own limit. Mirrored pearls always have the same shape.
+- **How near must a strand come to its target?** Here each pearl is within 0.5 mm of an even taper, and the length is within one center pearl of the target. Length is the sum of the diameters, without knots or clasp.
+- **Can a confirmed piece be taken apart?** Here it can't.
+
+## Rules that must always hold
+1. No pearl is promised to two pieces, and a confirmed piece never changes.
+2. Going outward from the center of a strand, a pearl is never larger than the one before it.
+3. Mirrored pearls, and the two pearls of a pair of earrings, are within the tolerance that I chose.
+4. A pearl that I pinned stays in its place until I unpin it.
+5. Two pearls that I rejected as neighbors are never side by side again.
+6. I confirm the piece that I was shown, and its picking list has each of its pearls once, under the right tray.
+7. What the server has answered with OK survives a crash, and what it has refused changes nothing.
