@@ -1,0 +1,74 @@
+// These tests run the real main on a simulated network, disk and clock.
+import tasks
+import server/scenarios { checkpoint, power_loss, send_sigterm, set_disk_fault, start, write_bytes }
+
+with scenarios
+
+const greeting = "OK pearl matching table\n"
+
+fn with_server(scenario: fn()) {
+  scenarios.run(main, settings: ["--listen", "127.0.0.1:8090"], scenario)
+}
+
+// Sends a line on the named connection, which stays open. Returns the reply without the greeting,
+// which is empty if there wasn't one.
+fn send(connection: Str, line: Str) -> Text {
+  reply = write_bytes(connection, "{line}\n", 10s).bytes().utf8_lossy()
+  reply.trim_prefix(greeting).trim_end()
+}
+
+test "a pearl that was entered survives a power failure" {
+  with_server(() => {
+    expect send("before", "ADD P1 T1 10.4 round peacock good") == "OK added p1"
+    power_loss()
+    start([])
+    expect send("after", "pearl p1") == "OK p1 t1 10.4 round peacock good"
+  })
+}
+
+test "a first line that isn't a command closes the connection, and a later one doesn't" {
+  with_server(() => {
+    reply = write_bytes("stranger", "HELO\nADD p1 t1 10 round green good\n", 1s)
+    expect reply.bytes() == "{greeting}ERR unknown no such command\n"
+    expect reply.is_closed()
+
+    expect send("grader", "PEARL p1") == "ERR missing there is no pearl p1"
+    expect send("grader", "PAERL p1") == "ERR unknown no such command"
+    expect not write_bytes("grader", "", 1s).is_closed()
+  })
+}
+
+test "a line that's too long ends the connection" {
+  with_server(() => {
+    expect send("grader", "x".repeat(2_000)) == "BYE the line is too long"
+  })
+}
+
+test "when two graders enter the same pearl at once, only one succeeds" {
+  with_server(() => {
+    replies = simulate(only: [], () => {
+      tasks.map_index(2, i => send("grader-{i}", "ADD p1 t{i} 10 round green good"))
+    })
+
+    expect replies.sorted() == ["ERR exists there is already a pearl p1", "OK added p1"]
+  })
+}
+
+test "a change that can't be saved isn't seen by later reads" {
+  with_server(() => {
+    expect send("writer", "ADD p1 t1 10 round green good") == "OK added p1"
+    set_disk_fault(:full)
+    expect send("writer", "ADD p2 t1 10 round green good").starts_with("ERR down ")
+    expect send("reader", "PEARL p2").starts_with("ERR missing ")
+  })
+}
+
+test "a shutdown doesn't wait for an idle grader" {
+  with_server(() => {
+    expect send("grader", "PEARL p1").starts_with("ERR missing ")
+    since = checkpoint()
+    send_sigterm()
+    expect since.exit_codes() == [0]
+    expect checkpoint().at - since.at < 1000
+  })
+}

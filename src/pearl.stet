@@ -1,0 +1,46 @@
+// A pearl, and the grades that a grader gives it.
+must not panic
+
+// Every measurement is in millimeters, to one decimal place.
+pub type Mm = Decimal(1)
+pub type Diameter = Mm where 4 <= it <= 25
+
+// The name of a pearl, a tray or a piece.
+pub type Name = Text where is_name(it)
+
+fn is_name(text: Str) -> Bool {
+  1 <= text.size <= 24 and text.bytes.all(c => c is 'a'..='z' | '0'..='9' | '-' | '_')
+}
+
+pub type Shape = round | semi_round | oval | button | drop | circled | baroque
+
+pub type Color =
+  | peacock
+  | green
+  | pistachio
+  | gold
+  | bronze
+  | cherry
+  | aubergine
+  | blue
+  | silver
+  | gray
+  | black
+
+pub table Luster | level: u8 {
+  dull           | 0
+  fair           | 1
+  good           | 2
+  excellent      | 3
+}
+
+pub data Pearl {
+  id: Name,
+  tray: Name,
+  diameter: Diameter,
+  shape: Shape,
+  color: Color,
+  luster: Luster,
+}
+
+pub fn Pearl.grades(self) -> Text { "{@diameter} {@shape.name} {@color.name} {@luster.name}" }

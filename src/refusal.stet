@@ -1,0 +1,12 @@
+// Why a command was refused. The client gets "ERR", the code's name and the message.
+
+pub type Code =
+  | unknown  // There's no such command.
+  | bad      // An argument is missing, malformed or out of range.
+  | missing  // There's no such pearl.
+  | exists   // The name is in use.
+  | full     // One of the server's quotas is used up.
+
+pub data Refusal { code: Code, message: Text }
+
+pub fn Refusal.new(code: Code, message: Str) -> Refusal { Refusal { code, message } }

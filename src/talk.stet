@@ -1,0 +1,63 @@
+// Handles one connection. A command gets its reply only once its change is on disk.
+import error
+import net
+import server/listener
+import server/rules
+import ./commands { Reply }
+import ./protocol
+import ./refusal { Refusal }
+import ./state { database }
+
+const max_line_size = 1_024
+
+pub const options: listener.Options = listener.Options {
+  idle_timeout: 2h,  // A grader may look at a strand for a long time.
+  request_read_timeout: 5m,
+  shutdown_timeout: 10s,
+}
+
+pub fn handle_connection(edit connection: listener.Connection) {
+  connection.send("OK pearl matching table\n")
+  var is_first_line = true
+  loop {
+    connection.mark_idle()  // A shutdown doesn't wait for a connection that is between requests.
+    line = connection.read_line(max_line_size)
+    reply = respond(line).text() catch e {
+      match e {
+        Refusal(refusal) => {
+          text = "ERR {refusal.code.name} {refusal.message}\n"
+
+          // The client may be speaking another protocol, so its later lines mustn't be run.
+          if is_first_line and refusal.code is :unknown { return connection.send(text) }
+          text
+        }
+        error.Error(failure) => {
+          Log.line("can't save a change: {failure}")
+          return connection.send("ERR down the change may or may not have been saved\n")
+        }
+      }
+    }
+
+    connection.send(reply)
+    is_first_line = false
+  }
+}
+
+fn respond(line: [u8]) -> Reply {
+  match protocol.parse(line) {
+    :query(query) => commands.answer(database.state(), query)
+    :command(command) =>
+      database.change(rules.no_caller(), (state, _) => commands.run(edit state, command))
+  }
+}
+
+// The listener calls this whenever a connection ends, unless handle_connection returned normally.
+pub fn send_goodbye(socket: net.Conn, reason: listener.EndReason) {
+  match reason {
+    :full => _ = Net.write(socket, "BYE the server is full\n")
+    :draining => _ = Net.write(socket, "BYE the server is stopping\n")
+    :idle => _ = Net.write(socket, "BYE idle for too long\n")
+    :too_long => _ = Net.write(socket, "BYE the line is too long\n")
+    :stopped(_) | :closed | :aborted => {}
+  }
+}
