@@ -1,4 +1,5 @@
 // Carries out requests. A command edits a draft of the State, which is discarded if it's refused.
+import ./pearl { Pearl }
 import ./protocol { Command, Query }
 import ./state { State }
 
@@ -13,18 +14,28 @@ pub fn Reply.text(self) -> Text {
 
 pub fn answer(state: State, query: Query) -> Reply {
   match query {
-    :pearl(id) => {
-      pearl = state.pearl(id)
-      Reply { summary: "{id} {pearl.tray} {pearl.grades()}" }
+    :help => Reply { rows: protocol.help(), summary: "help" }
+    :pearl(id) => Reply { summary: describe_pearl(state.pearl(id)) }
+    :pearls(tray) => {
+      var pearls = state.all_pearls()
+      if tray is some(name) { pearls.retain(pearl => pearl.tray == name) }
+      pearls.sort_by(pearl => pearl.tray_order())
+      Reply { rows: pearls.map(describe_pearl), summary: pearls.size.with_noun("pearl", "pearls") }
     }
   }
 }
+
+fn describe_pearl(pearl: Pearl) -> Text { "{pearl.id} {pearl.tray} {pearl.grades()}" }
 
 pub fn run(edit state: State, command: Command) -> Reply {
   match command {
     :add(pearl) => {
       state.add_pearl(pearl)
       Reply { summary: "added {pearl.id}" }
+    }
+    :remove(id) => {
+      state.remove_pearl(id)
+      Reply { summary: "removed {id}" }
     }
   }
 }

@@ -4,7 +4,7 @@ import server/scenarios { checkpoint, power_loss, send_sigterm, set_disk_fault, 
 
 with scenarios
 
-const greeting = "OK pearl matching table\n"
+const greeting = "OK pearl matching table; HELP lists the commands\n"
 
 fn with_server(scenario: fn()) {
   scenarios.run(main, settings: ["--listen", "127.0.0.1:8090"], scenario)
@@ -35,6 +35,14 @@ test "a first line that isn't a command closes the connection, and a later one d
     expect send("grader", "PEARL p1") == "ERR missing there is no pearl p1"
     expect send("grader", "PAERL p1") == "ERR unknown no such command"
     expect not write_bytes("grader", "", 1s).is_closed()
+  })
+}
+
+test "HELP lists the commands, and QUIT ends the connection" {
+  with_server(() => {
+    expect send("grader", "HELP").starts_with("  ADD pearl tray mm shape color luster\n")
+    reply = write_bytes("grader", "QUIT\n", 1s)
+    expect reply.bytes() == "BYE\n" and reply.is_closed()
   })
 }
 

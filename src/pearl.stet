@@ -44,3 +44,6 @@ pub data Pearl {
 }
 
 pub fn Pearl.grades(self) -> Text { "{@diameter} {@shape.name} {@color.name} {@luster.name}" }
+
+// The order in which to go through the trays. Shorter names come first, so t2 is before t10.
+pub fn Pearl.tray_order(self) -> (Int, Text, Int, Text) { (@tray.size, @tray, @id.size, @id) }

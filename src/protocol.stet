@@ -2,18 +2,26 @@
 import ./pearl { Color, Diameter, Luster, Mm, Name, Pearl, Shape }
 import ./refusal { Refusal }
 
-pub type Request = query(Query) | command(Command)
+pub type Request = query(Query) | command(Command) | quit
 
-pub type Query = pearl(id: Name)
+pub type Query = help | pearl(id: Name) | pearls(tray: Name?)
 
-pub type Command = add(Pearl)
+pub type Command = add(Pearl) | remove(id: Name)
 
 table Verb | arguments: Str {
   add      | "pearl tray mm shape color luster"
+  remove   | "pearl"
   pearl    | "pearl"
+  pearls   | "[tray]"
+  help     | ""
+  quit     | ""
 }
 
 fn Verb.usage(self) -> Text { "{@name.upper_ascii()} {@arguments}".trim_end() }
+
+pub fn help() -> List<Text> {
+  Verb.all.map(verb => verb.usage()) + [shape_choices(), color_choices(), luster_choices()]
+}
 
 // Case is ignored everywhere, so that P7 and p7 can't be entered as two pearls.
 pub fn parse(line: [u8]) -> Request {
@@ -30,6 +38,11 @@ pub fn parse(line: [u8]) -> Request {
       luster: parse_luster(luster),
     }))
     (:pearl, [id]) => :query(:pearl(parse_name(id)))
+    (:remove, [id]) => :command(:remove(parse_name(id)))
+    (:pearls, []) => :query(:pearls(none))
+    (:pearls, [tray]) => :query(:pearls(parse_name(tray)))
+    (:help, []) => :query(:help)
+    (:quit, []) => :quit
     else => fail Refusal(:bad, "usage: {verb.usage()}")
   }
 }
@@ -47,17 +60,19 @@ fn parse_diameter(word: Str) -> Diameter {
 }
 
 fn parse_shape(word: Str) -> Shape {
-  Shape.from_name(word) else fail not_one_of("shape", Shape.all.map(shape => shape.name))
+  Shape.from_name(word) else fail Refusal(:bad, shape_choices())
 }
 
 fn parse_color(word: Str) -> Color {
-  Color.from_name(word) else fail not_one_of("color", Color.all.map(color => color.name))
+  Color.from_name(word) else fail Refusal(:bad, color_choices())
 }
 
 fn parse_luster(word: Str) -> Luster {
-  Luster.from_name(word) else fail not_one_of("luster", Luster.all.map(luster => luster.name))
+  Luster.from_name(word) else fail Refusal(:bad, luster_choices())
 }
 
-fn not_one_of(what: Str, choices: [Str]) -> Refusal {
-  Refusal(:bad, "{what} is one of: {choices.join(" ")}")
-}
+fn shape_choices() -> Text { one_of("shape", Shape.all.map(shape => shape.name)) }
+fn color_choices() -> Text { one_of("color", Color.all.map(color => color.name)) }
+fn luster_choices() -> Text { one_of("luster", Luster.all.map(luster => luster.name)) }
+
+fn one_of(what: Str, choices: [Str]) -> Text { "{what} is one of: {choices.join(" ")}" }

@@ -10,3 +10,5 @@ pub type Code =
 pub data Refusal { code: Code, message: Text }
 
 pub fn Refusal.new(code: Code, message: Str) -> Refusal { Refusal { code, message } }
+
+pub fn Refusal.line(self) -> Text { "ERR {@code.name} {@message}\n" }

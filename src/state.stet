@@ -24,8 +24,15 @@ pub fn State.pearl(self, id: Name) -> Pearl {
   @pearls.get(id) else fail Refusal(:missing, "there is no pearl {id}")
 }
 
+pub fn State.all_pearls(self) -> List<Pearl> { @pearls.all().values() }
+
 pub fn State.add_pearl(edit self, pearl: Pearl) {
   if @pearls.has(pearl.id) { fail Refusal(:exists, "there is already a pearl {pearl.id}") }
   if @pearls.size() >= max_pearls { fail Refusal(:full, "the harvest has {max_pearls} pearls") }
   @pearls.insert(pearl.id, pearl)
+}
+
+pub fn State.remove_pearl(edit self, id: Name) {
+  _ = @pearl(id)
+  @pearls.remove(id)
 }

@@ -17,20 +17,23 @@ pub const options: listener.Options = listener.Options {
 }
 
 pub fn handle_connection(edit connection: listener.Connection) {
-  connection.send("OK pearl matching table\n")
+  connection.send("OK pearl matching table; HELP lists the commands\n")
   var is_first_line = true
   loop {
     connection.mark_idle()  // A shutdown doesn't wait for a connection that is between requests.
     line = connection.read_line(max_line_size)
-    reply = respond(line).text() catch e {
+    reply = {
+      match protocol.parse(line) {
+        :query(query) => commands.answer(database.state(), query).text()
+        :command(command) => save(command).text()
+        :quit => break
+      }
+    } catch e {
       match e {
-        Refusal(refusal) => {
-          text = "ERR {refusal.code.name} {refusal.message}\n"
-
-          // The client may be speaking another protocol, so its later lines mustn't be run.
-          if is_first_line and refusal.code is :unknown { return connection.send(text) }
-          text
-        }
+        // The client may be speaking another protocol, so its later lines mustn't be run.
+        Refusal(refusal) if is_first_line and refusal.code is :unknown =>
+          return connection.send(refusal.line())
+        Refusal(refusal) => refusal.line()
         error.Error(failure) => {
           Log.line("can't save a change: {failure}")
           return connection.send("ERR down the change may or may not have been saved\n")
@@ -41,14 +44,12 @@ pub fn handle_connection(edit connection: listener.Connection) {
     connection.send(reply)
     is_first_line = false
   }
+
+  connection.send("BYE\n")
 }
 
-fn respond(line: [u8]) -> Reply {
-  match protocol.parse(line) {
-    :query(query) => commands.answer(database.state(), query)
-    :command(command) =>
-      database.change(rules.no_caller(), (state, _) => commands.run(edit state, command))
-  }
+fn save(command: protocol.Command) -> Reply {
+  database.change(rules.no_caller(), (state, _) => commands.run(edit state, command))
 }
 
 // The listener calls this whenever a connection ends, unless handle_connection returned normally.
