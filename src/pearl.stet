@@ -14,18 +14,29 @@ fn is_name(text: Str) -> Bool {
 
 pub type Shape = round | semi_round | oval | button | drop | circled | baroque
 
-pub type Color =
-  | peacock
-  | green
-  | pistachio
-  | gold
-  | bronze
-  | cherry
-  | aubergine
-  | blue
-  | silver
-  | gray
-  | black
+// The hues stand around a wheel, and the neutrals in a line from light to dark.
+pub table Color | is_hue: Bool | position: u8 {
+  peacock       | true         | 0
+  green         | true         | 1
+  pistachio     | true         | 2
+  gold          | true         | 3
+  bronze        | true         | 4
+  cherry        | true         | 5
+  aubergine     | true         | 6
+  blue          | true         | 7
+  silver        | false        | 0
+  gray          | false        | 1
+  black         | false        | 2
+}
+
+const hue_count = 8
+
+// Returns none for a hue and a neutral, which never match.
+pub fn Color.steps_to(self, other: Color) -> Int? {
+  if @is_hue != other.is_hue { return none }
+  steps = (Int(@position) - other.position).abs()
+  if @is_hue { min(steps, hue_count - steps) } else { steps }
+}
 
 pub table Luster | level: u8 {
   dull           | 0
@@ -33,6 +44,8 @@ pub table Luster | level: u8 {
   good           | 2
   excellent      | 3
 }
+
+pub fn Luster.steps_to(self, other: Luster) -> Int { (Int(@level) - other.level).abs() }
 
 pub data Pearl {
   id: Name,

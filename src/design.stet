@@ -1,0 +1,88 @@
+// What a grader asks for, and the outline of a piece that would meet it.
+import ./pearl { Color, Diameter, Luster, Mm, Pearl, Shape }
+
+// How far a pearl's diameter may be from the ideal for its place.
+pub const leeway: Mm = 0.5
+
+pub type Length = Mm where 100 <= it <= 1500
+pub type Taper = Mm where 0 <= it <= 21  // How much smaller the ends are than the center.
+pub type SizeTolerance = Mm where 0 <= it <= 1
+pub type ColorSteps = Int where 0 <= it <= 2
+pub type LusterSteps = Int where 0 <= it <= 3
+
+// A rank is the two places that are the same distance from the center, which is rank 0.
+pub type RankCount = Int where 1 <= it <= 200
+
+// How much two mirrored pearls may differ.
+pub data Tolerance { size: SizeTolerance, color: ColorSteps, luster: LusterSteps }
+
+pub fn Tolerance.allows(self, a: Pearl, b: Pearl) -> Bool {
+  claim result
+    == (a.shape == b.shape
+      and a.diameter <= b.diameter + @size
+      and b.diameter <= a.diameter + @size
+      and a.luster.level <= b.luster.level + @luster
+      and b.luster.level <= a.luster.level + @luster
+      and a.color.steps_to(b.color) is some(steps)
+      and steps <= @color)
+
+  if a.shape != b.shape or (a.diameter - b.diameter).abs() > @size { return false }
+  a.luster.steps_to(b.luster) <= @luster
+    and a.color.steps_to(b.color) is some(steps)
+    and steps <= @color
+}
+
+// Which pearls may be used at all.
+pub data Selection { shapes: List<Shape>, colors: List<Color>, min_luster: Luster }
+
+pub fn Selection.has(self, pearl: Pearl) -> Bool {
+  @shapes.has(pearl.shape) and @colors.has(pearl.color) and pearl.luster.level >= @min_luster.level
+}
+
+pub type Form = pair | strand(length: Length, taper: Taper)
+
+pub data Brief { form: Form, tolerance: Tolerance, selection: Selection }
+
+// A piece's places are numbered from its left end. A pair is one rank with no center, and `size` is
+// the ideal diameter of both its pearls. In a strand, `size` is the center's.
+pub data Design { brief: Brief, size: Diameter, ranks: RankCount }
+  where brief.form is not :pair or ranks == 1
+
+pub fn Design.has_center(self) -> Bool { @brief.form is not :pair }
+
+pub fn Design.place_count(self) -> Int {
+  2 * @ranks + if @has_center() { 1 } else { 0 }
+}
+
+pub fn Design.left_place(self, rank: Int) -> Int { @ranks - rank }
+pub fn Design.right_place(self, rank: Int) -> Int { @place_count() - 1 - @left_place(rank) }
+
+pub fn Design.rank_of(self, place: Int) -> Int { @ranks - min(place, @place_count() - 1 - place) }
+
+// Places are called L2 L1 C R1 R2.
+pub fn Design.label(self, place: Int) -> Text {
+  rank = @rank_of(place)
+  if rank == 0 { "C" } else if place < @ranks { "L{rank}" } else { "R{rank}" }
+}
+
+pub fn Design.ideal_diameter(self, place: Int) -> Mm {
+  match @brief.form {
+    :pair => @size
+    :strand(_, taper) => @size - (taper * @rank_of(place)).div(@ranks, :half_up)
+  }
+}
+
+pub fn Design.admits(self, pearl: Pearl, place: Int) -> Bool {
+  @brief.selection.has(pearl) and (pearl.diameter - @ideal_diameter(place)).abs() <= leeway
+}
+
+// How much a piece of this length is over its target, or under it if that's negative.
+pub fn Design.excess(self, length: Mm) -> Mm {
+  match @brief.form {
+    :pair => 0
+    :strand(target, _) => length - target
+  }
+}
+
+// Pearls are added two at a time, so a strand can't be expected to come nearer than one pearl.
+pub fn Design.allows_length(self, length: Mm) -> Bool { @excess(length).abs() <= @size }

@@ -1,0 +1,62 @@
+// A strand or a pair of earrings. Other modules can't write its fields, so whatever the search
+// proposes has to pass the checks here.
+import server/store
+import ./design { Design }
+import ./pearl { Mm, Name, Pearl }
+
+// The pearls are in stringing order, from the left end.
+pub type Piece { pub readonly design: Design, pub readonly pearls: List<Pearl> }
+  claim @pearls.size == @design.place_count()
+
+  // **Graduation.** Sizes never increase away from the center.
+  claim every i in 1..@pearls.size {
+    if 2 * i < @pearls.size { @pearls[i - 1].diameter <= @pearls[i].diameter }
+  }
+  claim every i in 1..@pearls.size {
+    if 2 * i > @pearls.size { @pearls[i - 1].diameter >= @pearls[i].diameter }
+  }
+
+  // **Mirroring.** Mirrored pearls meet the chosen tolerance.
+  claim every i in 0..@pearls.size {
+    @design.brief.tolerance.allows(@pearls[i], @pearls[@pearls.size - 1 - i])
+  }
+
+  // No pearl is in two places.
+  // allow(slow-guard): a design has 401 places at most.
+  claim every i in 0..@pearls.size {
+    every j in 0..i { @pearls[i].id != @pearls[j].id }
+  }
+
+pub Piece is store.Row
+
+// Returns none if the pearls don't meet the design.
+pub fn Piece.of(design: Design, take pearls: List<Pearl>) -> Piece? {
+  claim (result is not none) == meets(design, pearls)
+  claim if result is some(piece) { piece.pearls == pearls and piece.design == design }
+
+  if not meets(design, pearls) { return none }
+  Piece { design, pearls }
+}
+
+pub fn meets(design: Design, pearls: [Pearl]) -> Bool {
+  if pearls.size != design.place_count() { return false }
+  for place, pearl in pearls {
+    if not design.admits(pearl, place) { return false }
+    if not design.brief.tolerance.allows(pearl, pearls[pearls.size - 1 - place]) { return false }
+    if pearls[..place].any(earlier => earlier.id == pearl.id) { return false }
+  }
+
+  if design.has_center() {
+    for place in 0..design.ranks {
+      if pearls[place].diameter > pearls[place + 1].diameter { return false }
+    }
+
+    for place in design.ranks + 1..pearls.size {
+      if pearls[place].diameter > pearls[place - 1].diameter { return false }
+    }
+  }
+
+  design.allows_length(length_of(pearls))
+}
+
+pub fn length_of(pearls: [Pearl]) -> Mm { pearls.sum(pearl => pearl.diameter) }
