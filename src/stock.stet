@@ -1,0 +1,107 @@
+// The pearls that a search may use, sorted so that matches are quick to find.
+//
+// Pearls with the same grades are interchangeable, and form a lot. Lots with the same diameter
+// share a shelf. Matching lots and not pearls keeps the work small however large the harvest is.
+import ./design { Brief, Tolerance }
+import ./pearl { Color, Luster, Mm, Pearl, Shape }
+
+// These say what looks best. Each is a cost, in the same units as search.stet's.
+const cost_per_luster_grade = 6      // for each grade below excellent
+const cost_per_size_gap_squared = 4  // between mirrored pearls, in tenths of a millimeter
+const cost_per_color_step = 12
+const cost_per_luster_step = 6
+
+// Two shelves only have more matches than this if they have plenty of good ones.
+const max_matches = 256
+
+// These are positions in a Stock's lists.
+pub type PearlIndex = Size
+pub type LotIndex = Size
+pub type ShelfIndex = Size
+
+pub data Lot { members: List<PearlIndex>, cost: Int }
+pub data Shelf { diameter: Mm, lots: List<LotIndex> }
+
+// Two lots whose pearls may mirror each other.
+pub data Match { left: LotIndex, right: LotIndex, cost: Int }
+
+pub type Stock {
+  tolerance: Tolerance,
+  pub readonly pearls: List<Pearl>,
+  pub readonly lots: List<Lot> = [],
+  pub readonly shelves: List<Shelf> = [],
+  shelf_by_diameter: Map<Mm, ShelfIndex> = Map(),
+  known_matches: Map<(ShelfIndex, ShelfIndex), Frozen<List<Match>>> = Map(),
+}
+
+pub fn Stock.new(brief: Brief, loose: [Pearl]) -> Stock {
+  pearls = loose.filter(pearl => brief.selection.has(pearl))
+  var alike = Map<(Mm, Shape, Color, Luster), List<PearlIndex>>()
+  for index, pearl in pearls {
+    alike.get_or_insert((pearl.diameter, pearl.shape, pearl.color, pearl.luster), []).push(index)
+  }
+
+  var stock = Stock { tolerance: brief.tolerance, pearls }
+  for grades, members in alike {
+    shelf = stock.shelf_for(grades.0)
+    stock.add_lot(shelf, members)
+  }
+
+  stock
+}
+
+fn Stock.shelf_for(edit self, diameter: Mm) -> ShelfIndex {
+  if @shelf_by_diameter.get(diameter) is some(shelf) { return shelf }
+  @shelf_by_diameter[diameter] = @shelves.size
+  @shelves.push(Shelf { diameter, lots: [] })
+  @shelves.size - 1
+}
+
+fn Stock.add_lot(edit self, shelf: ShelfIndex, take members: List<PearlIndex>) {
+  cost = cost_per_luster_grade * @pearls[members[0]].luster.steps_to(:excellent)
+  @shelves[shelf].lots.push(@lots.size)
+  @lots.push(Lot { members, cost })
+}
+
+// Both limits are included.
+pub fn Stock.shelves_between(self, smallest: Mm, largest: Mm) -> List<ShelfIndex> {
+  var found = List<ShelfIndex>()
+  for tenths in smallest.units..=largest.units {
+    if @shelf_by_diameter.get(Mm.units(tenths)) is some(shelf) { found.push(shelf) }
+  }
+
+  found
+}
+
+// Returns the best matches between two shelves, best first.
+pub fn Stock.matches(edit self, left: ShelfIndex, right: ShelfIndex) -> Frozen<List<Match>> {
+  if @known_matches.get((left, right)) is some(known) { return known }
+  found = Frozen.of(@find_matches(@shelves[left], @shelves[right]))
+  @known_matches[(left, right)] = found
+  found
+}
+
+fn Stock.find_matches(self, left_shelf: Shelf, right_shelf: Shelf) -> List<Match> {
+  var found = List<Match>()
+  if (left_shelf.diameter - right_shelf.diameter).abs() > @tolerance.size { return found }
+  for left in left_shelf.lots {
+    a = @pearls[@lots[left].members[0]]
+    for right in right_shelf.lots {
+      b = @pearls[@lots[right].members[0]]
+      if not @tolerance.allows(a, b) { continue }
+      if left == right and @lots[left].members.size < 2 { continue }
+      cost = @lots[left].cost + @lots[right].cost + mismatch_cost(a, b)
+      found.push(Match { left, right, cost })
+    }
+  }
+
+  found.sort_by_int(candidate => candidate.cost)
+  copy found.first_items(max_matches)
+}
+
+fn mismatch_cost(a: Pearl, b: Pearl) -> Int {
+  color_steps = a.color.steps_to(b.color) else panic("the pearls are within a tolerance")
+  cost_per_size_gap_squared * (a.diameter - b.diameter).units.pow(2)
+    + cost_per_color_step * color_steps
+    + cost_per_luster_step * a.luster.steps_to(b.luster)
+}
