@@ -85,4 +85,4 @@ pub fn Design.excess(self, length: Mm) -> Mm {
 }
 
 // Pearls are added two at a time, so a strand can't be expected to come nearer than one pearl.
-pub fn Design.allows_length(self, length: Mm) -> Bool { @excess(length).abs() <= @size }
+pub fn Design.length_slack(self) -> Mm { @size }

@@ -56,7 +56,7 @@ pub fn meets(design: Design, pearls: [Pearl]) -> Bool {
     }
   }
 
-  design.allows_length(length_of(pearls))
+  design.excess(length_of(pearls)).abs() <= design.length_slack()
 }
 
 pub fn length_of(pearls: [Pearl]) -> Mm { pearls.sum(pearl => pearl.diameter) }

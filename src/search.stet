@@ -1,0 +1,255 @@
+// Fills a design's places, one rank at a time, outward from the center.
+//
+// This is a beam search. It only proposes, and piece.stet checks what it finds. It may miss an
+// arrangement that exists, since it keeps only some of the partial strands at each rank.
+import ./design { Design, leeway }
+import ./pearl { Mm, Pearl }
+import ./stock { LotIndex, Match, PearlIndex, ShelfIndex, Stock }
+
+// About how many partial strands are kept at each rank. The wider beam is tried if the narrow one
+// finds nothing, which can happen when there's hardly a pearl to spare.
+const beam_widths = [256, 2_048]
+const tries_per_partial = 64
+
+// The cost of each tenth of a millimeter by which a strand is heading well away from its length.
+const cost_per_drift = 2
+
+pub data Arrangement { design: Design, pearls: List<Pearl>, cost: Int }
+
+// The middle of a strand. Its pearls are in the order C, L1, R1, L2, R2 and so on.
+data Partial { pearls: List<PearlIndex> = [], length: Mm = 0, cost: Int = 0 }
+
+// The matches that a rank could take from two shelves, and what their sizes would cost there.
+data Offer { left: Mm, right: Mm, matches: Frozen<List<Match>>, cost: Int }
+
+// One way to add a rank to a partial strand.
+data Step {
+  parent: Size,
+  left: PearlIndex,
+  right: PearlIndex,
+  length: Mm,
+  cost: Int,
+  score: Int,      // The cost, with a penalty for heading away from the target length.
+  spent: Int,      // How many pearls have been used that would still be small enough to come next.
+  signature: u64,  // The same for steps that have used the same pearls, in whatever order.
+}
+
+// Fills the first of the designs that it can.
+pub fn arrange(edit stock: Stock, designs: [Design]) -> Arrangement? {
+  for width in beam_widths {
+    for design in designs {
+      if fill(edit stock, design, width) is some(found) { return found }
+    }
+  }
+
+  none
+}
+
+fn fill(edit stock: Stock, design: Design, width: Int) -> Arrangement? {
+  var beam = centers(stock, design, width)
+  for rank in 1..=design.ranks {
+    offers = offers_for(edit stock, design, rank)
+    if beam.is_empty() or offers.is_empty() { return none }
+    beam = extend(stock, design, rank, beam, offers, width)
+  }
+
+  best = try beam.min_by(partial => partial.cost)
+  Arrangement { design, pearls: in_stringing_order(stock, design, best), cost: best.cost }
+}
+
+fn in_stringing_order(stock: Stock, design: Design, partial: Partial) -> List<Pearl> {
+  var pearls = Deque<PearlIndex>()
+  for turn, index in partial.pearls {
+    is_left = (design.place_count() - turn) % 2 == 0
+    if is_left { pearls.push_front(index) } else { pearls.push_back(index) }
+  }
+
+  pearls.map(index => stock.pearls[index])
+}
+
+// ## What each place may take
+
+// Returns each shelf that could fill a place, with what it costs to use it there.
+fn shelves_for(stock: Stock, design: Design, place: Int) -> List<(ShelfIndex, Int)> {
+  ideal = design.ideal_diameter(place)
+  stock.shelves_between(ideal - leeway, ideal + leeway)
+    .map(shelf => (shelf, (stock.shelves[shelf].diameter - ideal).units.pow(2)))
+}
+
+fn centers(stock: Stock, design: Design, width: Int) -> List<Partial> {
+  if not design.has_center() { return [Partial {}] }
+
+  var found = List<Partial>()
+  shelves = shelves_for(stock, design, design.left_place(0))
+  for (index, cost) in shelves {
+    shelf = stock.shelves[index]
+    best_first = shelf.lots.sorted_by(lot => stock.lots[lot].cost)
+    for lot in best_first.first_items(width / shelves.size) {
+      found.push(Partial {
+        pearls: [stock.lots[lot].members[0]],
+        length: shelf.diameter,
+        cost: cost + stock.lots[lot].cost,
+      })
+    }
+  }
+
+  found
+}
+
+fn offers_for(edit stock: Stock, design: Design, rank: Int) -> List<Offer> {
+  var offers = List<Offer>()
+  left_shelves = shelves_for(stock, design, design.left_place(rank))
+  right_shelves = shelves_for(stock, design, design.right_place(rank))
+  for (left, left_cost) in left_shelves {
+    for (right, right_cost) in right_shelves {
+      matches = stock.matches(left, right)
+      if matches.is_empty() { continue }
+      offers.push(Offer {
+        left: stock.shelves[left].diameter,
+        right: stock.shelves[right].diameter,
+        matches,
+        cost: left_cost + right_cost,
+      })
+    }
+  }
+
+  offers
+}
+
+// ## Adding a rank
+
+fn extend(
+  stock: Stock,
+  design: Design,
+  rank: Int,
+  beam: [Partial],
+  offers: [Offer],
+  width: Int,
+) -> List<Partial> {
+  // A scarce harvest has few offers, so each is explored further.
+  tries = max(tries_per_partial * width / (beam.size * offers.size), 1)
+  var steps_by_offer = List.filled(offers.size, List<Step>())
+  var is_used = List.filled(stock.pearls.size, false)
+  outlook = Outlook(design, rank)
+
+  for parent, partial in beam {
+    for index in partial.pearls { is_used[index] = true }
+    signature = partial.signature()
+    for at, offer in offers {
+      if not partial.can_take(stock, offer) { continue }
+      length = partial.length + offer.left + offer.right
+      drift_cost = outlook.drift_cost(design, length) else continue
+      spent = partial.count_up_to(stock, max(offer.left, offer.right))
+
+      var tries_left = tries
+      for candidate in offer.matches {
+        left = draw(stock, candidate.left, index => not is_used[index]) else continue
+        right =
+          draw(stock, candidate.right, index => not is_used[index] and index != left) else continue
+        cost = partial.cost + offer.cost + candidate.cost
+        steps_by_offer[at].push(Step {
+          parent,
+          left,
+          right,
+          length,
+          cost,
+          score: cost + drift_cost,
+          spent,
+          signature: signature +% scramble(left) +% scramble(right),
+        })
+
+        tries_left -= 1
+        if tries_left == 0 { break }
+      }
+    }
+
+    for index in partial.pearls { is_used[index] = false }
+  }
+
+  survivors(steps_by_offer, width).map(step => Partial {
+    pearls: beam[step.parent].pearls + [step.left, step.right],
+    length: step.length,
+    cost: step.cost,
+  })
+}
+
+fn draw(stock: Stock, lot: LotIndex, is_usable: fn(PearlIndex) -> Bool) -> PearlIndex? {
+  stock.lots[lot].members.first_where(is_usable)
+}
+
+// Every offer keeps some steps, so that a strand which shrinks too early can't crowd out one that
+// doesn't. Each keeps its best-looking ones, and those that leave the most pearls for later.
+fn survivors(take steps_by_offer: List<List<Step>>, width: Int) -> List<Step> {
+  steps_by_offer.retain(steps => not steps.is_empty())
+  share = max(width / max(2 * steps_by_offer.size, 1), 1)
+  var kept = List<Step>()
+  for edit steps in steps_by_offer {
+    var seen = Set<(PearlIndex, PearlIndex, u64)>()
+    steps.sort_by_int(step => step.score)
+    keep_first(steps, share, edit seen, edit kept)
+    steps.sort_by_int(step => step.spent)
+    keep_first(steps, share, edit seen, edit kept)
+  }
+
+  kept
+}
+
+fn keep_first(
+  steps: [Step],
+  count: Int,
+  edit seen: Set<(PearlIndex, PearlIndex, u64)>,
+  edit kept: List<Step>,
+) {
+  goal = kept.size + count
+  for step in steps {
+    if kept.size == goal { return }
+    if seen.add((step.left, step.right, step.signature)) { kept.push(step) }
+  }
+}
+
+// ## Partial strands
+
+// Returns the outermost pearl on each side, or none before a pair's only rank.
+fn Partial.ends(self) -> (PearlIndex, PearlIndex)? {
+  right = try @pearls.last()
+  (@pearls[max(@pearls.size - 2, 0)], right)
+}
+
+fn Partial.can_take(self, stock: Stock, offer: Offer) -> Bool {
+  (left, right) = @ends() else return true
+  offer.left <= stock.pearls[left].diameter and offer.right <= stock.pearls[right].diameter
+}
+
+fn Partial.count_up_to(self, stock: Stock, diameter: Mm) -> Int {
+  @pearls.count(index => stock.pearls[index].diameter <= diameter)
+}
+
+fn Partial.signature(self) -> u64 {
+  var sum: u64 = 0
+  for index in @pearls { sum = sum +% scramble(index) }
+  sum
+}
+
+fn scramble(index: PearlIndex) -> u64 {
+  mixed = u64(index + 1) *% 0x9e37_79b9_7f4a_7c15
+  (mixed ^ (mixed >> 32)) *% 0xbf58_476d_1ce4_e5b9
+}
+
+// ## Length
+
+// The places beyond a rank, as far as the strand's length is concerned.
+data Outlook { ideal_length: Mm, play: Mm }
+
+fn Outlook.new(design: Design, rank: Int) -> Outlook {
+  places_per_side = design.left_place(rank)
+  var ideal_length: Mm = 0
+  for place in 0..places_per_side { ideal_length += design.ideal_diameter(place) * 2 }
+  Outlook { ideal_length, play: leeway * 2 * places_per_side }
+}
+
+// Returns none if a strand whose middle has this length can no longer come near enough its target.
+fn Outlook.drift_cost(self, design: Design, length: Mm) -> Int? {
+  drift = design.excess(length + @ideal_length).abs()
+  if drift > design.length_slack() + @play { return none }
+  cost_per_drift * max(drift.units - design.length_slack().units / 2, 0)
+}
