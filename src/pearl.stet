@@ -3,7 +3,9 @@ must not panic
 
 // Every measurement is in millimeters, to one decimal place.
 pub type Mm = Decimal(1)
-pub type Diameter = Mm where 4 <= it <= 25
+pub const min_diameter: Mm = 4
+pub const max_diameter: Mm = 25
+pub type Diameter = Mm where min_diameter <= it <= max_diameter
 
 // The name of a pearl, a tray or a piece.
 pub type Name = Text where is_name(it)

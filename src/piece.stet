@@ -59,4 +59,6 @@ pub fn meets(design: Design, pearls: [Pearl]) -> Bool {
   design.excess(length_of(pearls)).abs() <= design.length_slack()
 }
 
-pub fn length_of(pearls: [Pearl]) -> Mm { pearls.sum(pearl => pearl.diameter) }
+fn length_of(pearls: [Pearl]) -> Mm { pearls.sum(pearl => pearl.diameter) }
+
+pub fn Piece.length(self) -> Mm { length_of(@pearls) }

@@ -1,6 +1,7 @@
 // Pearls and designs for the tests of other modules.
+import random
 import ./design { Brief, Design, Form, Selection, Tolerance }
-import ./pearl { Color, Diameter, Mm, Name, Pearl, Shape }
+import ./pearl { Color, Diameter, Luster, Mm, Name, Pearl, Shape }
 
 pub fn name(text: Str) -> Name { Name.of(text) else panic("{text} isn't a name") }
 
@@ -30,3 +31,18 @@ pub fn brief(form: Form) -> Brief {
 pub fn five_places() -> Design { Design { brief: brief(:strand(100, 2)), size: 21, ranks: 2 } }
 
 pub fn earrings() -> Design { Design { brief: brief(:pair), size: 10, ranks: 1 } }
+
+// Round pearls of every color and luster, from 8 to 14 mm and mostly near the middle.
+pub fn harvest(seed: u64, count: Size) -> List<Pearl> {
+  var rng = random.new(seed), found = List<Pearl>()
+  for i in 0..count {
+    found.push(Pearl {
+      ..pearl("p{i}", Mm.units(80 + rng.below(31) + rng.below(31))),
+      tray: name("t{1 + rng.below(12)}"),
+      color: Color.all[rng.below(Color.all.size)],
+      luster: Luster.all[rng.below(Luster.all.size)],
+    })
+  }
+
+  found
+}

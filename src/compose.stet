@@ -1,0 +1,104 @@
+// Turns a grader's brief into a piece, by choosing the designs that the search will try.
+import ./design { Brief, Design, Length, Taper, leeway }
+import ./pearl { Diameter, Mm, Pearl, max_diameter, min_diameter }
+import ./piece { Piece }
+import ./search
+import ./stock { Stock }
+
+// A pearl this near to a place's ideal diameter counts toward that place's supply.
+const close_fit: Mm = 0.2
+
+// With no size, a strand is made where the harvest is richest, and a pair where it matches best.
+// Returns none if nothing was found.
+pub fn propose(brief: Brief, size: Diameter?, loose: [Pearl]) -> Piece? {
+  var stock = Stock(brief, loose)
+  sizes: List<Diameter> = if size is some(chosen) { [chosen] } else { all_sizes_largest_first() }
+  found = try match brief.form {
+    :pair => {
+      var pairs = List<search.Arrangement>()
+      for each_size in sizes {
+        design = Design { brief, size: each_size, ranks: 1 }
+        if search.arrange(edit stock, [design]) is some(pair) { pairs.push(pair) }
+      }
+
+      pairs.min_by(pair => pair.cost)
+    }
+    :strand(length, taper) => {
+      supply = Supply(stock.pearls)
+      designs = sizes
+        .flat_map(center => strand_designs(brief, length, taper, center))
+        .filter(design => supply.could_fill(design))
+        .sorted_by(design => (is_far_from_length(design), supply.scarcity(design)))
+      search.arrange(edit stock, designs)
+    }
+  }
+
+  Piece.of(found.design, found.pearls) else panic("the search broke a rule of the design")
+}
+
+fn all_sizes_largest_first() -> List<Diameter> {
+  var sizes = List<Diameter>()
+  for tenths in reverse min_diameter.units..=max_diameter.units { sizes.push(Mm.units(tenths)) }
+  sizes
+}
+
+// Returns the design that falls just short of the length, and the one that goes just past it.
+fn strand_designs(brief: Brief, length: Length, taper: Taper, size: Diameter) -> List<Design> {
+  if size - taper < min_diameter { return [] }
+
+  // An even taper over n ranks is (2n + 1) * size - (n + 1) * taper long.
+  ranks = (length - size + taper).units / (size * 2 - taper).units
+  [Design { brief, size, ranks }, Design { brief, size, ranks: ranks + 1 }]
+}
+
+// Such a design can only reach its length by leaving the even taper, so it's tried last.
+fn is_far_from_length(design: Design) -> Bool {
+  var length: Mm = 0
+  for place in 0..design.place_count() { length += design.ideal_diameter(place) }
+  design.excess(length).abs() * 2 > design.length_slack()
+}
+
+// How many pearls there are of each diameter, in tenths of a millimeter.
+data Supply { counts: Map<Int, Int> }
+
+fn Supply.new(pearls: [Pearl]) -> Supply {
+  var counts = Map<Int, Int>()
+  for pearl in pearls { counts.increment(pearl.diameter.units) }
+  Supply { counts }
+}
+
+fn Supply.count_between(self, smallest: Mm, largest: Mm) -> Int {
+  var count = 0
+  for tenths in smallest.units..=largest.units { count += @counts.get(tenths) else 0 }
+  count
+}
+
+// Returns false if, whatever their colors, there are too few pearls of the sizes that it needs.
+fn Supply.could_fill(self, design: Design) -> Bool {
+  var left = copy @counts
+  for rank in 0..=design.ranks {
+    ideal = design.ideal_diameter(design.left_place(rank))
+    var needed = if rank == 0 { 1 } else { 2 }
+    for tenths in reverse (ideal - leeway).units..=(ideal + leeway).units {
+      edit available = left.get(tenths) else continue
+      taken = min(needed, available)
+      available -= taken
+      needed -= taken
+    }
+
+    if needed > 0 { return false }
+  }
+
+  true
+}
+
+// This is lowest when every rank has many pearls to choose from.
+fn Supply.scarcity(self, design: Design) -> F64 {
+  var total = 0.0
+  for rank in 0..=design.ranks {
+    ideal = design.ideal_diameter(design.left_place(rank))
+    total += 1.0 / F64(1 + @count_between(ideal - close_fit, ideal + close_fit))
+  }
+
+  total / F64(design.ranks + 1)
+}
