@@ -1,31 +1,27 @@
 // Carries out requests. A command edits a draft of the State, which is discarded if it's refused.
-import ./pearl { Pearl }
+import ./compose
 import ./protocol { Command, Query }
+import ./refusal { Refusal }
+import ./replies { Reply }
 import ./state { State }
-
-// A reply is any number of rows, each indented, and then one line that begins with OK.
-pub data Reply { rows: List<Text> = [], summary: Text }
-
-pub fn Reply.text(self) -> Text {
-  var text = ""
-  for row in @rows { text.add("  {row}\n") }
-  text + "OK {@summary}\n"
-}
 
 pub fn answer(state: State, query: Query) -> Reply {
   match query {
     :help => Reply { rows: protocol.help(), summary: "help" }
-    :pearl(id) => Reply { summary: describe_pearl(state.pearl(id)) }
+    :pearl(id) => Reply { summary: replies.pearl_row(state.pearl(id), state.holder_of(id)) }
     :pearls(tray) => {
       var pearls = state.all_pearls()
       if tray is some(name) { pearls.retain(pearl => pearl.tray == name) }
       pearls.sort_by(pearl => pearl.tray_order())
-      Reply { rows: pearls.map(describe_pearl), summary: pearls.size.with_noun("pearl", "pearls") }
+      rows = pearls.map(pearl => replies.pearl_row(pearl, state.holder_of(pearl.id)))
+      Reply { rows, summary: rows.size.with_noun("pearl", "pearls") }
+    }
+    :pieces => {
+      rows = state.all_pieces().map(((name, piece)) => replies.piece_summary(name, piece))
+      Reply { rows, summary: rows.size.with_noun("piece", "pieces") }
     }
   }
 }
-
-fn describe_pearl(pearl: Pearl) -> Text { "{pearl.id} {pearl.tray} {pearl.grades()}" }
 
 pub fn run(edit state: State, command: Command) -> Reply {
   match command {
@@ -36,6 +32,13 @@ pub fn run(edit state: State, command: Command) -> Reply {
     :remove(id) => {
       state.remove_pearl(id)
       Reply { summary: "removed {id}" }
+    }
+    :open(name, brief, size) => {
+      if state.has_piece(name) { fail Refusal(:exists, "there is already a piece {name}") }
+      piece = compose.propose(brief, size, state.loose_pearls())
+        else fail Refusal(:nomatch, "found no match among the loose pearls")
+      state.save_piece(name, piece)
+      replies.whole_piece(name, piece)
     }
   }
 }

@@ -22,7 +22,7 @@ test "a pearl that was entered survives a power failure" {
     expect send("before", "ADD P1 T1 10.4 round peacock good") == "OK added p1"
     power_loss()
     start([])
-    expect send("after", "pearl p1") == "OK p1 t1 10.4 round peacock good"
+    expect send("after", "pearl p1") == "OK p1 t1 10.4 round peacock good loose"
   })
 }
 
@@ -78,5 +78,20 @@ test "a shutdown doesn't wait for an idle grader" {
     send_sigterm()
     expect since.exit_codes() == [0]
     expect checkpoint().at - since.at < 1000
+  })
+}
+
+test "graders who compose at once never get the same pearl" {
+  with_server(() => {
+    for i in 0..5 {
+      expect send("owner", "ADD p{i} t1 10 round green good") == "OK added p{i}"
+    }
+
+    replies = simulate(only: [], () => {
+      tasks.map_index(3, i => send("grader-{i}", "PAIR pair{i} tolerance=0 shape=round"))
+    })
+
+    expect replies.count(reply => reply.starts_with("ERR nomatch ")) == 1
+    for i in 0..4 { expect replies.count(reply => reply.contains(" p{i} ")) == 1 }
   })
 }

@@ -1,26 +1,36 @@
 // Parses a line into a request. README.md lists the commands.
+import ./design {
+  Brief, ColorSteps, Form, Length, LusterSteps, Selection, SizeTolerance, Taper, Tolerance,
+}
 import ./pearl { Color, Diameter, Luster, Mm, Name, Pearl, Shape }
 import ./refusal { Refusal }
 
 pub type Request = query(Query) | command(Command) | quit
 
-pub type Query = help | pearl(id: Name) | pearls(tray: Name?)
+pub type Query = help | pearl(id: Name) | pearls(tray: Name?) | pieces
 
-pub type Command = add(Pearl) | remove(id: Name)
+pub type Command = add(Pearl) | remove(id: Name) | open(name: Name, brief: Brief, size: Diameter?)
 
 table Verb | arguments: Str {
   add      | "pearl tray mm shape color luster"
   remove   | "pearl"
   pearl    | "pearl"
   pearls   | "[tray]"
+  strand   | "piece length=mm taper=mm tolerance=mm shape=shape,... [option ...]"
+  pair     | "piece tolerance=mm shape=shape,... [option ...]"
+  pieces   | ""
   help     | ""
   quit     | ""
 }
 
 fn Verb.usage(self) -> Text { "{@name.upper_ascii()} {@arguments}".trim_end() }
 
+const option_choices =
+  "size=mm color=color,... luster=lowest color-tolerance=0..2 luster-tolerance=0..3"
+
 pub fn help() -> List<Text> {
-  Verb.all.map(verb => verb.usage()) + [shape_choices(), color_choices(), luster_choices()]
+  Verb.all.map(verb => verb.usage())
+    + ["option is one of: {option_choices}", shape_choices(), color_choices(), luster_choices()]
 }
 
 // Case is ignored everywhere, so that P7 and p7 can't be entered as two pearls.
@@ -41,10 +51,92 @@ pub fn parse(line: [u8]) -> Request {
     (:remove, [id]) => :command(:remove(parse_name(id)))
     (:pearls, []) => :query(:pearls(none))
     (:pearls, [tray]) => :query(:pearls(parse_name(tray)))
+    (:strand | :pair, [name, _, ..]) => :command(parse_open(verb, parse_name(name), words[2..]))
+    (:pieces, []) => :query(:pieces)
     (:help, []) => :query(:help)
     (:quit, []) => :quit
     else => fail Refusal(:bad, "usage: {verb.usage()}")
   }
+}
+
+// ## Briefs
+
+// The `key=value` words that haven't been read yet.
+type Settings { values: Map<Text, Text> }
+
+fn Settings.new(words: [Str]) -> Settings {
+  var values = Map<Text, Text>()
+  for word in words {
+    (key, rest) = word.cut('=')
+    value = rest else fail Refusal(:bad, "write each setting as key=value")
+    if values.has(key) { fail Refusal(:bad, "a setting is given twice") }
+    values[key] = value
+  }
+
+  Settings { values }
+}
+
+fn Settings.optional(edit self, key: Str) -> Text? { @values.swap_remove(key) }
+
+fn Settings.required(edit self, key: Str) -> Text {
+  @optional(key) else fail Refusal(:bad, "{key}= is missing")
+}
+
+fn parse_open(verb: Verb, name: Name, words: [Str]) -> Command {
+  var settings = Settings(words)
+  form: Form = if verb is :pair { :pair } else { read_strand(edit settings) }
+  brief = Brief {
+    form,
+    tolerance: read_tolerance(edit settings),
+    selection: read_selection(edit settings),
+  }
+
+  size: Diameter? = if settings.optional("size") is some(word) {
+    parse_diameter(word)
+  } else {
+    none
+  }
+
+  if not settings.values.is_empty() { fail Refusal(:bad, "option is one of: {option_choices}") }
+  :open(name, brief, size)
+}
+
+fn read_strand(edit settings: Settings) -> Form {
+  length = Length.of(parse_mm(settings.required("length")))
+    else fail Refusal(:bad, "length is 100 to 1500 mm")
+  taper =
+    Taper.of(parse_mm(settings.required("taper"))) else fail Refusal(:bad, "taper is 0 to 21 mm")
+  :strand(length, taper)
+}
+
+fn read_tolerance(edit settings: Settings) -> Tolerance {
+  size = SizeTolerance.of(parse_mm(settings.required("tolerance")))
+    else fail Refusal(:bad, "tolerance is 0 to 1 mm")
+  color = ColorSteps.of(parse_steps(settings.optional("color-tolerance") else "0"))
+    else fail Refusal(:bad, "color-tolerance is 0 to 2")
+  luster = LusterSteps.of(parse_steps(settings.optional("luster-tolerance") else "1"))
+    else fail Refusal(:bad, "luster-tolerance is 0 to 3")
+  Tolerance { size, color, luster }
+}
+
+fn read_selection(edit settings: Settings) -> Selection {
+  shapes = settings.required("shape")
+  colors = settings.optional("color")
+  Selection {
+    shapes: shapes.split(',').map(word => parse_shape(word)),
+    colors: if colors is some(words) {
+      words.split(',').map(word => parse_color(word))
+    } else {
+      copy Color.all[..]
+    },
+    min_luster: parse_luster(settings.optional("luster") else "dull"),
+  }
+}
+
+// ## Words
+
+fn parse_steps(word: Str) -> Int {
+  word.parse_digits(10) else fail Refusal(:bad, "write a number of steps in digits")
 }
 
 fn parse_name(word: Str) -> Name {

@@ -22,3 +22,23 @@ test "a pearl's grades are checked as they come in" {
 test "any bytes are either parsed or refused" (line: List<u8>) {
   _ = parse(line) catch _ { return }
 }
+
+test "a brief's settings are checked as they come in" {
+  rest = "tolerance=0.2 shape=round"
+  for (line, refusal) in [
+    ("STRAND s taper=0 length=100 {rest}", "accepted"),
+    ("PAIR p {rest},drop size=9 color=blue,gray luster=good color-tolerance=2", "accepted"),
+    ("STRAND s length=450 {rest}", "bad taper= is missing"),
+    ("STRAND s length=99.9 taper=0 {rest}", "bad length is 100 to 1500 mm"),
+    ("STRAND s length=450 taper=-1 {rest}", "bad taper is 0 to 21 mm"),
+    ("PAIR p tolerance=1.1 shape=round", "bad tolerance is 0 to 1 mm"),
+    ("PAIR p {rest} color-tolerance=3", "bad color-tolerance is 0 to 2"),
+    ("PAIR p {rest} luster-tolerance=4", "bad luster-tolerance is 0 to 3"),
+    ("PAIR p {rest} shape=drop", "bad a setting is given twice"),
+    ("PAIR p {rest} 10", "bad write each setting as key=value"),
+    ("PAIR p {rest} length=450", "bad option is one of: {option_choices}"),
+    ("PAIR p {rest},", "bad {shape_choices()}"),
+  ] {
+    expect refusal_of(line) == refusal
+  }
+}

@@ -5,6 +5,8 @@ pub type Code =
   | bad      // An argument is missing, malformed or out of range.
   | missing  // There's no such pearl.
   | exists   // The name is in use.
+  | held     // The pearl is in a piece.
+  | nomatch  // The search found no arrangement.
   | full     // One of the server's quotas is used up.
 
 pub data Refusal { code: Code, message: Text }

@@ -2,11 +2,24 @@
 import server/saved_state
 import server/store
 import ./pearl { Name, Pearl }
+import ./piece { Piece }
 import ./refusal { Refusal }
 
 const max_pearls = 100_000
 
-pub type State { pearls: store.Table<Name, Pearl> = store.Table(max_rows: max_pearls) }
+data PieceIndexes { pearl: store.Index<Name> }
+
+PieceIndexes is store.Indexes<Name, Piece> {
+  // The store refuses any change that would put one pearl in two pieces.
+  fn add_keys(edit self, _name: Name, piece: Piece) {
+    for pearl in piece.pearls { @pearl.add_unique(pearl.id) }
+  }
+}
+
+pub type State {
+  pearls: store.Table<Name, Pearl> = store.Table(max_rows: max_pearls),
+  pieces: store.Table<Name, Piece, store.InMemory, PieceIndexes> = store.Table(),
+}
 
 pub State is store.Tables
 
@@ -15,7 +28,19 @@ pub const database = saved_state.Database<State>.new()
 pub fn State.new() -> State { State {} }
 
 pub State is saved_state.Stored {
-  fn rules(_before: State, _after: State, edit _tx: saved_state.Tx) {}
+  // This runs after every change, and nothing is saved if a rule is broken.
+  fn rules(before: State, after: State, edit tx: saved_state.Tx) {
+    // A piece has its own copy of each pearl, so that its claims can speak of their grades.
+    copies_are_true = after.pieces.all_changes(before.pieces, (_, _, changed) => {
+      piece = changed else return true
+      piece.pearls.all(pearl => after.pearls.get(pearl.id) == pearl)
+    })
+
+    tx.guard_rule("a piece's pearls are in the harvest", copies_are_true)
+
+    only_loose_change = after.pearls.all_old_rows(before.pearls, pearl => after.is_loose(pearl.id))
+    tx.guard_rule("a pearl in a piece isn't changed or removed", only_loose_change)
+  }
 }
 
 // ## Pearls
@@ -26,6 +51,22 @@ pub fn State.pearl(self, id: Name) -> Pearl {
 
 pub fn State.all_pearls(self) -> List<Pearl> { @pearls.all().values() }
 
+// Returns the name of the piece that has this pearl, whether it's a draft or confirmed.
+pub fn State.holder_of(self, id: Name) -> Name? {
+  @pieces.find(it => it.pearl, id).map(row => row.0)
+}
+
+fn State.is_loose(self, id: Name) -> Bool { @pieces.count_by(it => it.pearl, id) == 0 }
+
+pub fn State.loose_pearls(self) -> List<Pearl> {
+  @all_pearls().filter(pearl => @is_loose(pearl.id))
+}
+
+pub fn State.loose_pearl(self, id: Name) -> Pearl {
+  if @holder_of(id) is some(name) { fail Refusal(:held, "{id} is in {name}") }
+  @pearl(id)
+}
+
 pub fn State.add_pearl(edit self, pearl: Pearl) {
   if @pearls.has(pearl.id) { fail Refusal(:exists, "there is already a pearl {pearl.id}") }
   if @pearls.size() >= max_pearls { fail Refusal(:full, "the harvest has {max_pearls} pearls") }
@@ -33,6 +74,14 @@ pub fn State.add_pearl(edit self, pearl: Pearl) {
 }
 
 pub fn State.remove_pearl(edit self, id: Name) {
-  _ = @pearl(id)
+  _ = @loose_pearl(id)
   @pearls.remove(id)
 }
+
+// ## Pieces
+
+pub fn State.has_piece(self, name: Name) -> Bool { @pieces.has(name) }
+
+pub fn State.all_pieces(self) -> List<(Name, Piece)> { @pieces.all().to_list() }
+
+pub fn State.save_piece(edit self, name: Name, piece: Piece) { @pieces.put(name, piece) }

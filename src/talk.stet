@@ -3,9 +3,10 @@ import error
 import net
 import server/listener
 import server/rules
-import ./commands { Reply }
+import ./commands
 import ./protocol
 import ./refusal { Refusal }
+import ./replies { Reply }
 import ./state { database }
 
 const max_line_size = 1_024

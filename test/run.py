@@ -46,4 +46,4 @@ with Server():
     Grader().ok("ADD p1 t1 10.4 round peacock good")
 
 with Server():
-    assert Grader().ask("PEARL p1")[1] == "OK p1 t1 10.4 round peacock good"
+    assert Grader().ask("PEARL p1")[1] == "OK p1 t1 10.4 round peacock good loose"

@@ -1,0 +1,37 @@
+// The wording of replies.
+import ./pearl { Name, Pearl }
+import ./piece { Piece }
+
+// A reply is any number of rows, each indented, and then one line that begins with OK.
+pub data Reply { rows: List<Text> = [], summary: Text }
+
+pub fn Reply.text(self) -> Text {
+  var text = ""
+  for row in @rows { text.add("  {row}\n") }
+  text + "OK {@summary}\n"
+}
+
+pub fn pearl_row(pearl: Pearl, holder: Name?) -> Text {
+  whereabouts: Text = if holder is some(name) { "in {name}" } else { "loose" }
+  "{pearl.id} {pearl.tray} {pearl.grades()} {whereabouts}"
+}
+
+pub fn piece_summary(name: Name, piece: Piece) -> Text {
+  (end, other_end) = (piece.pearls[0].diameter, piece.pearls[piece.pearls.size - 1].diameter)
+  if not piece.design.has_center() { return "{name} pair: {end} and {other_end} mm" }
+
+  center = piece.pearls[piece.design.left_place(0)].diameter
+  sizes = "{min(end, other_end)} to {center} mm"
+  "{name} strand: {piece.pearls.size} pearls, {sizes}, {piece.length()} mm long"
+}
+
+// Has a row for each place, in stringing order.
+pub fn whole_piece(name: Name, piece: Piece) -> Reply {
+  rows = List.filled_by(piece.pearls.size, place => place_row(piece, place))
+  Reply { rows, summary: piece_summary(name, piece) }
+}
+
+fn place_row(piece: Piece, place: Int) -> Text {
+  pearl = piece.pearls[place]
+  "{piece.design.label(place)} {pearl.id} {pearl.tray} {pearl.grades()}"
+}
