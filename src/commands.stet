@@ -1,11 +1,14 @@
-// Carries out requests. A command edits a draft of the State, which is discarded if it's refused.
+// Carries out requests. A command edits copies of the State and the Session, which are discarded
+// if it's refused.
 import ./compose
+import ./pearl { Name }
 import ./protocol { Command, Query }
 import ./refusal { Refusal }
 import ./replies { Reply }
+import ./session { Session }
 import ./state { State }
 
-pub fn answer(state: State, query: Query) -> Reply {
+pub fn answer(state: State, edit session: Session, query: Query) -> Reply {
   match query {
     :help => Reply { rows: protocol.help(), summary: "help" }
     :pearl(id) => Reply { summary: replies.pearl_row(state.pearl(id), state.holder_of(id)) }
@@ -20,10 +23,23 @@ pub fn answer(state: State, query: Query) -> Reply {
       rows = state.all_pieces().map(((name, piece)) => replies.piece_summary(name, piece))
       Reply { rows, summary: rows.size.with_noun("piece", "pieces") }
     }
+    :inspect(name) => show(state, edit session, name)
+    :show => show(state, edit session, session.piece_name())
+    :leave => {
+      name = session.piece_name()
+      session.leave()
+      Reply { summary: "left {name}" }
+    }
   }
 }
 
-pub fn run(edit state: State, command: Command) -> Reply {
+fn show(state: State, edit session: Session, name: Name) -> Reply {
+  piece = state.piece(name)
+  session.look_at(name, piece)
+  replies.whole_piece(name, piece)
+}
+
+pub fn run(edit state: State, edit session: Session, command: Command) -> Reply {
   match command {
     :add(pearl) => {
       state.add_pearl(pearl)
@@ -38,7 +54,14 @@ pub fn run(edit state: State, command: Command) -> Reply {
       piece = compose.propose(brief, size, state.loose_pearls())
         else fail Refusal(:nomatch, "found no match among the loose pearls")
       state.save_piece(name, piece)
-      replies.whole_piece(name, piece)
+      show(state, edit session, name)
+    }
+    :discard => {
+      name = session.piece_name()
+      _ = session.current_piece(state)
+      state.remove_piece(name)
+      session.leave()
+      Reply { summary: "discarded {name}" }
     }
   }
 }

@@ -1,54 +1,62 @@
-// Handles a line as talk.stet does, but without a disk. A refused command's draft is discarded.
-fn send(edit state: State, line: Str) -> Text {
-  var draft = copy state
-  reply = respond(edit draft, line) catch refusal { return refusal.line().trim_end() }
-  state = draft
+// A State with two graders at it, and no disk.
+type Bench { state: State = State.new(), sessions: [Session; 2] = [Session(), Session()] }
+
+fn Bench.send(edit self, line: Str) -> Text { @send_as(0, line) }
+fn Bench.send_as_other(edit self, line: Str) -> Text { @send_as(1, line) }
+
+// Handles a line as talk.stet does.
+fn Bench.send_as(edit self, grader: Int, line: Str) -> Text {
+  var draft = copy @state, session = copy @sessions[grader]
+  reply = {
+    match protocol.parse(line) {
+      :query(query) => answer(draft, edit session, query)
+      :command(command) => run(edit draft, edit session, command)
+      :quit => panic("talk.stet handles QUIT")
+    }
+  } catch refusal {
+    return refusal.line().trim_end()
+  }
+
+  @state = draft
+  @sessions[grader] = session
   reply.text().trim_end()
 }
 
-fn respond(edit state: State, line: Str) -> Reply {
-  match protocol.parse(line) {
-    :query(query) => answer(state, query)
-    :command(command) => run(edit state, command)
-    :quit => panic("talk.stet handles QUIT")
-  }
-}
-
-fn state_after(lines: [Str]) -> State {
-  var state = State.new()
-  for line in lines { expect not send(edit state, line).starts_with("ERR") }
-  state
+fn bench_after(lines: [Str]) -> Bench {
+  var bench = Bench {}
+  for line in lines { expect not bench.send(line).starts_with("ERR") }
+  bench
 }
 
 test "pearls are listed tray by tray, in the order that a person counts" {
-  var state = state_after([
+  var bench = bench_after([
     "ADD p1 t10 9 drop blue fair",
     "ADD p10 t2 10.5 round green good",
     "ADD p9 t2 11 oval gray dull",
   ])
-  expect send(edit state, "PEARLS") == """
+  expect bench.send("PEARLS") == """
       p9 t2 11.0 oval gray dull loose
       p10 t2 10.5 round green good loose
       p1 t10 9.0 drop blue fair loose
     OK 3 pearls
     """
-  expect send(edit state, "PEARLS t10") == "  p1 t10 9.0 drop blue fair loose\nOK 1 pearl"
-  expect send(edit state, "PEARLS t3") == "OK 0 pearls"
+  expect bench.send("PEARLS t10") == "  p1 t10 9.0 drop blue fair loose\nOK 1 pearl"
+  expect bench.send("PEARLS t3") == "OK 0 pearls"
 }
 
 test "a pearl is regraded by removing it and entering it again" {
-  var state = state_after(["ADD p1 t1 9 drop blue fair"])
-  expect send(edit state, "ADD P1 t1 9.1 drop blue fair").starts_with("ERR exists ")
-  expect send(edit state, "REMOVE p1") == "OK removed p1"
-  expect send(edit state, "REMOVE p1").starts_with("ERR missing ")
-  expect send(edit state, "ADD p1 t1 9.1 drop blue fair") == "OK added p1"
+  var bench = bench_after(["ADD p1 t1 9 drop blue fair"])
+  expect bench.send("ADD P1 t1 9.1 drop blue fair").starts_with("ERR exists ")
+  expect bench.send("REMOVE p1") == "OK removed p1"
+  expect bench.send("REMOVE p1").starts_with("ERR missing ")
+  expect bench.send("ADD p1 t1 9.1 drop blue fair") == "OK added p1"
 }
 
 const open_strand = "STRAND moana length=100 taper=2 tolerance=0.2 shape=round size=21"
 
 // Has the pearls for one strand of five, and a spare for each of its ranks.
-fn small_harvest() -> State {
-  state_after([
+fn small_harvest() -> Bench {
+  bench_after([
     "ADD a t1 21.0 round peacock good",
     "ADD a2 t1 21.3 round green good",
     "ADD b t2 20.0 round blue good",
@@ -61,8 +69,8 @@ fn small_harvest() -> State {
 }
 
 test "a proposed strand holds its pearls" {
-  var state = small_harvest()
-  expect send(edit state, open_strand) == """
+  var bench = small_harvest()
+  expect bench.send(open_strand) == """
       L2 d t1 19.0 round gray good
       L1 b t2 20.0 round blue good
       C a t1 21.0 round peacock good
@@ -70,12 +78,42 @@ test "a proposed strand holds its pearls" {
       R2 e t2 19.0 round gray good
     OK moana strand: 5 pearls, 19.0 to 21.0 mm, 99.0 mm long
     """
-  expect send(edit state, "PEARL b") == "OK b t2 20.0 round blue good in moana"
-  expect send(edit state, "REMOVE b") == "ERR held b is in moana"
-  expect send(edit state, open_strand).starts_with("ERR exists ")
-  expect send(edit state, "PAIR hina tolerance=0.2 shape=round").starts_with("ERR nomatch ")
+  expect bench.send("PEARL b") == "OK b t2 20.0 round blue good in moana"
+  expect bench.send("REMOVE b") == "ERR held b is in moana"
+  expect bench.send(open_strand).starts_with("ERR exists ")
+  expect bench.send("PAIR hina tolerance=0.2 shape=round").starts_with("ERR nomatch ")
 
-  expect send(edit state, "ADD f t3 20.2 round blue fair") == "OK added f"
-  expect send(edit state, "PAIR hina tolerance=0.2 shape=round").contains(" f t3 ")
-  expect send(edit state, "PIECES").ends_with("\nOK 2 pieces")
+  expect bench.send("ADD f t3 20.2 round blue fair") == "OK added f"
+  expect bench.send("PAIR hina tolerance=0.2 shape=round").contains(" f t3 ")
+  expect bench.send("PIECES").ends_with("\nOK 2 pieces")
+}
+
+test "a draft can be left, inspected again and discarded, which frees its pearls" {
+  var bench = small_harvest()
+  for line in ["SHOW", "LEAVE", "DISCARD"] {
+    expect bench.send(line) == "ERR mode INSPECT a piece first"
+  }
+
+  proposal = bench.send(open_strand)
+  expect bench.send("SHOW") == proposal
+  expect bench.send("LEAVE") == "OK left moana"
+  expect bench.send("DISCARD").starts_with("ERR mode ")
+  expect bench.send("INSPECT hina").starts_with("ERR missing ")
+  expect bench.send("INSPECT moana") == proposal
+  expect bench.send("DISCARD") == "OK discarded moana"
+  expect bench.send("SHOW").starts_with("ERR mode ")
+  expect bench.send("REMOVE b") == "OK removed b"
+}
+
+test "a grader can't discard a different piece that has taken the name" {
+  var bench = small_harvest()
+  _ = bench.send(open_strand)
+  _ = bench.send_as_other("INSPECT moana")
+  expect bench.send("DISCARD") == "OK discarded moana"
+  expect bench.send_as_other("DISCARD").starts_with("ERR missing ")
+
+  pair = bench.send("PAIR moana tolerance=0 shape=round")
+  expect bench.send_as_other("DISCARD").starts_with("ERR changed ")
+  expect bench.send_as_other("SHOW") == pair
+  expect bench.send_as_other("DISCARD") == "OK discarded moana"
 }

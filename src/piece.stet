@@ -27,7 +27,7 @@ pub type Piece { pub readonly design: Design, pub readonly pearls: List<Pearl> }
     every j in 0..i { @pearls[i].id != @pearls[j].id }
   }
 
-pub Piece is store.Row
+pub Piece is store.Row, Equal
 
 // Returns none if the pearls don't meet the design.
 pub fn Piece.of(design: Design, take pearls: List<Pearl>) -> Piece? {

@@ -7,9 +7,20 @@ import ./refusal { Refusal }
 
 pub type Request = query(Query) | command(Command) | quit
 
-pub type Query = help | pearl(id: Name) | pearls(tray: Name?) | pieces
+pub type Query =
+  | help
+  | pearl(id: Name)
+  | pearls(tray: Name?)
+  | pieces
+  | inspect(name: Name)
+  | show
+  | leave
 
-pub type Command = add(Pearl) | remove(id: Name) | open(name: Name, brief: Brief, size: Diameter?)
+pub type Command =
+  | add(Pearl)
+  | remove(id: Name)
+  | open(name: Name, brief: Brief, size: Diameter?)
+  | discard
 
 table Verb | arguments: Str {
   add      | "pearl tray mm shape color luster"
@@ -19,6 +30,10 @@ table Verb | arguments: Str {
   strand   | "piece length=mm taper=mm tolerance=mm shape=shape,... [option ...]"
   pair     | "piece tolerance=mm shape=shape,... [option ...]"
   pieces   | ""
+  inspect  | "piece"
+  show     | ""
+  discard  | ""
+  leave    | ""
   help     | ""
   quit     | ""
 }
@@ -53,6 +68,10 @@ pub fn parse(line: [u8]) -> Request {
     (:pearls, [tray]) => :query(:pearls(parse_name(tray)))
     (:strand | :pair, [name, _, ..]) => :command(parse_open(verb, parse_name(name), words[2..]))
     (:pieces, []) => :query(:pieces)
+    (:inspect, [name]) => :query(:inspect(parse_name(name)))
+    (:show, []) => :query(:show)
+    (:discard, []) => :command(:discard)
+    (:leave, []) => :query(:leave)
     (:help, []) => :query(:help)
     (:quit, []) => :quit
     else => fail Refusal(:bad, "usage: {verb.usage()}")

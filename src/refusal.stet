@@ -3,10 +3,12 @@
 pub type Code =
   | unknown  // There's no such command.
   | bad      // An argument is missing, malformed or out of range.
-  | missing  // There's no such pearl.
+  | missing  // There's no such pearl or piece.
   | exists   // The name is in use.
   | held     // The pearl is in a piece.
   | nomatch  // The search found no arrangement.
+  | mode     // The command is only for inspection mode.
+  | changed  // Another grader has changed the piece since this one was shown it.
   | full     // One of the server's quotas is used up.
 
 pub data Refusal { code: Code, message: Text }

@@ -82,6 +82,12 @@ pub fn State.remove_pearl(edit self, id: Name) {
 
 pub fn State.has_piece(self, name: Name) -> Bool { @pieces.has(name) }
 
+pub fn State.piece(self, name: Name) -> Piece {
+  @pieces.get(name) else fail Refusal(:missing, "there is no piece {name}")
+}
+
 pub fn State.all_pieces(self) -> List<(Name, Piece)> { @pieces.all().to_list() }
 
 pub fn State.save_piece(edit self, name: Name, piece: Piece) { @pieces.put(name, piece) }
+
+pub fn State.remove_piece(edit self, name: Name) { @pieces.remove(name) }

@@ -7,6 +7,7 @@ import ./commands
 import ./protocol
 import ./refusal { Refusal }
 import ./replies { Reply }
+import ./session { Session }
 import ./state { database }
 
 const max_line_size = 1_024
@@ -19,14 +20,14 @@ pub const options: listener.Options = listener.Options {
 
 pub fn handle_connection(edit connection: listener.Connection) {
   connection.send("OK pearl matching table; HELP lists the commands\n")
-  var is_first_line = true
+  var session = Session(), is_first_line = true
   loop {
     connection.mark_idle()  // A shutdown doesn't wait for a connection that is between requests.
     line = connection.read_line(max_line_size)
     reply = {
       match protocol.parse(line) {
-        :query(query) => commands.answer(database.state(), query).text()
-        :command(command) => save(command).text()
+        :query(query) => commands.answer(database.state(), edit session, query).text()
+        :command(command) => save(edit session, command).text()
         :quit => break
       }
     } catch e {
@@ -49,8 +50,17 @@ pub fn handle_connection(edit connection: listener.Connection) {
   connection.send("BYE\n")
 }
 
-fn save(command: protocol.Command) -> Reply {
-  database.change(rules.no_caller(), (state, _) => commands.run(edit state, command))
+// The whole command is one change, search included, so the pearls that it finds are still loose
+// when it takes them. The session only moves on if that change is saved.
+fn save(edit session: Session, command: protocol.Command) -> Reply {
+  (reply, next_session) = database.change(rules.no_caller(), (state, _) => {
+    var draft = copy session
+    outcome = commands.run(edit state, edit draft, command)
+    (outcome, draft)
+  })
+
+  session = next_session
+  reply
 }
 
 // The listener calls this whenever a connection ends, unless handle_connection returned normally.
