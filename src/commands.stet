@@ -30,6 +30,11 @@ pub fn answer(state: State, edit session: Session, query: Query) -> Reply {
       session.leave()
       Reply { summary: "left {name}" }
     }
+    :pick(name) => {
+      piece = state.piece(name)
+      if piece.status is :draft { fail Refusal(:draft, "CONFIRM {name} first") }
+      replies.picking_list(name, piece)
+    }
   }
 }
 
@@ -56,9 +61,17 @@ pub fn run(edit state: State, edit session: Session, command: Command) -> Reply 
       state.save_piece(name, piece)
       show(state, edit session, name)
     }
+    :confirm => {
+      name = session.piece_name()
+      var piece = session.current_draft(state)
+      piece.confirm()
+      state.save_piece(name, piece)
+      session.leave()
+      replies.picking_list(name, piece)
+    }
     :discard => {
       name = session.piece_name()
-      _ = session.current_piece(state)
+      _ = session.current_draft(state)
       state.remove_piece(name)
       session.leave()
       Reply { summary: "discarded {name}" }

@@ -76,7 +76,7 @@ test "a proposed strand holds its pearls" {
       C a t1 21.0 round peacock good
       R1 c t10 20.0 round blue good
       R2 e t2 19.0 round gray good
-    OK moana strand: 5 pearls, 19.0 to 21.0 mm, 99.0 mm long
+    OK moana draft strand: 5 pearls, 19.0 to 21.0 mm, 99.0 mm long
     """
   expect bench.send("PEARL b") == "OK b t2 20.0 round blue good in moana"
   expect bench.send("REMOVE b") == "ERR held b is in moana"
@@ -116,4 +116,27 @@ test "a grader can't discard a different piece that has taken the name" {
   expect bench.send_as_other("DISCARD").starts_with("ERR changed ")
   expect bench.send_as_other("SHOW") == pair
   expect bench.send_as_other("DISCARD") == "OK discarded moana"
+}
+
+test "confirming gives a picking list, tray by tray, and is final" {
+  var bench = small_harvest()
+  _ = bench.send(open_strand)
+  _ = bench.send_as_other("INSPECT moana")
+  expect bench.send("PICK moana") == "ERR draft CONFIRM moana first"
+
+  list = bench.send("CONFIRM")
+  expect list == """
+      tray t1: 2 pearls
+        a C 21.0 round peacock good
+        d L2 19.0 round gray good
+      tray t2: 2 pearls
+        b L1 20.0 round blue good
+        e R2 19.0 round gray good
+      tray t10: 1 pearl
+        c R1 20.0 round blue good
+    OK moana confirmed strand: 5 pearls, 19.0 to 21.0 mm, 99.0 mm long
+    """
+  expect bench.send("PICK moana") == list
+  expect bench.send("REMOVE a").starts_with("ERR held ")
+  for line in ["CONFIRM", "DISCARD"] { expect bench.send_as_other(line).starts_with("ERR final ") }
 }

@@ -95,3 +95,39 @@ test "graders who compose at once never get the same pearl" {
     for i in 0..4 { expect replies.count(reply => reply.contains(" p{i} ")) == 1 }
   })
 }
+
+fn open_a_pair(connection: Str) {
+  for id in ["a", "b"] {
+    expect send(connection, "ADD {id} t1 10 drop blue good") == "OK added {id}"
+  }
+
+  expect send(connection, "PAIR hina tolerance=0 shape=drop").contains("\nOK hina draft ")
+}
+
+test "when one grader confirms as another discards, only one succeeds" {
+  with_server(() => {
+    open_a_pair("first")
+    _ = send("second", "INSPECT hina")
+    (confirmed, discarded) = simulate(only: [], () => {
+      tasks.all(() => send("first", "CONFIRM"), () => send("second", "DISCARD"))
+    })
+
+    if discarded == "OK discarded hina" {
+      expect confirmed.starts_with("ERR missing ") and send("first", "PEARL a").ends_with(" loose")
+    } else {
+      expect discarded.starts_with("ERR final ") and send("first", "PICK hina") == confirmed
+    }
+  })
+}
+
+test "whatever fails, a picking list is only issued for a piece that stays confirmed" {
+  with_server(() => {
+    open_a_pair("grader")
+    reply = simulate(() => send("grader", "CONFIRM"))
+
+    reprint = send("reader", "PICK hina")
+    if reply.contains("tray t1") { expect reprint == reply }
+    expect reprint.contains("tray t1: 2 pearls") or reprint.starts_with("ERR draft ")
+    expect send("reader", "PEARL a").ends_with(" in hina")
+  })
+}

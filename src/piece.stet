@@ -4,8 +4,14 @@ import server/store
 import ./design { Design }
 import ./pearl { Mm, Name, Pearl }
 
+pub type Status = draft | confirmed
+
 // The pearls are in stringing order, from the left end.
-pub type Piece { pub readonly design: Design, pub readonly pearls: List<Pearl> }
+pub type Piece {
+  pub readonly design: Design,
+  pub readonly pearls: List<Pearl>,
+  pub readonly status: Status = :draft,
+}
   claim @pearls.size == @design.place_count()
 
   // **Graduation.** Sizes never increase away from the center.
@@ -62,3 +68,18 @@ pub fn meets(design: Design, pearls: [Pearl]) -> Bool {
 fn length_of(pearls: [Pearl]) -> Mm { pearls.sum(pearl => pearl.diameter) }
 
 pub fn Piece.length(self) -> Mm { length_of(@pearls) }
+
+pub fn Piece.confirm(edit self) {
+  claim @status is :confirmed and @pearls == old @pearls
+
+  @status = :confirmed
+}
+
+// Returns the places in the order that their pearls are taken from the trays.
+pub fn Piece.picking_order(self) -> List<Int> {
+  // **Picking.** Every place is listed exactly once.
+  claim result.size == @pearls.size
+  claim every place in 0..@pearls.size { result.count(listed => listed == place) == 1 }
+
+  List.filled_by(@pearls.size, place => place).sorted_by(place => @pearls[place].tray_order())
+}

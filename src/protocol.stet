@@ -15,11 +15,13 @@ pub type Query =
   | inspect(name: Name)
   | show
   | leave
+  | pick(name: Name)
 
 pub type Command =
   | add(Pearl)
   | remove(id: Name)
   | open(name: Name, brief: Brief, size: Diameter?)
+  | confirm
   | discard
 
 table Verb | arguments: Str {
@@ -32,8 +34,10 @@ table Verb | arguments: Str {
   pieces   | ""
   inspect  | "piece"
   show     | ""
+  confirm  | ""
   discard  | ""
   leave    | ""
+  pick     | "piece"
   help     | ""
   quit     | ""
 }
@@ -70,8 +74,10 @@ pub fn parse(line: [u8]) -> Request {
     (:pieces, []) => :query(:pieces)
     (:inspect, [name]) => :query(:inspect(parse_name(name)))
     (:show, []) => :query(:show)
+    (:confirm, []) => :command(:confirm)
     (:discard, []) => :command(:discard)
     (:leave, []) => :query(:leave)
+    (:pick, [name]) => :query(:pick(parse_name(name)))
     (:help, []) => :query(:help)
     (:quit, []) => :quit
     else => fail Refusal(:bad, "usage: {verb.usage()}")

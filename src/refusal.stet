@@ -9,6 +9,8 @@ pub type Code =
   | nomatch  // The search found no arrangement.
   | mode     // The command is only for inspection mode.
   | changed  // Another grader has changed the piece since this one was shown it.
+  | final    // The piece is confirmed, so it can't be changed.
+  | draft    // The piece isn't confirmed, so it has no picking list.
   | full     // One of the server's quotas is used up.
 
 pub data Refusal { code: Code, message: Text }

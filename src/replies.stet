@@ -18,11 +18,13 @@ pub fn pearl_row(pearl: Pearl, holder: Name?) -> Text {
 
 pub fn piece_summary(name: Name, piece: Piece) -> Text {
   (end, other_end) = (piece.pearls[0].diameter, piece.pearls[piece.pearls.size - 1].diameter)
-  if not piece.design.has_center() { return "{name} pair: {end} and {other_end} mm" }
+  if not piece.design.has_center() {
+    return "{name} {piece.status.name} pair: {end} and {other_end} mm"
+  }
 
   center = piece.pearls[piece.design.left_place(0)].diameter
   sizes = "{min(end, other_end)} to {center} mm"
-  "{name} strand: {piece.pearls.size} pearls, {sizes}, {piece.length()} mm long"
+  "{name} {piece.status.name} strand: {piece.pearls.size} pearls, {sizes}, {piece.length()} mm long"
 }
 
 // Has a row for each place, in stringing order.
@@ -34,4 +36,19 @@ pub fn whole_piece(name: Name, piece: Piece) -> Reply {
 fn place_row(piece: Piece, place: Int) -> Text {
   pearl = piece.pearls[place]
   "{piece.design.label(place)} {pearl.id} {pearl.tray} {pearl.grades()}"
+}
+
+// Has a heading for each tray, and under it the pearls to take and the place where each goes.
+pub fn picking_list(name: Name, piece: Piece) -> Reply {
+  var rows = List<Text>()
+  order = piece.picking_order()
+  for places in order.chunks_by(place => piece.pearls[place].tray) {
+    rows.push("tray {piece.pearls[places[0]].tray}: {places.size.with_noun("pearl", "pearls")}")
+    for place in places {
+      pearl = piece.pearls[place]
+      rows.push("  {pearl.id} {piece.design.label(place)} {pearl.grades()}")
+    }
+  }
+
+  Reply { rows, summary: piece_summary(name, piece) }
 }

@@ -22,10 +22,11 @@ pub fn Session.piece_name(self) -> Name {
   @inspection?.name else fail Refusal(:mode, "INSPECT a piece first")
 }
 
-// Returns the piece under inspection, provided that it's still as the grader saw it.
-pub fn Session.current_piece(self, state: State) -> Piece {
+// Returns the piece under inspection, provided that it's a draft, and still as the grader saw it.
+pub fn Session.current_draft(self, state: State) -> Piece {
   name = @piece_name()
   piece = state.piece(name)
+  if piece.status is :confirmed { fail Refusal(:final, "{name} is already confirmed") }
   if @inspection?.seen != piece {
     fail Refusal(:changed, "another grader has changed {name}, so SHOW it again")
   }

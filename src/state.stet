@@ -10,7 +10,6 @@ const max_pearls = 100_000
 data PieceIndexes { pearl: store.Index<Name> }
 
 PieceIndexes is store.Indexes<Name, Piece> {
-  // The store refuses any change that would put one pearl in two pieces.
   fn add_keys(edit self, _name: Name, piece: Piece) {
     for pearl in piece.pearls { @pearl.add_unique(pearl.id) }
   }
@@ -38,8 +37,18 @@ pub State is saved_state.Stored {
 
     tx.guard_rule("a piece's pearls are in the harvest", copies_are_true)
 
+    nothing_is_shared = after.pieces.all_changes(before.pieces, (_, _, changed) => {
+      piece = changed else return true
+      piece.pearls.all(pearl => after.pieces.count_by(it => it.pearl, pearl.id) == 1)
+    })
+
+    tx.guard_rule("no pearl is in two pieces", nothing_is_shared)
+
     only_loose_change = after.pearls.all_old_rows(before.pearls, pearl => after.is_loose(pearl.id))
     tx.guard_rule("a pearl in a piece isn't changed or removed", only_loose_change)
+
+    only_drafts_change = after.pieces.all_old_rows(before.pieces, piece => piece.status is :draft)
+    tx.guard_rule("a confirmed piece is never changed or removed", only_drafts_change)
   }
 }
 

@@ -1,0 +1,40 @@
+// These tests break each rule in `State.rules` on purpose, which the commands never do.
+import ./samples
+
+fn pair_of(left: Str, right: Str) -> Piece {
+  pearls: List<Pearl> = [samples.pearl(left, 10), samples.pearl(right, 10)]
+  Piece.of(samples.earrings(), pearls) else panic("they're alike")
+}
+
+// Returns whether the rules allow this edit. At the start, a and b are in a draft, c and d are in
+// a confirmed pair, and e and f are loose.
+fn is_allowed(make_edit: fn(edit State) fails Refusal) -> Bool {
+  var before = State.new(), sold = pair_of("c", "d")
+  for id in ["a", "b", "c", "d", "e", "f"] { before.add_pearl(samples.pearl(id, 10)) }
+  sold.confirm()
+  before.save_piece("draft", pair_of("a", "b"))
+  before.save_piece("sold", sold)
+
+  var after = copy before, tx = saved_state.fake_tx("", Moment.epoch())
+  make_edit(edit after)
+  saved_state.run_rules(before, after, edit tx)
+  tx.broken_rule is none
+}
+
+test "a piece can only have loose pearls from the harvest" {
+  expect is_allowed(state => state.save_piece("new", pair_of("e", "f")))
+  expect not is_allowed(state => state.save_piece("new", pair_of("e", "z")))
+  expect not is_allowed(state => state.save_piece("new", pair_of("e", "a")))
+  expect not is_allowed(state => state.save_piece("new", pair_of("e", "c")))
+}
+
+test "only a loose pearl can be removed" {
+  expect is_allowed(state => state.pearls.remove("e"))
+  expect not is_allowed(state => state.pearls.remove("a"))
+}
+
+test "only a draft can be changed or removed" {
+  expect is_allowed(state => state.remove_piece("draft"))
+  expect not is_allowed(state => state.remove_piece("sold"))
+  expect not is_allowed(state => state.save_piece("sold", pair_of("c", "d")))
+}
