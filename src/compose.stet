@@ -1,9 +1,9 @@
-// Turns a grader's brief into a piece, by choosing the designs that the search will try.
+// Proposes and repairs pieces, by setting up a search and checking what it finds.
 import ./design { Brief, Design, Length, Taper, leeway }
 import ./pearl { Diameter, Mm, Pearl, max_diameter, min_diameter }
 import ./piece { Piece }
 import ./search
-import ./stock { Stock }
+import ./stock { Seat, Stock }
 
 // A pearl this near to a place's ideal diameter counts toward that place's supply.
 const close_fit: Mm = 0.2
@@ -35,6 +35,41 @@ pub fn propose(brief: Brief, size: Diameter?, loose: [Pearl]) -> Piece? {
 
   Piece.of(found.design, found.pearls) else panic("the search broke a rule of the design")
 }
+
+// Puts a pearl in a place and pins it there, changing as few others as it can. The pearl is loose
+// or elsewhere in the piece, and neither it nor the place may be pinned already. Returns false, and
+// changes nothing, if no repair was found.
+pub fn seat_and_pin(edit piece: Piece, pearl: Pearl, place: Int, loose: [Pearl]) -> Bool {
+  var seats = seats_of(piece), spare = loose.filter(other => other.id != pearl.id)
+  displaced = seats[place].pearl
+  if piece.place_of(pearl.id) is some(vacated) {
+    seats[vacated].pearl = displaced
+  } else {
+    spare.push(displaced)
+  }
+
+  seats[place] = Seat { pearl, is_pinned: true }
+
+  if not repair(edit piece, Stock(piece.design.brief, spare, seats)) { return false }
+  if piece.pearls[place] != pearl { panic("the search moved the new pin") }
+  piece.pin(place)
+  true
+}
+
+fn seats_of(piece: Piece) -> List<Seat> {
+  List.filled_by(piece.pearls.size, place => Seat {
+    pearl: piece.pearls[place],
+    is_pinned: piece.pinned.has(place),
+  })
+}
+
+fn repair(edit piece: Piece, take stock: Stock) -> Bool {
+  found = search.arrange(edit stock, [piece.design]) else return false
+  if not piece.rearrange(found.pearls) { panic("the search broke a rule of the piece") }
+  true
+}
+
+// ## Choosing a design
 
 fn all_sizes_largest_first() -> List<Diameter> {
   var sizes = List<Diameter>()

@@ -10,6 +10,7 @@ pub type Status = draft | confirmed
 pub type Piece {
   pub readonly design: Design,
   pub readonly pearls: List<Pearl>,
+  pub readonly pinned: Set<Int> = Set(),  // The places whose pearls have to stay.
   pub readonly status: Status = :draft,
 }
   claim @pearls.size == @design.place_count()
@@ -68,6 +69,30 @@ pub fn meets(design: Design, pearls: [Pearl]) -> Bool {
 fn length_of(pearls: [Pearl]) -> Mm { pearls.sum(pearl => pearl.diameter) }
 
 pub fn Piece.length(self) -> Mm { length_of(@pearls) }
+
+// Returns false, and changes nothing, if the new pearls would break a rule.
+pub fn Piece.rearrange(edit self, take pearls: List<Pearl>) -> Bool {
+  // **Pins.** Pinned pearls stay put.
+  claim @pinned == old @pinned and @design == old @design
+  claim every place in 0..@pearls.size {
+    if @pinned.has(place) { @pearls[place] == (old @pearls)[place] }
+  }
+
+  claim @pearls == if result { pearls } else { old @pearls }
+
+  if not meets(@design, pearls) { return false }
+  for place, pearl in @pearls {
+    if @pinned.has(place) and pearls[place] != pearl { return false }
+  }
+
+  @pearls = pearls
+  true
+}
+
+pub fn Piece.place_of(self, id: Name) -> Int? { @pearls.find_where(pearl => pearl.id == id) }
+
+pub fn Piece.pin(edit self, place: Int) { @pinned.add(place) }
+pub fn Piece.unpin(edit self, place: Int) { @pinned.swap_remove(place) }
 
 pub fn Piece.confirm(edit self) {
   claim @status is :confirmed and @pearls == old @pearls

@@ -43,3 +43,13 @@ test "earrings are two different pearls that match in shape, color and luster" {
   expect not meets(design, [Pearl { ..left, luster: :excellent }, Pearl { ..right, luster: :fair }])
   expect not meets(design, [Pearl { ..left, luster: :dull }, Pearl { ..right, luster: :dull }])
 }
+
+test "a new arrangement has to meet the design, and keep the pinned pearls" {
+  (a, b, c) = (samples.pearl("a", 10), samples.pearl("b", 10), samples.pearl("c", 10))
+  var piece = Piece.of(samples.earrings(), [a, b]) else panic("they're alike")
+  piece.pin(0)
+  expect not piece.rearrange([b, a]) and not piece.rearrange([a, a])
+  expect piece.rearrange([a, c])
+  piece.unpin(0)
+  expect piece.rearrange([b, a])
+}

@@ -14,6 +14,9 @@ const tries_per_partial = 64
 // The cost of each tenth of a millimeter by which a strand is heading well away from its length.
 const cost_per_drift = 2
 
+// The grader has already looked at the strand, so in a repair this outweighs any gain in looks.
+const cost_per_change = 10_000
+
 pub data Arrangement { design: Design, pearls: List<Pearl>, cost: Int }
 
 // The middle of a strand. Its pearls are in the order C, L1, R1, L2, R2 and so on.
@@ -72,8 +75,18 @@ fn in_stringing_order(stock: Stock, design: Design, partial: Partial) -> List<Pe
 // Returns each shelf that could fill a place, with what it costs to use it there.
 fn shelves_for(stock: Stock, design: Design, place: Int) -> List<(ShelfIndex, Int)> {
   ideal = design.ideal_diameter(place)
-  stock.shelves_between(ideal - leeway, ideal + leeway)
-    .map(shelf => (shelf, (stock.shelves[shelf].diameter - ideal).units.pow(2)))
+  var shelves = stock.shelves_between(ideal - leeway, ideal + leeway)
+  seat = stock.seats.get(place)
+  if seat is some(own) {
+    if own.is_pinned { shelves.clear() }
+    if design.admits(stock.pearls[own.pearl], place) { shelves.push(own.shelf) }
+  }
+
+  shelves.map(shelf => {
+    is_change = seat is some(own) and shelf != own.shelf
+    miss = (stock.shelves[shelf].diameter - ideal).units
+    (shelf, miss * miss + if is_change { cost_per_change } else { 0 })
+  })
 }
 
 fn centers(stock: Stock, design: Design, width: Int) -> List<Partial> {

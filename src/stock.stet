@@ -11,6 +11,9 @@ const cost_per_size_gap_squared = 4  // between mirrored pearls, in tenths of a 
 const cost_per_color_step = 12
 const cost_per_luster_step = 6
 
+// A repair would rather bring in a loose pearl than move one, which leaves another place to fill.
+const cost_per_move = 5_000
+
 // Two shelves only have more matches than this if they have plenty of good ones.
 const max_matches = 256
 
@@ -25,16 +28,23 @@ pub data Shelf { diameter: Mm, lots: List<LotIndex> }
 // Two lots whose pearls may mirror each other.
 pub data Match { left: LotIndex, right: LotIndex, cost: Int }
 
+// What a place has before a repair.
+pub data Seat { pearl: Pearl, is_pinned: Bool }
+
+// A seat's pearl has a shelf to itself, so that the search can tell keeping it from replacing it.
+pub data SeatShelf { shelf: ShelfIndex, pearl: PearlIndex, is_pinned: Bool }
+
 pub type Stock {
   tolerance: Tolerance,
   pub readonly pearls: List<Pearl>,
   pub readonly lots: List<Lot> = [],
   pub readonly shelves: List<Shelf> = [],
+  pub readonly seats: List<SeatShelf> = [],  // One for each place, or none for a new piece.
   shelf_by_diameter: Map<Mm, ShelfIndex> = Map(),
   known_matches: Map<(ShelfIndex, ShelfIndex), Frozen<List<Match>>> = Map(),
 }
 
-pub fn Stock.new(brief: Brief, loose: [Pearl]) -> Stock {
+pub fn Stock.new(brief: Brief, loose: [Pearl], seats: [Seat] = []) -> Stock {
   pearls = loose.filter(pearl => brief.selection.has(pearl))
   var alike = Map<(Mm, Shape, Color, Luster), List<PearlIndex>>()
   for index, pearl in pearls {
@@ -47,7 +57,19 @@ pub fn Stock.new(brief: Brief, loose: [Pearl]) -> Stock {
     stock.add_lot(shelf, members)
   }
 
+  for seat in seats { stock.add_seat(seat) }
   stock
+}
+
+fn Stock.add_seat(edit self, seat: Seat) {
+  (pearl, own_shelf) = (@pearls.size, @shelves.size)
+  @pearls.push(seat.pearl)
+  @shelves.push(Shelf { diameter: seat.pearl.diameter, lots: [] })
+  @add_lot(own_shelf, [pearl])
+  @seats.push(SeatShelf { shelf: own_shelf, pearl, is_pinned: seat.is_pinned })
+  if not seat.is_pinned {
+    @add_lot(@shelf_for(seat.pearl.diameter), [pearl], cost_per_move)
+  }
 }
 
 fn Stock.shelf_for(edit self, diameter: Mm) -> ShelfIndex {
@@ -57,8 +79,8 @@ fn Stock.shelf_for(edit self, diameter: Mm) -> ShelfIndex {
   @shelves.size - 1
 }
 
-fn Stock.add_lot(edit self, shelf: ShelfIndex, take members: List<PearlIndex>) {
-  cost = cost_per_luster_grade * @pearls[members[0]].luster.steps_to(:excellent)
+fn Stock.add_lot(edit self, shelf: ShelfIndex, take members: List<PearlIndex>, surcharge: Int = 0) {
+  cost = surcharge + cost_per_luster_grade * @pearls[members[0]].luster.steps_to(:excellent)
   @shelves[shelf].lots.push(@lots.size)
   @lots.push(Lot { members, cost })
 }
