@@ -7,6 +7,7 @@ import ./refusal { Refusal }
 import ./replies { Reply }
 import ./session { Session }
 import ./state { State }
+import ./verdicts
 
 pub fn answer(state: State, edit session: Session, query: Query) -> Reply {
   match query {
@@ -61,20 +62,6 @@ pub fn run(edit state: State, edit session: Session, command: Command) -> Reply 
       state.save_piece(name, piece)
       show(state, edit session, name)
     }
-    :confirm => {
-      name = session.piece_name()
-      var piece = session.current_draft(state)
-      piece.confirm()
-      state.save_piece(name, piece)
-      session.leave()
-      replies.picking_list(name, piece)
-    }
-    :discard => {
-      name = session.piece_name()
-      _ = session.current_draft(state)
-      state.remove_piece(name)
-      session.leave()
-      Reply { summary: "discarded {name}" }
-    }
+    :judge(verdict) => verdicts.apply(edit state, edit session, verdict)
   }
 }

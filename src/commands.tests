@@ -140,3 +140,56 @@ test "confirming gives a picking list, tray by tray, and is final" {
   expect bench.send("REMOVE a").starts_with("ERR held ")
   for line in ["CONFIRM", "DISCARD"] { expect bench.send_as_other(line).starts_with("ERR final ") }
 }
+
+test "a favorite is pinned where it is, or brought in from its tray or another place" {
+  var bench = small_harvest()
+  _ = bench.send(open_strand)
+  expect bench.send("PIN a").starts_with("  C a t1 21.0 round peacock good pinned\nOK moana ")
+  expect bench.send("PIN a c").starts_with("OK moana ")
+  expect bench.send("PIN d2 r2") == """
+      R2 d2 t2 19.2 round gray good pinned replaces e
+    OK moana draft strand: 5 pearls, 19.0 to 21.0 mm, 99.2 mm long
+    """
+  expect bench.send("PEARL e").ends_with(" loose")
+  expect bench.send("PIN b R1") == """
+      L1 c t10 20.0 round blue good replaces b
+      R1 b t2 20.0 round blue good pinned replaces c
+    OK moana draft strand: 5 pearls, 19.0 to 21.0 mm, 99.2 mm long
+    """
+
+  expect bench.send("PIN a2 C") == "ERR pinned a is pinned at C"
+  expect bench.send("PIN b L1") == "ERR pinned b is pinned at R1"
+  expect bench.send("UNPIN a").starts_with("  C a t1 21.0 round peacock good\nOK moana ")
+  expect bench.send("PIN a2 C").contains(" pinned replaces a\n")
+}
+
+test "a pin that can't be honored is refused, and changes nothing" {
+  var bench = small_harvest()
+  for line in ["ADD drop t1 20 drop blue good", "ADD gold t1 20 round gold good"] {
+    _ = bench.send(line)
+  }
+
+  for id in ["x", "y"] { _ = bench.send("ADD {id} t1 10 round blue good") }
+  _ = bench.send("PAIR hina tolerance=0 shape=round size=10")
+  proposal = bench.send(open_strand)
+
+  expect bench.send("PIN b2") == "ERR missing b2 isn't in this piece"
+  expect bench.send("UNPIN b2") == "ERR missing b2 isn't in this piece"
+  expect bench.send("PIN b2 L3") == "ERR missing this piece has no such place"
+  expect bench.send("PIN nobody L1") == "ERR missing there is no pearl nobody"
+  expect bench.send("PIN x L1") == "ERR held x is in hina"
+  expect bench.send("PIN b2 C") == "ERR unfit b2 is 20.1 mm, and C takes 20.5 to 21.5"
+  expect bench.send("PIN drop L1").starts_with("ERR unfit ")
+  expect bench.send("PIN gold L1").starts_with("ERR nomatch ")
+  expect bench.send("SHOW") == proposal
+}
+
+test "a grader can't confirm a strand that another has changed, until they've seen it" {
+  var bench = small_harvest()
+  _ = bench.send(open_strand)
+  _ = bench.send_as_other("INSPECT moana")
+  _ = bench.send_as_other("PIN a2 C")
+  expect bench.send("CONFIRM") == "ERR changed another grader has changed moana, so SHOW it again"
+  _ = bench.send("SHOW")
+  expect bench.send("CONFIRM").contains(" a2 C ")
+}

@@ -65,6 +65,12 @@ pub fn Design.label(self, place: Int) -> Text {
   if rank == 0 { "C" } else if place < @ranks { "L{rank}" } else { "R{rank}" }
 }
 
+pub fn Design.place_called(self, label: Str) -> Int? {
+  List
+    .filled_by(@place_count(), place => @label(place))
+    .find_where(each_label => each_label == label)
+}
+
 pub fn Design.ideal_diameter(self, place: Int) -> Mm {
   match @brief.form {
     :pair => @size

@@ -21,8 +21,10 @@ pub type Command =
   | add(Pearl)
   | remove(id: Name)
   | open(name: Name, brief: Brief, size: Diameter?)
-  | confirm
-  | discard
+  | judge(Verdict)
+
+// What a grader can do to the draft that they're inspecting.
+pub type Verdict = pin(id: Name, place: Text?) | unpin(id: Name) | confirm | discard
 
 table Verb | arguments: Str {
   add      | "pearl tray mm shape color luster"
@@ -34,6 +36,8 @@ table Verb | arguments: Str {
   pieces   | ""
   inspect  | "piece"
   show     | ""
+  pin      | "pearl [place]"
+  unpin    | "pearl"
   confirm  | ""
   discard  | ""
   leave    | ""
@@ -74,8 +78,11 @@ pub fn parse(line: [u8]) -> Request {
     (:pieces, []) => :query(:pieces)
     (:inspect, [name]) => :query(:inspect(parse_name(name)))
     (:show, []) => :query(:show)
-    (:confirm, []) => :command(:confirm)
-    (:discard, []) => :command(:discard)
+    (:pin, [id]) => :command(:judge(:pin(parse_name(id), none)))
+    (:pin, [id, place]) => :command(:judge(:pin(parse_name(id), place.upper_ascii())))
+    (:unpin, [id]) => :command(:judge(:unpin(parse_name(id))))
+    (:confirm, []) => :command(:judge(:confirm))
+    (:discard, []) => :command(:judge(:discard))
     (:leave, []) => :query(:leave)
     (:pick, [name]) => :query(:pick(parse_name(name)))
     (:help, []) => :query(:help)

@@ -3,7 +3,7 @@
 pub type Code =
   | unknown  // There's no such command.
   | bad      // An argument is missing, malformed or out of range.
-  | missing  // There's no such pearl or piece.
+  | missing  // There's no such pearl, piece or place.
   | exists   // The name is in use.
   | held     // The pearl is in a piece.
   | nomatch  // The search found no arrangement.
@@ -11,6 +11,8 @@ pub type Code =
   | changed  // Another grader has changed the piece since this one was shown it.
   | final    // The piece is confirmed, so it can't be changed.
   | draft    // The piece isn't confirmed, so it has no picking list.
+  | pinned   // A pinned pearl would have to move.
+  | unfit    // The pearl doesn't suit the place.
   | full     // One of the server's quotas is used up.
 
 pub data Refusal { code: Code, message: Text }

@@ -33,9 +33,24 @@ pub fn whole_piece(name: Name, piece: Piece) -> Reply {
   Reply { rows, summary: piece_summary(name, piece) }
 }
 
+// Has a row for each place whose pearl or pin is different.
+pub fn changed_places(name: Name, before: Piece, after: Piece) -> Reply {
+  var rows = List<Text>()
+  for place, was in before.pearls {
+    if after.pearls[place] != was {
+      rows.push("{place_row(after, place)} replaces {was.id}")
+    } else if after.pinned.has(place) != before.pinned.has(place) {
+      rows.push(place_row(after, place))
+    }
+  }
+
+  Reply { rows, summary: piece_summary(name, after) }
+}
+
 fn place_row(piece: Piece, place: Int) -> Text {
   pearl = piece.pearls[place]
-  "{piece.design.label(place)} {pearl.id} {pearl.tray} {pearl.grades()}"
+  pin = if piece.pinned.has(place) { " pinned" } else { "" }
+  "{piece.design.label(place)} {pearl.id} {pearl.tray} {pearl.grades()}{pin}"
 }
 
 // Has a heading for each tray, and under it the pearls to take and the place where each goes.

@@ -49,6 +49,13 @@ pub State is saved_state.Stored {
 
     only_drafts_change = after.pieces.all_old_rows(before.pieces, piece => piece.status is :draft)
     tx.guard_rule("a confirmed piece is never changed or removed", only_drafts_change)
+
+    pins_stay = after.pieces.all_changes(before.pieces, (_, was, now) => {
+      (some(old_piece), some(piece)) = (was, now) else return true
+      old_piece.pinned.all(place => piece.pearls.get(place) == old_piece.pearls.get(place))
+    })
+
+    tx.guard_rule("a pinned pearl stays in its place", pins_stay)
   }
 }
 

@@ -6,13 +6,14 @@ fn pair_of(left: Str, right: Str) -> Piece {
   Piece.of(samples.earrings(), pearls) else panic("they're alike")
 }
 
-// Returns whether the rules allow this edit. At the start, a and b are in a draft, c and d are in
-// a confirmed pair, and e and f are loose.
+// Returns whether the rules allow this edit. At the start, a and b are in a draft with a pinned,
+// c and d are in a confirmed pair, and e and f are loose.
 fn is_allowed(make_edit: fn(edit State) fails Refusal) -> Bool {
-  var before = State.new(), sold = pair_of("c", "d")
+  var before = State.new(), draft = pair_of("a", "b"), sold = pair_of("c", "d")
   for id in ["a", "b", "c", "d", "e", "f"] { before.add_pearl(samples.pearl(id, 10)) }
+  draft.pin(0)
   sold.confirm()
-  before.save_piece("draft", pair_of("a", "b"))
+  before.save_piece("draft", draft)
   before.save_piece("sold", sold)
 
   var after = copy before, tx = saved_state.fake_tx("", Moment.epoch())
@@ -37,4 +38,10 @@ test "only a draft can be changed or removed" {
   expect is_allowed(state => state.remove_piece("draft"))
   expect not is_allowed(state => state.remove_piece("sold"))
   expect not is_allowed(state => state.save_piece("sold", pair_of("c", "d")))
+}
+
+test "a pinned pearl can't be replaced" {
+  expect is_allowed(state => state.save_piece("draft", pair_of("a", "e")))
+  expect not is_allowed(state => state.save_piece("draft", pair_of("e", "b")))
+  expect not is_allowed(state => state.save_piece("draft", pair_of("b", "a")))
 }

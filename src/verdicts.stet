@@ -1,0 +1,73 @@
+// The commands that change the draft under inspection.
+import ./compose
+import ./design { leeway }
+import ./pearl { Name }
+import ./piece { Piece }
+import ./protocol { Verdict }
+import ./refusal { Refusal }
+import ./replies { Reply }
+import ./session { Session }
+import ./state { State }
+
+pub fn apply(edit state: State, edit session: Session, verdict: Verdict) -> Reply {
+  name = session.piece_name()
+  before = session.current_draft(state)
+  var piece = copy before
+  match verdict {
+    :pin(id, none) => piece.pin(place_in(piece, id))
+    :pin(id, some(label)) => pin_at(state, edit piece, id, label)
+    :unpin(id) => piece.unpin(place_in(piece, id))
+    :confirm => {
+      piece.confirm()
+      state.save_piece(name, piece)
+      session.leave()
+      return replies.picking_list(name, piece)
+    }
+    :discard => {
+      state.remove_piece(name)
+      session.leave()
+      return Reply { summary: "discarded {name}" }
+    }
+  }
+
+  state.save_piece(name, piece)
+  session.look_at(name, piece)
+  replies.changed_places(name, before, piece)
+}
+
+fn place_in(piece: Piece, id: Name) -> Int {
+  piece.place_of(id) else fail Refusal(:missing, "{id} isn't in this piece")
+}
+
+fn pin_at(state: State, edit piece: Piece, id: Name, label: Str) {
+  place =
+    piece.design.place_called(label) else fail Refusal(:missing, "this piece has no such place")
+  from = piece.place_of(id)
+  if from == place { return piece.pin(place) }
+
+  pearl = if from is some(old_place) { piece.pearls[old_place] } else { state.loose_pearl(id) }
+  for disturbed in [place, from else place] {
+    if piece.pinned.has(disturbed) {
+      fail Refusal(
+        :pinned,
+        "{piece.pearls[disturbed].id} is pinned at {piece.design.label(disturbed)}",
+      )
+    }
+  }
+
+  if not piece.design.brief.selection.has(pearl) {
+    fail Refusal(:unfit, "{id} isn't of a shape, color and luster that this piece takes")
+  }
+
+  if not piece.design.admits(pearl, place) {
+    ideal = piece.design.ideal_diameter(place)
+    fail Refusal(
+      :unfit,
+      "{id} is {pearl.diameter} mm, and {label} takes {ideal - leeway} to {ideal + leeway}",
+    )
+  }
+
+  if not compose.seat_and_pin(edit piece, pearl, place, state.loose_pearls()) {
+    fail Refusal(:nomatch, "found no repair with {id} at {label}, so nothing has changed")
+  }
+}
