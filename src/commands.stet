@@ -57,7 +57,7 @@ pub fn run(edit state: State, edit session: Session, command: Command) -> Reply 
     }
     :open(name, brief, size) => {
       if state.has_piece(name) { fail Refusal(:exists, "there is already a piece {name}") }
-      piece = compose.propose(brief, size, state.loose_pearls())
+      piece = compose.propose(brief, size, state.pool())
         else fail Refusal(:nomatch, "found no match among the loose pearls")
       state.save_piece(name, piece)
       show(state, edit session, name)

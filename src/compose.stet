@@ -3,15 +3,15 @@ import ./design { Brief, Design, Length, Taper, leeway }
 import ./pearl { Diameter, Mm, Pearl, max_diameter, min_diameter }
 import ./piece { Piece }
 import ./search
-import ./stock { Seat, Stock }
+import ./stock { Pool, Seat, Stock }
 
 // A pearl this near to a place's ideal diameter counts toward that place's supply.
 const close_fit: Mm = 0.2
 
 // With no size, a strand is made where the harvest is richest, and a pair where it matches best.
 // Returns none if nothing was found.
-pub fn propose(brief: Brief, size: Diameter?, loose: [Pearl]) -> Piece? {
-  var stock = Stock(brief, loose)
+pub fn propose(brief: Brief, size: Diameter?, pool: Pool) -> Piece? {
+  var stock = Stock(brief, pool)
   sizes: List<Diameter> = if size is some(chosen) { [chosen] } else { all_sizes_largest_first() }
   found = try match brief.form {
     :pair => {
@@ -39,21 +39,29 @@ pub fn propose(brief: Brief, size: Diameter?, loose: [Pearl]) -> Piece? {
 // Puts a pearl in a place and pins it there, changing as few others as it can. The pearl is loose
 // or elsewhere in the piece, and neither it nor the place may be pinned already. Returns false, and
 // changes nothing, if no repair was found.
-pub fn seat_and_pin(edit piece: Piece, pearl: Pearl, place: Int, loose: [Pearl]) -> Bool {
-  var seats = seats_of(piece), spare = loose.filter(other => other.id != pearl.id)
+pub fn seat_and_pin(edit piece: Piece, pearl: Pearl, place: Int, take pool: Pool) -> Bool {
+  var seats = seats_of(piece)
+  pool.loose.retain(other => other.id != pearl.id)
   displaced = seats[place].pearl
   if piece.place_of(pearl.id) is some(vacated) {
     seats[vacated].pearl = displaced
   } else {
-    spare.push(displaced)
+    pool.loose.push(displaced)
   }
 
   seats[place] = Seat { pearl, is_pinned: true }
 
-  if not repair(edit piece, Stock(piece.design.brief, spare, seats)) { return false }
+  if not repair(edit piece, Stock(piece.design.brief, pool, seats)) { return false }
   if piece.pearls[place] != pearl { panic("the search moved the new pin") }
   piece.pin(place)
   true
+}
+
+// Separates any neighbors that the pool rejects, changing as few pearls as it can. Returns false,
+// and changes nothing, if no repair was found.
+pub fn separate_rejected(edit piece: Piece, pool: Pool) -> Bool {
+  stock = Stock(piece.design.brief, pool, seats_of(piece))
+  repair(edit piece, stock)
 }
 
 fn seats_of(piece: Piece) -> List<Seat> {

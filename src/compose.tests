@@ -1,3 +1,5 @@
+import random
+import ./pearl { Color, Neighbors, neighbors }
 import ./samples
 
 fn ids(piece: Piece?) -> List<Text> {
@@ -8,7 +10,8 @@ fn ids(piece: Piece?) -> List<Text> {
 test "a rich harvest gives an even taper, near to the length, at any size that it has" {
   brief = samples.brief(:strand(450, 3))
   size: Diameter? = each(none, some(12.0), some(12.3), some(12.6))
-  piece = propose(brief, size, samples.harvest(1, 3_000)) else panic("no strand was found")
+  piece = propose(brief, size, Pool { loose: samples.harvest(1, 3_000) })
+    else panic("no strand was found")
 
   expect size is none or size == piece.design.size
   expect (piece.length() - 450).abs() <= 10
@@ -20,36 +23,39 @@ test "a rich harvest gives an even taper, near to the length, at any size that i
 
 test "a small harvest still gives a strand" {
   for seed in 0..10 {
-    expect propose(samples.brief(:strand(450, 2)), none, samples.harvest(u64(seed), 250))
-      is not none
+    expect propose(samples.brief(:strand(450, 2)), none, Pool {
+      loose: samples.harvest(u64(seed), 250),
+    }) is not none
   }
 }
 
 test "nothing is proposed if the pearls aren't there" {
-  loose = samples.harvest(1, 500)
-  expect propose(samples.brief(:strand(450, 2)), some(18.0), loose) is none
-  expect propose(samples.brief(:strand(450, 21)), none, loose) is none
-  expect propose(samples.brief(each(design.Form.pair, :strand(100, 0))), none, []) is none
+  pool = Pool { loose: samples.harvest(1, 500) }
+  expect propose(samples.brief(:strand(450, 2)), some(18.0), pool) is none
+  expect propose(samples.brief(:strand(450, 21)), none, pool) is none
+  expect propose(samples.brief(each(design.Form.pair, :strand(100, 0))), none, Pool { loose: [] })
+    is none
 }
 
 test "the shortest and longest strands can be made from the smallest and largest pearls" {
   length: Length = each(100, 1500)
   tenths = each(40, 250)
-  loose = samples.pearls(List.filled(400, tenths))
-  expect propose(samples.brief(:strand(length, 0)), none, loose) is not none
+  pool = Pool { loose: samples.pearls(List.filled(400, tenths)) }
+  expect propose(samples.brief(:strand(length, 0)), none, pool) is not none
 }
 
 test "a pair is the closest match, and the largest of equally close ones" {
-  loose = samples.pearls([90, 90, 110, 110, 130, 132])
-  expect ids(propose(samples.brief(:pair), none, loose)) == ["p2", "p3"]
-  expect ids(propose(samples.brief(:pair), some(13.0), loose)) == ["p4", "p5"]
+  pool = Pool { loose: samples.pearls([90, 90, 110, 110, 130, 132]) }
+  expect ids(propose(samples.brief(:pair), none, pool)) == ["p2", "p3"]
+  expect ids(propose(samples.brief(:pair), some(13.0), pool)) == ["p4", "p5"]
 }
 
 // Returns a strand of about 40, and the pearls that are left.
-fn strand_and_rest() -> (Piece, List<Pearl>) {
+fn strand_and_rest() -> (Piece, Pool) {
   harvest = samples.harvest(2, 2_000)
-  piece = propose(samples.brief(:strand(450, 3)), none, harvest) else panic("no strand was found")
-  (piece, harvest.filter(pearl => piece.place_of(pearl.id) is none))
+  piece = propose(samples.brief(:strand(450, 3)), none, Pool { loose: harvest })
+    else panic("no strand was found")
+  (piece, Pool { loose: harvest.filter(pearl => piece.place_of(pearl.id) is none) })
 }
 
 fn changed_places(before: Piece, after: Piece) -> List<Int> {
@@ -59,27 +65,27 @@ fn changed_places(before: Piece, after: Piece) -> List<Int> {
 }
 
 test "pinning a newcomer changes only what it has to" {
-  (original, loose) = strand_and_rest()
+  (original, pool) = strand_and_rest()
   (place, mirror) = (5, original.pearls.size - 6)
   twin = Pearl { ..original.pearls[place], id: "twin" }
 
   var piece = copy original
-  expect seat_and_pin(edit piece, twin, place, loose)
+  expect seat_and_pin(edit piece, twin, place, pool)
   expect changed_places(original, piece) == [place] and piece.pinned.has(place)
 
   piece = copy original
   other_color = Pearl { ..twin, color: if twin.color is :gold { :blue } else { :gold } }
-  expect seat_and_pin(edit piece, other_color, place, loose)
+  expect seat_and_pin(edit piece, other_color, place, pool)
   expect changed_places(original, piece) == [place, mirror]
 
   piece = copy original
   piece.pin(mirror)
-  expect not seat_and_pin(edit piece, other_color, place, loose)
+  expect not seat_and_pin(edit piece, other_color, place, pool)
   expect piece.pearls == original.pearls and not piece.pinned.has(place)
 }
 
 test "a pinned pearl that's larger than its inner neighbors has them replaced" {
-  (original, loose) = strand_and_rest()
+  (original, pool) = strand_and_rest()
   large = Pearl {
     ..original.pearls[5],
     id: "large",
@@ -87,7 +93,82 @@ test "a pinned pearl that's larger than its inner neighbors has them replaced" {
   }
 
   var piece = copy original
-  expect seat_and_pin(edit piece, large, 5, loose)
+  expect seat_and_pin(edit piece, large, 5, pool)
   expect piece.pearls[6].diameter >= large.diameter
   expect 2 < changed_places(original, piece).size <= 8
+}
+
+test "rejecting two neighbors in a rich harvest replaces just one of them" {
+  var (piece, pool) = strand_and_rest()
+  for place in 0..piece.pearls.size - 1 by 3 {
+    before = copy piece
+    pool.rejected.push(neighbors(piece.pearls[place].id, piece.pearls[place + 1].id))
+    expect separate_rejected(edit piece, pool)
+    changed = changed_places(before, piece)
+    expect changed == [place] or changed == [place + 1]
+    pool.loose.retain(pearl => piece.place_of(pearl.id) is none)
+    pool.loose.push(before.pearls[changed[0]])
+  }
+}
+
+// Tries every way to fill the places after `chosen`, and returns the fewest pearls that a valid one
+// changes.
+fn fewest_changes(
+  original: Piece,
+  edit chosen: List<Pearl>,
+  harvest: [Pearl],
+  rejected: [Neighbors],
+) -> Int? {
+  place = chosen.size
+  if place == original.pearls.size {
+    if not piece.meets(original.design, chosen) { return none }
+    return List.filled_by(place, i => chosen[i] != original.pearls[i]).count(differs => differs)
+  }
+
+  var counts = List<Int>()
+  for pearl in harvest {
+    if chosen.has(pearl) or (original.pinned.has(place) and pearl != original.pearls[place]) {
+      continue
+    }
+
+    if chosen.last() is some(last) and rejected.has(neighbors(last.id, pearl.id)) { continue }
+    chosen.push(pearl)
+    if fewest_changes(original, edit chosen, harvest, rejected) is some(count) {
+      counts.push(count)
+    }
+
+    _ = chosen.pop()
+  }
+
+  counts.min()
+}
+
+test "in a small harvest, a repair is found whenever there is one, and changes the fewest pearls" {
+  set_time_limit(120s)
+  var repaired = 0, impossible = 0
+  for seed in 0..80 {
+    var rng = random.new(u64(seed))
+    harvest = samples.pearls(List.filled_by(7, _ => 200 + rng.below(4)))
+      .map(pearl => Pearl { ..pearl, color: Color.all[rng.below(4) / 3] })
+    form: design.Form = if seed % 4 == 0 { :pair } else { :strand(100, 0) }
+    var piece = propose(samples.brief(form), some(20.1), Pool { loose: harvest }) else continue
+    if rng.below(2) == 0 { piece.pin(rng.below(piece.pearls.size)) }
+
+    var rejected = List<Neighbors>(), chosen = List<Pearl>()
+    loop {
+      place = rng.below(piece.pearls.size - 1)
+      rejected.push(neighbors(piece.pearls[place].id, piece.pearls[place + 1].id))
+      before = copy piece
+      fewest = fewest_changes(before, edit chosen, harvest, rejected)
+      loose = harvest.filter(pearl => piece.place_of(pearl.id) is none)
+      expect separate_rejected(edit piece, Pool { loose, rejected }) == (fewest is not none)
+      if fewest is none { break }
+      expect changed_places(before, piece).size == fewest
+      repaired += 1
+    }
+
+    impossible += 1
+  }
+
+  expect repaired > 200 and impossible > 60
 }

@@ -62,3 +62,10 @@ pub fn Pearl.grades(self) -> Text { "{@diameter} {@shape.name} {@color.name} {@l
 
 // The order in which to go through the trays. Shorter names come first, so t2 is before t10.
 pub fn Pearl.tray_order(self) -> (Int, Text, Int, Text) { (@tray.size, @tray, @id.size, @id) }
+
+// Two pearls that mustn't be side by side. They're kept in order, so either way round is the same.
+pub type Neighbors = (Name, Name)
+
+pub fn neighbors(a: Name, b: Name) -> Neighbors {
+  if a <= b { (a, b) } else { (b, a) }
+}

@@ -4,7 +4,7 @@
 // arrangement that exists, since it keeps only some of the partial strands at each rank.
 import ./design { Design, leeway }
 import ./pearl { Mm, Pearl }
-import ./stock { LotIndex, Match, PearlIndex, ShelfIndex, Stock }
+import ./stock { Match, PearlIndex, ShelfIndex, Stock }
 
 // About how many partial strands are kept at each rank. The wider beam is tried if the narrow one
 // finds nothing, which can happen when there's hardly a pearl to spare.
@@ -94,15 +94,22 @@ fn centers(stock: Stock, design: Design, width: Int) -> List<Partial> {
 
   var found = List<Partial>()
   shelves = shelves_for(stock, design, design.left_place(0))
+  pins = pinned_at(stock, design.left_place(1)) + pinned_at(stock, design.right_place(1))
   for (index, cost) in shelves {
     shelf = stock.shelves[index]
-    best_first = shelf.lots.sorted_by(lot => stock.lots[lot].cost)
-    for lot in best_first.first_items(width / shelves.size) {
-      found.push(Partial {
-        pearls: [stock.lots[lot].members[0]],
-        length: shelf.diameter,
-        cost: cost + stock.lots[lot].cost,
-      })
+    goal = found.size + width / shelves.size
+    for lot in shelf.lots.sorted_by(lot => stock.lots[lot].cost) {
+      if found.size >= goal { break }
+      for center in stock.lots[lot].choices(
+        goal - found.size,
+        pearl => stock.may_touch(pearl, pins),
+      ) {
+        found.push(Partial {
+          pearls: [center],
+          length: shelf.diameter,
+          cost: cost + stock.lots[lot].cost,
+        })
+      }
     }
   }
 
@@ -148,18 +155,15 @@ fn extend(
   for parent, partial in beam {
     for index in partial.pearls { is_used[index] = true }
     signature = partial.signature()
+    around = Surroundings(stock, design, rank, partial)
     for at, offer in offers {
       if not partial.can_take(stock, offer) { continue }
       length = partial.length + offer.left + offer.right
       drift_cost = outlook.drift_cost(design, length) else continue
       spent = partial.count_up_to(stock, max(offer.left, offer.right))
 
-      var tries_left = tries
-      for candidate in offer.matches {
-        left = draw(stock, candidate.left, index => not is_used[index]) else continue
-        right =
-          draw(stock, candidate.right, index => not is_used[index] and index != left) else continue
-        cost = partial.cost + offer.cost + candidate.cost
+      for (left, right, match_cost) in draw(stock, offer, is_used, around, tries) {
+        cost = partial.cost + offer.cost + match_cost
         steps_by_offer[at].push(Step {
           parent,
           left,
@@ -170,9 +174,6 @@ fn extend(
           spent,
           signature: signature +% scramble(left) +% scramble(right),
         })
-
-        tries_left -= 1
-        if tries_left == 0 { break }
       }
     }
 
@@ -186,8 +187,55 @@ fn extend(
   })
 }
 
-fn draw(stock: Stock, lot: LotIndex, is_usable: fn(PearlIndex) -> Bool) -> PearlIndex? {
-  stock.lots[lot].members.first_where(is_usable)
+// The pearls that are already known to be beside a rank's two places.
+data Surroundings { left: List<PearlIndex>, right: List<PearlIndex>, is_pair: Bool }
+
+fn Surroundings.new(stock: Stock, design: Design, rank: Int, partial: Partial) -> Surroundings {
+  var left = pinned_at(stock, design.left_place(rank + 1))
+  var right = pinned_at(stock, design.right_place(rank + 1))
+  if partial.ends() is some((inner_left, inner_right)) {
+    left.push(inner_left)
+    right.push(inner_right)
+  }
+
+  Surroundings { left, right, is_pair: not design.has_center() }
+}
+
+fn pinned_at(stock: Stock, place: Int) -> List<PearlIndex> {
+  if stock.seats.get(place) is some(seat) and seat.is_pinned { [seat.pearl] } else { [] }
+}
+
+// Returns up to `limit` ways to take two unused pearls from an offer, best first, each with its
+// cost. None of them puts rejected neighbors side by side.
+fn draw(
+  stock: Stock,
+  offer: Offer,
+  is_used: [Bool],
+  around: Surroundings,
+  limit: Int,
+) -> List<(PearlIndex, PearlIndex, Int)> {
+  var drawn = List<(PearlIndex, PearlIndex, Int)>()
+  for lots in offer.matches {
+    lefts = stock.lots[lots.left].choices(
+      limit,
+      left => not is_used[left] and stock.may_touch(left, around.left),
+    )
+    for left in lefts {
+      rights = stock.lots[lots.right].choices(limit - drawn.size, right => {
+        if is_used[right] or right == left { return false }
+        if around.is_pair {
+          stock.may_touch(right, [left])
+        } else {
+          stock.may_touch(right, around.right)
+        }
+      })
+
+      for right in rights { drawn.push((left, right, lots.cost)) }
+      if drawn.size >= limit { return drawn }
+    }
+  }
+
+  drawn
 }
 
 // Every offer keeps some steps, so that a strand which shrinks too early can't crowd out one that

@@ -3,9 +3,10 @@ import ./design { Brief, Tolerance }
 import ./pearl { Color, Luster }
 import ./piece
 import ./samples
+import ./stock { Pool }
 
 fn diameters(design: Design, loose: [Pearl]) -> Text {
-  var stock = Stock(design.brief, loose)
+  var stock = Stock(design.brief, Pool { loose })
   found = arrange(edit stock, [design]) else return "none"
   expect piece.meets(design, found.pearls)
   found.pearls.map(pearl => "{pearl.diameter}").join(" ")

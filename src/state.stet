@@ -4,6 +4,7 @@ import server/store
 import ./pearl { Name, Pearl }
 import ./piece { Piece }
 import ./refusal { Refusal }
+import ./stock { Pool }
 
 const max_pearls = 100_000
 
@@ -74,8 +75,8 @@ pub fn State.holder_of(self, id: Name) -> Name? {
 
 fn State.is_loose(self, id: Name) -> Bool { @pieces.count_by(it => it.pearl, id) == 0 }
 
-pub fn State.loose_pearls(self) -> List<Pearl> {
-  @all_pearls().filter(pearl => @is_loose(pearl.id))
+pub fn State.pool(self) -> Pool {
+  Pool { loose: @all_pearls().filter(pearl => @is_loose(pearl.id)) }
 }
 
 pub fn State.loose_pearl(self, id: Name) -> Pearl {

@@ -3,7 +3,7 @@
 // Pearls with the same grades are interchangeable, and form a lot. Lots with the same diameter
 // share a shelf. Matching lots and not pearls keeps the work small however large the harvest is.
 import ./design { Brief, Tolerance }
-import ./pearl { Color, Luster, Mm, Pearl, Shape }
+import ./pearl { Color, Luster, Mm, Name, Neighbors, Pearl, Shape }
 
 // These say what looks best. Each is a cost, in the same units as search.stet's.
 const cost_per_luster_grade = 6      // for each grade below excellent
@@ -22,11 +22,16 @@ pub type PearlIndex = Size
 pub type LotIndex = Size
 pub type ShelfIndex = Size
 
-pub data Lot { members: List<PearlIndex>, cost: Int }
+// The first `plain_count` members are in no rejection, so any one of them is as good as another.
+pub data Lot { members: List<PearlIndex>, plain_count: Size, cost: Int }
+
 pub data Shelf { diameter: Mm, lots: List<LotIndex> }
 
 // Two lots whose pearls may mirror each other.
 pub data Match { left: LotIndex, right: LotIndex, cost: Int }
+
+// What the harvest has to offer.
+pub data Pool { loose: List<Pearl>, rejected: List<Neighbors> = [] }
 
 // What a place has before a repair.
 pub data Seat { pearl: Pearl, is_pinned: Bool }
@@ -41,11 +46,12 @@ pub type Stock {
   pub readonly shelves: List<Shelf> = [],
   pub readonly seats: List<SeatShelf> = [],  // One for each place, or none for a new piece.
   shelf_by_diameter: Map<Mm, ShelfIndex> = Map(),
+  rejected: Set<(PearlIndex, PearlIndex)> = Set(),  // Has each rejection both ways round.
   known_matches: Map<(ShelfIndex, ShelfIndex), Frozen<List<Match>>> = Map(),
 }
 
-pub fn Stock.new(brief: Brief, loose: [Pearl], seats: [Seat] = []) -> Stock {
-  pearls = loose.filter(pearl => brief.selection.has(pearl))
+pub fn Stock.new(brief: Brief, pool: Pool, seats: [Seat] = []) -> Stock {
+  pearls = pool.loose.filter(pearl => brief.selection.has(pearl))
   var alike = Map<(Mm, Shape, Color, Luster), List<PearlIndex>>()
   for index, pearl in pearls {
     alike.get_or_insert((pearl.diameter, pearl.shape, pearl.color, pearl.luster), []).push(index)
@@ -58,7 +64,40 @@ pub fn Stock.new(brief: Brief, loose: [Pearl], seats: [Seat] = []) -> Stock {
   }
 
   for seat in seats { stock.add_seat(seat) }
+  stock.add_rejections(pool.rejected)
   stock
+}
+
+fn Stock.add_rejections(edit self, rejected: [Neighbors]) {
+  var index_of = Map<Name, PearlIndex>(), is_plain = List.filled(@pearls.size, true)
+  for index, pearl in @pearls { index_of[pearl.id] = index }
+  for (first, second) in rejected {
+    (some(a), some(b)) = (index_of.get(first), index_of.get(second)) else continue
+    @rejected.extend([(a, b), (b, a)])
+    is_plain[a] = false
+    is_plain[b] = false
+  }
+
+  for edit lot in @lots {
+    lot.members.sort_by(member => not is_plain[member])
+    lot.plain_count = lot.members.count(member => is_plain[member])
+  }
+}
+
+// Returns up to `limit` usable members that differ in a way that matters.
+pub fn Lot.choices(self, limit: Int, is_usable: fn(PearlIndex) -> Bool) -> List<PearlIndex> {
+  var found = List<PearlIndex>()
+  if @members[..@plain_count].first_where(is_usable) is some(plain) { found.push(plain) }
+  for member in @members[@plain_count..] {
+    if found.size >= limit { break }
+    if is_usable(member) { found.push(member) }
+  }
+
+  found
+}
+
+pub fn Stock.may_touch(self, pearl: PearlIndex, others: [PearlIndex]) -> Bool {
+  not others.any(other => @rejected.has((pearl, other)))
 }
 
 fn Stock.add_seat(edit self, seat: Seat) {
@@ -82,7 +121,7 @@ fn Stock.shelf_for(edit self, diameter: Mm) -> ShelfIndex {
 fn Stock.add_lot(edit self, shelf: ShelfIndex, take members: List<PearlIndex>, surcharge: Int = 0) {
   cost = surcharge + cost_per_luster_grade * @pearls[members[0]].luster.steps_to(:excellent)
   @shelves[shelf].lots.push(@lots.size)
-  @lots.push(Lot { members, cost })
+  @lots.push(Lot { plain_count: members.size, members, cost })
 }
 
 // Both limits are included.

@@ -6,7 +6,7 @@ fn Stock.ids(self, lot: LotIndex) -> Text {
 
 test "pearls with the same grades share a lot, and the best matches come first" {
   base = samples.pearl("a", 10)
-  var stock = Stock(samples.brief(:pair), [
+  loose: List<Pearl> = [
     base,
     Pearl { ..base, id: "b" },
     Pearl { ..base, id: "bright", luster: :excellent },
@@ -14,7 +14,8 @@ test "pearls with the same grades share a lot, and the best matches come first" 
     Pearl { ..base, id: "unselected", luster: :dull },
     Pearl { ..base, id: "near", diameter: 10.2 },
     Pearl { ..base, id: "far", diameter: 10.3 },
-  ])
+  ]
+  var stock = Stock(samples.brief(:pair), Pool { loose })
   [ten, near, far] = stock.shelves_between(10, 10.3) else panic("there are three diameters")
   expect stock.pearls.size == 6
 

@@ -67,7 +67,7 @@ fn pin_at(state: State, edit piece: Piece, id: Name, label: Str) {
     )
   }
 
-  if not compose.seat_and_pin(edit piece, pearl, place, state.loose_pearls()) {
+  if not compose.seat_and_pin(edit piece, pearl, place, state.pool()) {
     fail Refusal(:nomatch, "found no repair with {id} at {label}, so nothing has changed")
   }
 }
