@@ -62,6 +62,7 @@ pub fn run(edit state: State, edit session: Session, command: Command) -> Reply 
       state.save_piece(name, piece)
       show(state, edit session, name)
     }
+    :reject(a, b) => verdicts.reject(edit state, edit session, a, b)
     :judge(verdict) => verdicts.apply(edit state, edit session, verdict)
   }
 }

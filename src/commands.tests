@@ -193,3 +193,43 @@ test "a grader can't confirm a strand that another has changed, until they've se
   _ = bench.send("SHOW")
   expect bench.send("CONFIRM").contains(" a2 C ")
 }
+
+test "a rejection repairs the strand around its pins, and outlasts it" {
+  var bench = small_harvest()
+  _ = bench.send(open_strand)
+  _ = bench.send("PIN b")
+  expect bench.send("REJECT b a") == """
+      C a2 t1 21.3 round green good replaces a
+    OK moana draft strand: 5 pearls, 19.0 to 21.3 mm, 99.3 mm long
+    """
+  expect bench.send("PIN a C").starts_with("ERR nomatch ")
+
+  for line in ["DISCARD", "REMOVE a2", "REMOVE a", "ADD a t1 21.0 round peacock good"] {
+    expect bench.send(line).starts_with("OK ")
+  }
+
+  proposal = bench.send(open_strand)
+  expect proposal.contains(" C a ") and not proposal.contains(" b ")
+}
+
+test "a rejection that can't be honored is refused, and changes nothing" {
+  var bench = small_harvest()
+  _ = bench.send(open_strand)
+  for line in ["PIN a", "PIN b", "REMOVE d2", "PIN c"] { _ = bench.send(line) }
+  expect bench.send("REJECT a A") == "ERR bad usage: REJECT pearl other-pearl"
+  expect bench.send("REJECT a nobody") == "ERR missing there is no pearl nobody"
+  expect bench.send("REJECT a b") == "ERR pinned a and b are both pinned"
+  expect bench.send_as_other("REJECT b d").starts_with("ERR mode ")
+  expect bench.send_as_other("REJECT e b") == "OK e and b are apart, and will stay apart"
+  expect bench.send("REJECT b d").starts_with("ERR nomatch ")
+  expect bench.send("CONFIRM").contains(" d L2 ")
+  expect bench.send("REJECT b d").starts_with("ERR final ")
+}
+
+test "earrings that were rejected aren't paired again" {
+  var bench = bench_after(["ADD a t1 9 drop blue good", "ADD b t1 9 drop blue good"])
+  expect bench.send("REJECT b a").starts_with("OK ")
+  expect bench.send("PAIR hina tolerance=0.1 shape=drop").starts_with("ERR nomatch ")
+  _ = bench.send("ADD c t1 9.1 drop blue good")
+  expect bench.send("PAIR hina tolerance=0.1 shape=drop").contains(" c t1 ")
+}

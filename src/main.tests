@@ -131,3 +131,17 @@ test "whatever fails, a picking list is only issued for a piece that stays confi
     expect send("reader", "PEARL a").ends_with(" in hina")
   })
 }
+
+test "a draft, its pins and its rejections survive a power failure" {
+  with_server(() => {
+    open_a_pair("before")
+    for line in ["ADD c t2 10 drop blue good", "PIN a", "REJECT a b"] { _ = send("before", line) }
+    shown = send("before", "SHOW")
+    expect shown.contains(" pinned\n") and shown.contains(" c t2 ")
+
+    power_loss()
+    start([])
+    expect send("after", "INSPECT hina") == shown
+    expect send("after", "REJECT a c").starts_with("ERR nomatch ")
+  })
+}

@@ -2,7 +2,7 @@
 // proposes has to pass the checks here.
 import server/store
 import ./design { Design }
-import ./pearl { Mm, Name, Pearl }
+import ./pearl { Mm, Name, Neighbors, Pearl, neighbors }
 
 pub type Status = draft | confirmed
 
@@ -90,6 +90,11 @@ pub fn Piece.rearrange(edit self, take pearls: List<Pearl>) -> Bool {
 }
 
 pub fn Piece.place_of(self, id: Name) -> Int? { @pearls.find_where(pearl => pearl.id == id) }
+
+// A strand's two ends aren't neighbors, since the clasp is between them.
+pub fn Piece.all_neighbors(self) -> List<Neighbors> {
+  List.filled_by(@pearls.size - 1, left => neighbors(@pearls[left].id, @pearls[left + 1].id))
+}
 
 pub fn Piece.pin(edit self, place: Int) { @pinned.add(place) }
 pub fn Piece.unpin(edit self, place: Int) { @pinned.swap_remove(place) }

@@ -21,6 +21,7 @@ pub type Command =
   | add(Pearl)
   | remove(id: Name)
   | open(name: Name, brief: Brief, size: Diameter?)
+  | reject(a: Name, b: Name)
   | judge(Verdict)
 
 // What a grader can do to the draft that they're inspecting.
@@ -38,6 +39,7 @@ table Verb | arguments: Str {
   show     | ""
   pin      | "pearl [place]"
   unpin    | "pearl"
+  reject   | "pearl other-pearl"
   confirm  | ""
   discard  | ""
   leave    | ""
@@ -81,6 +83,7 @@ pub fn parse(line: [u8]) -> Request {
     (:pin, [id]) => :command(:judge(:pin(parse_name(id), none)))
     (:pin, [id, place]) => :command(:judge(:pin(parse_name(id), place.upper_ascii())))
     (:unpin, [id]) => :command(:judge(:unpin(parse_name(id))))
+    (:reject, [a, b]) if a != b => :command(:reject(parse_name(a), parse_name(b)))
     (:confirm, []) => :command(:judge(:confirm))
     (:discard, []) => :command(:judge(:discard))
     (:leave, []) => :query(:leave)

@@ -18,6 +18,8 @@ pub fn Session.look_at(edit self, name: Name, piece: Piece) {
 
 pub fn Session.leave(edit self) { @inspection = none }
 
+pub fn Session.is_inspecting(self, name: Name) -> Bool { @inspection?.name == name }
+
 pub fn Session.piece_name(self) -> Name {
   @inspection?.name else fail Refusal(:mode, "INSPECT a piece first")
 }

@@ -1,12 +1,15 @@
 // The stored data, and the rules that every change to it has to follow.
 import server/saved_state
 import server/store
-import ./pearl { Name, Pearl }
+import ./pearl { Name, Neighbors, Pearl }
 import ./piece { Piece }
 import ./refusal { Refusal }
 import ./stock { Pool }
 
 const max_pearls = 100_000
+const max_rejections = 100_000
+
+data Rejection {}
 
 data PieceIndexes { pearl: store.Index<Name> }
 
@@ -19,6 +22,7 @@ PieceIndexes is store.Indexes<Name, Piece> {
 pub type State {
   pearls: store.Table<Name, Pearl> = store.Table(max_rows: max_pearls),
   pieces: store.Table<Name, Piece, store.InMemory, PieceIndexes> = store.Table(),
+  rejections: store.Table<Neighbors, Rejection> = store.Table(max_rows: max_rejections),
 }
 
 pub State is store.Tables
@@ -57,6 +61,23 @@ pub State is saved_state.Stored {
     })
 
     tx.guard_rule("a pinned pearl stays in its place", pins_stay)
+
+    rejections_last = after.rejections.all_old_rows(before.rejections, _ => false)
+    tx.guard_rule("a rejection is never forgotten", rejections_last)
+
+    pieces_keep_apart = after.pieces.all_changes(before.pieces, (_, _, changed) => {
+      piece = changed else return true
+      not piece.all_neighbors().any(pair => after.rejections.has(pair))
+    })
+
+    rejected_are_apart = after.rejections.all_changes(
+      before.rejections,
+      (pair, _, _) => after.piece_joining(pair) is none,
+    )
+    tx.guard_rule(
+      "rejected neighbors aren't side by side",
+      pieces_keep_apart and rejected_are_apart,
+    )
   }
 }
 
@@ -76,7 +97,10 @@ pub fn State.holder_of(self, id: Name) -> Name? {
 fn State.is_loose(self, id: Name) -> Bool { @pieces.count_by(it => it.pearl, id) == 0 }
 
 pub fn State.pool(self) -> Pool {
-  Pool { loose: @all_pearls().filter(pearl => @is_loose(pearl.id)) }
+  Pool {
+    loose: @all_pearls().filter(pearl => @is_loose(pearl.id)),
+    rejected: @rejections.all().keys(),
+  }
 }
 
 pub fn State.loose_pearl(self, id: Name) -> Pearl {
@@ -108,3 +132,20 @@ pub fn State.all_pieces(self) -> List<(Name, Piece)> { @pieces.all().to_list() }
 pub fn State.save_piece(edit self, name: Name, piece: Piece) { @pieces.put(name, piece) }
 
 pub fn State.remove_piece(edit self, name: Name) { @pieces.remove(name) }
+
+// ## Rejections
+
+// Returns the name of the piece in which these two are side by side.
+pub fn State.piece_joining(self, pair: Neighbors) -> Name? {
+  (name, piece) = try @pieces.find(it => it.pearl, pair.0)
+  if piece.all_neighbors().has(pair) { name } else { none }
+}
+
+pub fn State.add_rejection(edit self, pair: Neighbors) {
+  if @rejections.has(pair) { return }
+  if @rejections.size() >= max_rejections {
+    fail Refusal(:full, "there are {max_rejections} rejections")
+  }
+
+  @rejections.insert(pair, Rejection {})
+}

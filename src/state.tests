@@ -7,10 +7,11 @@ fn pair_of(left: Str, right: Str) -> Piece {
 }
 
 // Returns whether the rules allow this edit. At the start, a and b are in a draft with a pinned,
-// c and d are in a confirmed pair, and e and f are loose.
+// c and d are in a confirmed pair, and e, f and g are loose, with f rejected beside g.
 fn is_allowed(make_edit: fn(edit State) fails Refusal) -> Bool {
   var before = State.new(), draft = pair_of("a", "b"), sold = pair_of("c", "d")
-  for id in ["a", "b", "c", "d", "e", "f"] { before.add_pearl(samples.pearl(id, 10)) }
+  for id in ["a", "b", "c", "d", "e", "f", "g"] { before.add_pearl(samples.pearl(id, 10)) }
+  before.add_rejection(("f", "g"))
   draft.pin(0)
   sold.confirm()
   before.save_piece("draft", draft)
@@ -44,4 +45,11 @@ test "a pinned pearl can't be replaced" {
   expect is_allowed(state => state.save_piece("draft", pair_of("a", "e")))
   expect not is_allowed(state => state.save_piece("draft", pair_of("e", "b")))
   expect not is_allowed(state => state.save_piece("draft", pair_of("b", "a")))
+}
+
+test "rejected neighbors can't be put or left side by side" {
+  expect is_allowed(state => state.add_rejection(("a", "e")))
+  expect not is_allowed(state => state.add_rejection(("a", "b")))
+  expect not is_allowed(state => state.save_piece("new", pair_of("g", "f")))
+  expect not is_allowed(state => state.rejections.remove(("f", "g")))
 }

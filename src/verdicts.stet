@@ -1,7 +1,7 @@
 // The commands that change the draft under inspection.
 import ./compose
 import ./design { leeway }
-import ./pearl { Name }
+import ./pearl { Name, neighbors }
 import ./piece { Piece }
 import ./protocol { Verdict }
 import ./refusal { Refusal }
@@ -30,9 +30,39 @@ pub fn apply(edit state: State, edit session: Session, verdict: Verdict) -> Repl
     }
   }
 
-  state.save_piece(name, piece)
-  session.look_at(name, piece)
-  replies.changed_places(name, before, piece)
+  save_revision(edit state, edit session, before, piece)
+}
+
+// Any two pearls can be rejected. If they're side by side now, that has to be in the draft under
+// inspection, which is then repaired.
+pub fn reject(edit state: State, edit session: Session, a: Name, b: Name) -> Reply {
+  for id in [a, b] { _ = state.pearl(id) }
+  state.add_rejection(neighbors(a, b))
+  name = state.piece_joining(neighbors(a, b))
+    else return Reply { summary: "{a} and {b} are apart, and will stay apart" }
+  if state.piece(name).status is :confirmed { fail Refusal(:final, "{name} is already confirmed") }
+  if not session.is_inspecting(name) {
+    fail Refusal(:mode, "{a} and {b} are side by side in {name}, so INSPECT it first")
+  }
+
+  before = session.current_draft(state)
+  if [a, b].all(id => before.pinned.has(place_in(before, id))) {
+    fail Refusal(:pinned, "{a} and {b} are both pinned")
+  }
+
+  var piece = copy before
+  if not compose.separate_rejected(edit piece, state.pool()) {
+    fail Refusal(:nomatch, "found no repair that parts {a} and {b}, so nothing has changed")
+  }
+
+  save_revision(edit state, edit session, before, piece)
+}
+
+fn save_revision(edit state: State, edit session: Session, before: Piece, after: Piece) -> Reply {
+  name = session.piece_name()
+  state.save_piece(name, after)
+  session.look_at(name, after)
+  replies.changed_places(name, before, after)
 }
 
 fn place_in(piece: Piece, id: Name) -> Int {
