@@ -135,7 +135,7 @@ fn Supply.could_fill(self, design: Design) -> Bool {
   true
 }
 
-// This is lowest when every rank has many pearls to choose from.
+// This is lowest when there are few ranks to fill, and each has many pearls to choose from.
 fn Supply.scarcity(self, design: Design) -> F64 {
   var total = 0.0
   for rank in 0..=design.ranks {
@@ -143,5 +143,5 @@ fn Supply.scarcity(self, design: Design) -> F64 {
     total += 1.0 / F64(1 + @count_between(ideal - close_fit, ideal + close_fit))
   }
 
-  total / F64(design.ranks + 1)
+  total
 }

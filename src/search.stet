@@ -11,6 +11,10 @@ import ./stock { Match, PearlIndex, ShelfIndex, Stock }
 const beam_widths = [256, 2_048]
 const tries_per_partial = 64
 
+// Once a beam has extended this many partial strands, it begins no more designs. That takes under
+// a second, during which other graders' changes wait.
+const max_effort = 300_000
+
 // The cost of each tenth of a millimeter by which a strand is heading well away from its length.
 const cost_per_drift = 2
 
@@ -40,19 +44,22 @@ data Step {
 // Fills the first of the designs that it can.
 pub fn arrange(edit stock: Stock, designs: [Design]) -> Arrangement? {
   for width in beam_widths {
+    var effort = 0
     for design in designs {
-      if fill(edit stock, design, width) is some(found) { return found }
+      if fill(edit stock, design, width, edit effort) is some(found) { return found }
+      if effort >= max_effort { break }
     }
   }
 
   none
 }
 
-fn fill(edit stock: Stock, design: Design, width: Int) -> Arrangement? {
+fn fill(edit stock: Stock, design: Design, width: Int, edit effort: Int) -> Arrangement? {
   var beam = centers(stock, design, width)
   for rank in 1..=design.ranks {
     offers = offers_for(edit stock, design, rank)
     if beam.is_empty() or offers.is_empty() { return none }
+    effort += beam.size
     beam = extend(stock, design, rank, beam, offers, width)
   }
 
