@@ -1,5 +1,5 @@
 import random
-import ./pearl { Color, Neighbors, neighbors }
+import ./pearl { Color, Luster, Neighbors, Shape, neighbors }
 import ./samples
 
 fn ids(piece: Piece?) -> List<Text> {
@@ -42,6 +42,19 @@ test "the shortest and longest strands can be made from the smallest and largest
   tenths = each(40, 250)
   pool = Pool { loose: samples.pearls(List.filled(400, tenths)) }
   expect propose(samples.brief(:strand(length, 0)), none, pool) is not none
+}
+
+test "a long uniform strand goes on to duller pearls when the bright ones run out" {
+  var loose = samples.pearls(List.filled(900, 40)), rng = random.new(0)
+  for edit pearl in loose {
+    pearl.shape = Shape.all[rng.below(Shape.all.size)]
+    pearl.color = Color.all[rng.below(Color.all.size)]
+    pearl.luster = Luster.all[rng.below(Luster.all.size)]
+  }
+
+  var brief = samples.brief(:strand(1500, 0))
+  brief.tolerance.color = 2
+  expect propose(brief, none, Pool { loose }) is not none
 }
 
 test "a pair is the closest match, and the largest of equally close ones" {

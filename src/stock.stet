@@ -14,8 +14,8 @@ const cost_per_luster_step = 6
 // A repair would rather bring in a loose pearl than move one, which leaves another place to fill.
 const cost_per_move = 5_000
 
-// Two shelves only have more matches than this if they have plenty of good ones.
-const max_matches = 256
+// Two full shelves have thousands of matches. Only each lot's best ones are kept.
+const matches_per_lot = 8
 
 // These are positions in a Stock's lists.
 pub type PearlIndex = Size
@@ -157,7 +157,21 @@ fn Stock.find_matches(self, left_shelf: Shelf, right_shelf: Shelf) -> List<Match
   }
 
   found.sort_by_int(candidate => candidate.cost)
-  copy found.first_items(max_matches)
+  best_of_each_lot(found)
+}
+
+// Every lot keeps some matches, however dull it is, since a long strand may need most of a shelf.
+fn best_of_each_lot(best_first: [Match]) -> List<Match> {
+  var kept = List<Match>(), as_left = Map<LotIndex, Int>(), as_right = Map<LotIndex, Int>()
+  for candidate in best_first {
+    fewest = min(as_left.get(candidate.left) else 0, as_right.get(candidate.right) else 0)
+    if fewest >= matches_per_lot { continue }
+    as_left.increment(candidate.left)
+    as_right.increment(candidate.right)
+    kept.push(candidate)
+  }
+
+  kept
 }
 
 fn mismatch_cost(a: Pearl, b: Pearl) -> Int {
