@@ -1,15 +1,25 @@
 #!/usr/bin/env python3
 """Drives the built server over real sockets. PROGRAM is its path, and PORT is a free port."""
 import os
+import random
 import socket
 import subprocess
+from collections import namedtuple
+from concurrent.futures import ThreadPoolExecutor
 
 PORT = int(os.environ["PORT"])
+SHAPES = "round semi_round oval button drop circled baroque".split()
+HUES = "peacock green pistachio gold bronze cherry aubergine blue".split()
+NEUTRALS = "silver gray black".split()
+LUSTERS = "dull fair good excellent".split()
 
 
 class Server:
+    def __init__(self, folder):
+        self.folder = folder
+
     def __enter__(self):
-        command = [os.environ["PROGRAM"], "--listen", f"127.0.0.1:{PORT}"]
+        command = [os.environ["PROGRAM"], "--listen", f"127.0.0.1:{PORT}", "--data", self.folder]
         self.process = subprocess.Popen(command, stdout=subprocess.PIPE)
         assert self.process.stdout.readline().startswith(b"listening on")
         return self
@@ -41,9 +51,151 @@ class Grader:
         assert last.startswith("OK "), (line, last)
         return rows
 
+    def ok_all(self, lines):
+        for start in range(0, len(lines), 200):
+            batch = lines[start:start + 200]
+            self.socket.sendall("".join(f"{line}\n" for line in batch).encode())
+            for line in batch:
+                assert self.reply()[1].startswith("OK "), line
 
-with Server():
-    Grader().ok("ADD p1 t1 10.4 round peacock good")
 
-with Server():
-    assert Grader().ask("PEARL p1")[1] == "OK p1 t1 10.4 round peacock good loose"
+def together(count, work):
+    with ThreadPoolExecutor(count) as pool:
+        return list(pool.map(work, range(count)))
+
+
+def send_all(lines):
+    together(50, lambda i: Grader().ok_all(lines[i::50]))
+
+
+def harvest(rng, count, tenths, shapes):
+    return [
+        f"ADD p{i} t{i % 40} {rng.randint(*tenths) / 10} {rng.choice(shapes)} "
+        f"{rng.choice(HUES + NEUTRALS)} {rng.choice(LUSTERS)}"
+        for i in range(count)
+    ]
+
+
+# ## The rules, written from README.md and checked against nothing but the replies
+
+Seat = namedtuple("Seat", "place id tray tenths shape color luster")
+
+
+def seats_of(rows):
+    return [Seat(*row[:3], round(float(row[3]) * 10), *row[4:7]) for row in rows]
+
+
+def colors_match(a, b, steps):
+    if a in HUES and b in HUES:
+        return (HUES.index(a) - HUES.index(b) + steps) % 8 <= 2 * steps
+    return a in NEUTRALS and b in NEUTRALS and abs(NEUTRALS.index(a) - NEUTRALS.index(b)) <= steps
+
+
+def check_piece(seats, tolerance, color_steps, pins, rejected):
+    assert len({seat.id for seat in seats}) == len(seats)
+    if len(seats) > 2:
+        sizes, center = [seat.tenths for seat in seats], len(seats) // 2
+        assert seats[center].place == "C"
+        for outward in sizes[center:], sizes[center::-1]:
+            assert outward == sorted(outward, reverse=True)
+    for a, b in zip(seats, reversed(seats)):
+        assert abs(a.tenths - b.tenths) <= tolerance and a.shape == b.shape
+        assert colors_match(a.color, b.color, color_steps)
+        assert abs(LUSTERS.index(a.luster) - LUSTERS.index(b.luster)) <= 1
+    assert pins.items() <= {seat.id: seat.place for seat in seats}.items()
+    assert not any(frozenset((a.id, b.id)) in rejected for a, b in zip(seats, seats[1:]))
+
+
+def check_picking_list(rows, seats):
+    trays, picks = [], []
+    for row in rows:
+        if row[0] == "tray":
+            trays.append(row[1].rstrip(":"))
+        else:
+            picks.append((row[1], row[0], trays[-1]))
+    assert len(set(trays)) == len(trays)
+    assert sorted(picks) == sorted(seat[:3] for seat in seats)
+
+
+def work_on_pieces(number):
+    """One grader opens pieces and fusses over them. Returns those that were confirmed."""
+    rng, grader, confirmed, rejected = random.Random(number), Grader(), {}, set()
+    for turn in range(4):
+        name, pins = f"g{number}-{turn}", {}
+        tolerance, color_steps = rng.randint(1, 4), rng.randint(0, 2)
+        form = "PAIR {}" if turn == 0 else f"STRAND {{}} length=250 taper={rng.randint(0, 2)}"
+        settings = f"tolerance={tolerance / 10} color-tolerance={color_steps} shape=round,drop"
+        seats = seats_of(grader.ok(f"{form.format(name)} {settings}"))
+        check_piece(seats, tolerance, color_steps, pins, rejected)
+
+        for _ in range(25):
+            at = rng.randrange(len(seats) - 1)
+            a, b, other = seats[at], seats[at + 1], rng.choice(seats)
+            words = rng.choice([
+                ("REJECT", a.id, b.id),
+                ("REJECT", b.id, a.id),
+                ("PIN", other.id, other.place),
+                ("PIN", a.id, b.place),
+                ("PIN", f"p{rng.randrange(3000)}", other.place),
+                ("UNPIN", other.id),
+            ])
+            last = grader.ask(" ".join(words))[1]
+            before, seats = seats, seats_of(grader.ok("SHOW"))
+            if not last.startswith("OK "):
+                assert last.split()[1] in ("nomatch", "pinned", "unfit", "held") and seats == before
+            elif words[0] == "REJECT":
+                rejected.add(frozenset(words[1:]))
+            elif words[0] == "PIN":
+                assert pins.setdefault(words[1], words[2]) == words[2]
+            else:
+                pins.pop(words[1], None)
+            check_piece(seats, tolerance, color_steps, pins, rejected)
+
+        if turn == 1:
+            grader.ok("DISCARD")
+        else:
+            check_picking_list(grader.ok("CONFIRM"), seats)
+            confirmed[name] = seats
+
+    assert len(rejected) >= 10
+    return confirmed
+
+
+def test_many_graders():
+    with Server("many"):
+        send_all(harvest(random.Random(0), 3000, (80, 140), ["round", "drop"]))
+        pieces = {name: seats for own in together(8, work_on_pieces) for name, seats in own.items()}
+        ids = [seat.id for seats in pieces.values() for seat in seats]
+        assert len(set(ids)) == len(ids)
+
+    with Server("many"):
+        grader = Grader()
+        for name, seats in pieces.items():
+            check_picking_list(grader.ok(f"PICK {name}"), seats)
+
+
+def test_largest_sizes():
+    with Server("largest"):
+        send_all(harvest(random.Random(0), 100_000, (40, 150), SHAPES))
+        send_all([f"REJECT p{i} p{i + 1}" for i in range(99_997)])
+        grader = Grader()
+        assert grader.ask("ADD extra t1 10 round green good")[1].startswith("ERR full ")
+        assert len(grader.ok("PEARLS")) == 100_000
+
+        loosest = f"tolerance=1 color-tolerance=2 shape={','.join(SHAPES)}"
+        for form in "STRAND a length=1500 taper=0 size=4", "STRAND b length=1500 taper=10", "PAIR c":
+            a, b = seats_of(grader.ok(f"{form} {loosest}"))[:2]
+            grader.ok(f"REJECT {a.id} {b.id}")
+            grader.ok(f"PIN {a.id} {a.place}")
+            seats = seats_of(grader.ok("SHOW"))
+            check_piece(seats, 10, 2, {a.id: a.place}, {frozenset((a.id, b.id))})
+            check_picking_list(grader.ok("CONFIRM"), seats)
+
+        assert grader.ask("REJECT p0 p2")[1].startswith("ERR full ")
+
+    with Server("largest"):
+        assert len(Grader().ok("PIECES")) == 3
+
+
+test_many_graders()
+test_largest_sizes()
