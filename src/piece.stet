@@ -71,7 +71,7 @@ fn length_of(pearls: [Pearl]) -> Mm { pearls.sum(pearl => pearl.diameter) }
 pub fn Piece.length(self) -> Mm { length_of(@pearls) }
 
 // Returns false, and changes nothing, if the new pearls would break a rule.
-pub fn Piece.rearrange(edit self, take pearls: List<Pearl>) -> Bool {
+pub fn Piece.rearrange(edit self, pearls: List<Pearl>) -> Bool {
   // **Pins.** Pinned pearls stay put.
   claim @pinned == old @pinned and @design == old @design
   claim every place in 0..@pearls.size {
@@ -80,12 +80,19 @@ pub fn Piece.rearrange(edit self, take pearls: List<Pearl>) -> Bool {
 
   claim @pearls == if result { pearls } else { old @pearls }
 
-  if not meets(@design, pearls) { return false }
+  // Nothing else is refused.
+  spec keeps_pins = every place in 0..(old @pearls).size {
+    if (old @pinned).has(place) { pearls.get(place) == (old @pearls)[place] }
+  }
+
+  claim if meets(old @design, pearls) and keeps_pins { result }
+
+  checked = Piece.of(@design, pearls) else return false
   for place, pearl in @pearls {
     if @pinned.has(place) and pearls[place] != pearl { return false }
   }
 
-  @pearls = pearls
+  @pearls = checked.pearls
   true
 }
 
