@@ -87,6 +87,8 @@ pub fn State.pearl(self, id: Name) -> Pearl {
   @pearls.get(id) else fail Refusal(:missing, "there is no pearl {id}")
 }
 
+pub fn State.pearl_count(self) -> Size { @pearls.size() }
+
 pub fn State.all_pearls(self) -> List<Pearl> { @pearls.all().values() }
 
 // Returns the name of the piece that has this pearl, whether it's a draft or confirmed.

@@ -11,6 +11,7 @@ import ./session { Session }
 import ./state { database }
 
 const max_line_size = 1_024
+const listing_bytes_per_pearl = 500  // About how much memory it takes to build a listing.
 
 pub const options: listener.Options = listener.Options {
   idle_timeout: 2h,  // A grader may look at a strand for a long time.
@@ -26,7 +27,13 @@ pub fn handle_connection(edit connection: listener.Connection) {
     line = connection.read_line(max_line_size)
     reply = {
       match protocol.parse(line) {
-        :query(query) => commands.answer(database.state(), edit session, query).text()
+        :query(query) => {
+          if query is :pearls(_) | :pieces {
+            connection.reserve_memory(database.state().pearl_count() * listing_bytes_per_pearl)
+          }
+
+          commands.answer(database.state(), edit session, query).text()
+        }
         :command(command) => save(edit session, command).text()
         :quit => break
       }
@@ -36,6 +43,7 @@ pub fn handle_connection(edit connection: listener.Connection) {
         Refusal(refusal) if is_first_line and refusal.code is :unknown =>
           return connection.send(refusal.line())
         Refusal(refusal) => refusal.line()
+        listener.EndReason(reason) => fail reason
         error.Error(failure) => {
           Log.line("can't save a change: {failure}")
           return connection.send("ERR down the change may or may not have been saved\n")
