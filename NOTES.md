@@ -16,3 +16,15 @@ SPEC.md is a short brief. These are the readings that its owner may want to chan
 5. Two pearls that I rejected as neighbors are never side by side again.
 6. I confirm the piece that I was shown, and its picking list has each of its pearls once, under the right tray.
 7. What the server has answered with OK survives a crash, and what it has refused changes nothing.
+
+## Other rules
+- A strand always has a center pearl, so its count is odd. A strand with no taper is graduated too, with its largest pearls in the middle.
+- The two ends of a strand aren't neighbors, since the clasp is between them. The two pearls of a pair are.
+- A repair keeps the piece's size and number of places. To change those, discard it and open another.
+- A pinned pearl has to meet the same rules as any other in its place.
+- A REJECT or a PIN that can't be repaired is refused and isn't remembered. To reject those two anyway, discard the draft first.
+- A rejection goes by the pearls' names, so it still holds if one is removed and entered again.
+- Any grader may change any draft. If another has changed it since you were shown it, your verdict gets `ERR changed` until you SHOW it again.
+- A draft outlives its connection, and holds its pearls until it's confirmed or discarded.
+- Trays and pearls are listed with shorter names first, so t2 comes before t10.
+- The server closes a connection whose first line isn't a command, that sends a line of over 1,024 bytes, or that's idle for two hours. A later typo only gets `ERR unknown`.
