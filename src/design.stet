@@ -1,5 +1,5 @@
 // What a grader asks for, and the outline of a piece that would meet it.
-import ./pearl { Color, Diameter, Luster, Mm, Pearl, Shape }
+import ./pearl { Color, Diameter, Luster, Mm, Pearl, Shape, are_within_steps, luster_grade }
 
 // How far a pearl's diameter may be from the ideal for its place.
 pub const leeway: Mm = 0.5
@@ -16,15 +16,17 @@ pub type RankCount = Int where 1 <= it <= 200
 // How much two mirrored pearls may differ.
 pub data Tolerance { size: SizeTolerance, color: ColorSteps, luster: LusterSteps }
 
+pub spec fn Tolerance.is_met_by(self, a: Pearl, b: Pearl) -> Bool {
+  a.shape == b.shape
+    and a.diameter <= b.diameter + @size
+    and b.diameter <= a.diameter + @size
+    and luster_grade(a.luster) <= luster_grade(b.luster) + @luster
+    and luster_grade(b.luster) <= luster_grade(a.luster) + @luster
+    and are_within_steps(a.color, b.color, @color)
+}
+
 pub fn Tolerance.allows(self, a: Pearl, b: Pearl) -> Bool {
-  claim result
-    == (a.shape == b.shape
-      and a.diameter <= b.diameter + @size
-      and b.diameter <= a.diameter + @size
-      and a.luster.level <= b.luster.level + @luster
-      and b.luster.level <= a.luster.level + @luster
-      and a.color.steps_to(b.color) is some(steps)
-      and steps <= @color)
+  claim result == @is_met_by(a, b)
 
   if a.shape != b.shape or (a.diameter - b.diameter).abs() > @size { return false }
   a.luster.steps_to(b.luster) <= @luster

@@ -33,8 +33,39 @@ pub table Color | is_hue: Bool | position: u8 {
 
 const hue_count = 8
 
+// The wheel and the line as README.md gives them. This is for claims, and doesn't read the table
+// above, so that a slip in the table can't hide.
+spec fn color_after(color: Color) -> Color? {
+  match color {
+    :peacock => :green
+    :green => :pistachio
+    :pistachio => :gold
+    :gold => :bronze
+    :bronze => :cherry
+    :cherry => :aubergine
+    :aubergine => :blue
+    :blue => :peacock
+    :silver => :gray
+    :gray => :black
+    :black => none
+  }
+}
+
+spec fn leads_to(from: Color, to: Color, steps: Int) -> Bool {
+  from == to or (steps > 0 and color_after(from) is some(next) and leads_to(next, to, steps - 1))
+}
+
+pub spec fn are_within_steps(a: Color, b: Color, steps: Int) -> Bool {
+  leads_to(a, b, steps) or leads_to(b, a, steps)
+}
+
 // Returns none for a hue and a neutral, which never match.
 pub fn Color.steps_to(self, other: Color) -> Int? {
+  // It's the shorter way from one to the other.
+  claim every limit in 0..hue_count {
+    (result is some(steps) and steps <= limit) == are_within_steps(self, other, limit)
+  }
+
   if @is_hue != other.is_hue { return none }
   steps = (Int(@position) - other.position).abs()
   if @is_hue { min(steps, hue_count - steps) } else { steps }
@@ -45,6 +76,16 @@ pub table Luster | level: u8 {
   fair           | 1
   good           | 2
   excellent      | 3
+}
+
+// The lusters in README.md's order, for claims.
+pub spec fn luster_grade(luster: Luster) -> Int {
+  match luster {
+    :dull => 0
+    :fair => 1
+    :good => 2
+    :excellent => 3
+  }
 }
 
 pub fn Luster.steps_to(self, other: Luster) -> Int { (Int(@level) - other.level).abs() }
