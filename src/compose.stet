@@ -98,7 +98,7 @@ fn strand_designs(brief: Brief, length: Length, taper: Taper, size: Diameter) ->
 fn is_far_from_length(design: Design) -> Bool {
   var length: Mm = 0
   for place in 0..design.place_count() { length += design.ideal_diameter(place) }
-  design.excess(length).abs() * 2 > design.length_slack()
+  design.excess(length).abs() * 2 > design.size
 }
 
 // How many pearls there are of each diameter, in tenths of a millimeter.

@@ -44,6 +44,12 @@ test "the shortest and longest strands can be made from the smallest and largest
   expect propose(samples.brief(:strand(length, 0)), none, pool) is not none
 }
 
+test "a strand is within its own center pearl of the length, even if that's under the size" {
+  // Five of these are 19.9 mm short, which is less than the size but more than a pearl.
+  pool = Pool { loose: samples.pearls(List.filled(7, 195)) }
+  expect propose(samples.brief(:strand(117.4, 0)), some(20.0), pool)?.length() == 136.5
+}
+
 test "a long uniform strand goes on to duller pearls when the bright ones run out" {
   var loose = samples.pearls(List.filled(900, 40)), rng = random.new(0)
   for edit pearl in loose {

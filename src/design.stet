@@ -91,6 +91,3 @@ pub fn Design.excess(self, length: Mm) -> Mm {
     :strand(target, _) => length - target
   }
 }
-
-// Pearls are added two at a time, so a strand can't be expected to come nearer than one pearl.
-pub fn Design.length_slack(self) -> Mm { @size }

@@ -53,17 +53,18 @@ pub fn meets(design: Design, pearls: [Pearl]) -> Bool {
     if pearls[..place].any(earlier => earlier.id == pearl.id) { return false }
   }
 
-  if design.has_center() {
-    for place in 0..design.ranks {
-      if pearls[place].diameter > pearls[place + 1].diameter { return false }
-    }
+  if not design.has_center() { return true }
 
-    for place in design.ranks + 1..pearls.size {
-      if pearls[place].diameter > pearls[place - 1].diameter { return false }
-    }
+  for place in 0..design.ranks {
+    if pearls[place].diameter > pearls[place + 1].diameter { return false }
   }
 
-  design.excess(length_of(pearls)).abs() <= design.length_slack()
+  for place in design.ranks + 1..pearls.size {
+    if pearls[place].diameter > pearls[place - 1].diameter { return false }
+  }
+
+  // Pearls are added two at a time, so a strand can't be expected to come nearer than one pearl.
+  design.excess(length_of(pearls)).abs() <= pearls[design.ranks].diameter
 }
 
 fn length_of(pearls: [Pearl]) -> Mm { pearls.sum(pearl => pearl.diameter) }

@@ -163,10 +163,11 @@ fn extend(
     for index in partial.pearls { is_used[index] = true }
     signature = partial.signature()
     around = Surroundings(stock, design, rank, partial)
+    slack = partial.length_slack(stock)
     for at, offer in offers {
       if not partial.can_take(stock, offer) { continue }
       length = partial.length + offer.left + offer.right
-      drift_cost = outlook.drift_cost(design, length) else continue
+      drift_cost = outlook.drift_cost(design, length, slack) else continue
       spent = partial.count_up_to(stock, max(offer.left, offer.right))
 
       for (left, right, match_cost) in draw(stock, offer, is_used, around, tries) {
@@ -288,6 +289,11 @@ fn Partial.can_take(self, stock: Stock, offer: Offer) -> Bool {
   offer.left <= stock.pearls[left].diameter and offer.right <= stock.pearls[right].diameter
 }
 
+// A strand may miss its length by its center pearl. A pair has neither.
+fn Partial.length_slack(self, stock: Stock) -> Mm {
+  if @pearls.first() is some(center) { stock.pearls[center].diameter } else { 0 }
+}
+
 fn Partial.count_up_to(self, stock: Stock, diameter: Mm) -> Int {
   @pearls.count(index => stock.pearls[index].diameter <= diameter)
 }
@@ -316,8 +322,8 @@ fn Outlook.new(design: Design, rank: Int) -> Outlook {
 }
 
 // Returns none if a strand whose middle has this length can no longer come near enough its target.
-fn Outlook.drift_cost(self, design: Design, length: Mm) -> Int? {
+fn Outlook.drift_cost(self, design: Design, length: Mm, slack: Mm) -> Int? {
   drift = design.excess(length + @ideal_length).abs()
-  if drift > design.length_slack() + @play { return none }
-  cost_per_drift * max(drift.units - design.length_slack().units / 2, 0)
+  if drift > slack + @play { return none }
+  cost_per_drift * max(drift.units - design.size.units / 2, 0)
 }
