@@ -1,5 +1,7 @@
 // What a grader asks for, and the outline of a piece that would meet it.
-import ./pearl { Color, Diameter, Luster, Mm, Pearl, Shape, are_within_steps, luster_grade }
+import ./pearl {
+  Color, Diameter, Luster, Mm, Pearl, Shape, are_within_steps, has_no_repeats, luster_grade,
+}
 
 // How far a pearl's diameter may be from the ideal for its place.
 pub const leeway: Mm = 0.5
@@ -37,7 +39,15 @@ pub fn Tolerance.allows(self, a: Pearl, b: Pearl) -> Bool {
 // Which pearls may be used at all.
 pub data Selection { shapes: List<Shape>, colors: List<Color>, min_luster: Luster }
 
+pub spec fn Selection.is_met_by(self, pearl: Pearl) -> Bool {
+  @shapes.has(pearl.shape)
+    and @colors.has(pearl.color)
+    and luster_grade(pearl.luster) >= luster_grade(@min_luster)
+}
+
 pub fn Selection.has(self, pearl: Pearl) -> Bool {
+  claim result == @is_met_by(pearl)
+
   @shapes.has(pearl.shape) and @colors.has(pearl.color) and pearl.luster.level >= @min_luster.level
 }
 
@@ -49,6 +59,54 @@ pub data Brief { form: Form, tolerance: Tolerance, selection: Selection }
 // the ideal diameter of both its pearls. In a strand, `size` is the center's.
 pub data Design { brief: Brief, size: Diameter, ranks: RankCount }
   where brief.form is not :pair or ranks == 1
+
+// ## What it takes to meet a design
+// These say what README.md and NOTES.md promise, for claims. They call none of the code, and spell
+// out their own limits, so that a slip in the code can't change them too.
+
+pub spec fn Design.is_met_by(self, pearls: [Pearl]) -> Bool {
+  has_outline = match @brief.form {
+    :pair => pearls.size == 2
+    :strand(length, _) =>
+      pearls.size == 2 * @ranks + 1 and is_graduated(pearls) and is_near_length(pearls, length)
+  }
+
+  has_outline and has_no_repeats(pearls) and every place in 0..pearls.size {
+    @is_suited_by(pearls[place], place)
+      and @brief.tolerance.is_met_by(pearls[place], pearls[pearls.size - 1 - place])
+  }
+}
+
+spec fn is_graduated(pearls: [Pearl]) -> Bool {
+  every i in 1..pearls.size {
+    (left, right) = (pearls[i - 1].diameter, pearls[i].diameter)
+    if 2 * i < pearls.size { left <= right } else { left >= right }
+  }
+}
+
+// The diameters add up to within one center pearl of the length.
+spec fn is_near_length(pearls: [Pearl], length: Mm) -> Bool {
+  miss = pearls.sum(pearl => pearl.diameter) - length
+  pearls.get(pearls.size / 2) is some(center) and -center.diameter <= miss <= center.diameter
+}
+
+// The pearl is of a kind that was asked for, and is within 0.5 mm of the size for its place.
+pub spec fn Design.is_suited_by(self, pearl: Pearl, place: Int) -> Bool {
+  tenths_smaller = @size.units - pearl.diameter.units
+  has_size = match @brief.form {
+    :pair => -5 <= tenths_smaller <= 5
+
+    // An even taper takes `taper * rank / ranks` off the center's size. Rounding that to a tenth
+    // makes the leeway 5.5 tenths. Each side is multiplied by `2 * ranks`, to keep it exact.
+    :strand(_, taper) => @ranks * (2 * tenths_smaller - 11)
+      <= 2 * taper.units * (place - @ranks).abs()
+      < @ranks * (2 * tenths_smaller + 11)
+  }
+
+  has_size and @brief.selection.is_met_by(pearl)
+}
+
+// ## Places
 
 pub fn Design.has_center(self) -> Bool { @brief.form is not :pair }
 
@@ -81,6 +139,8 @@ pub fn Design.ideal_diameter(self, place: Int) -> Mm {
 }
 
 pub fn Design.admits(self, pearl: Pearl, place: Int) -> Bool {
+  claim if 0 <= place < @place_count() { result == @is_suited_by(pearl, place) }
+
   @brief.selection.has(pearl) and (pearl.diameter - @ideal_diameter(place)).abs() <= leeway
 }
 

@@ -99,6 +99,12 @@ pub data Pearl {
   luster: Luster,
 }
 
+pub spec fn has_no_repeats(pearls: [Pearl]) -> Bool {
+  every i in 0..pearls.size {
+    every j in 0..i { pearls[i].id != pearls[j].id }
+  }
+}
+
 pub fn Pearl.grades(self) -> Text { "{@diameter} {@shape.name} {@color.name} {@luster.name}" }
 
 // The order in which to go through the trays. Shorter names come first, so t2 is before t10.

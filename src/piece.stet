@@ -38,7 +38,7 @@ pub Piece is store.Row, Equal
 
 // Returns none if the pearls don't meet the design.
 pub fn Piece.of(design: Design, take pearls: List<Pearl>) -> Piece? {
-  claim (result is not none) == meets(design, pearls)
+  claim (result is not none) == design.is_met_by(pearls)
   claim if result is some(piece) { piece.pearls == pearls and piece.design == design }
 
   if not meets(design, pearls) { return none }
@@ -46,8 +46,19 @@ pub fn Piece.of(design: Design, take pearls: List<Pearl>) -> Piece? {
 }
 
 pub fn meets(design: Design, pearls: [Pearl]) -> Bool {
+  claim result == design.is_met_by(pearls)
+
   if pearls.size != design.place_count() { return false }
   for place, pearl in pearls {
+    invariant every i in 0..place {
+      design.is_suited_by(pearls[i], i)
+        and design.brief.tolerance.is_met_by(pearls[i], pearls[pearls.size - 1 - i])
+    }
+
+    invariant every i in 0..place {
+      every j in 0..i { pearls[i].id != pearls[j].id }
+    }
+
     if not design.admits(pearl, place) { return false }
     if not design.brief.tolerance.allows(pearl, pearls[pearls.size - 1 - place]) { return false }
     if pearls[..place].any(earlier => earlier.id == pearl.id) { return false }
@@ -56,10 +67,14 @@ pub fn meets(design: Design, pearls: [Pearl]) -> Bool {
   if not design.has_center() { return true }
 
   for place in 0..design.ranks {
+    invariant every i in 1..=place { pearls[i - 1].diameter <= pearls[i].diameter }
+
     if pearls[place].diameter > pearls[place + 1].diameter { return false }
   }
 
   for place in design.ranks + 1..pearls.size {
+    invariant every i in design.ranks + 1..place { pearls[i - 1].diameter >= pearls[i].diameter }
+
     if pearls[place].diameter > pearls[place - 1].diameter { return false }
   }
 
@@ -86,7 +101,7 @@ pub fn Piece.rearrange(edit self, pearls: List<Pearl>) -> Bool {
     if (old @pinned).has(place) { pearls.get(place) == (old @pearls)[place] }
   }
 
-  claim if meets(old @design, pearls) and keeps_pins { result }
+  claim result == ((old @design).is_met_by(pearls) and keeps_pins)
 
   checked = Piece.of(@design, pearls) else return false
   for place, pearl in @pearls {
