@@ -44,12 +44,12 @@ pub fn seat_and_pin(edit piece: Piece, pearl: Pearl, place: Int, take pool: Pool
   pool.loose.retain(other => other.id != pearl.id)
   displaced = seats[place].pearl
   if piece.place_of(pearl.id) is some(vacated) {
-    seats[vacated].pearl = displaced
+    seats[vacated] = Seat { pearl: displaced, hold: :stand_in }
   } else {
     pool.loose.push(displaced)
   }
 
-  seats[place] = Seat { pearl, is_pinned: true }
+  seats[place] = Seat { pearl, hold: :pinned }
 
   if not repair(edit piece, Stock(piece.design.brief, pool, seats)) { return false }
   if piece.pearls[place] != pearl { panic("the search moved the new pin") }
@@ -67,7 +67,7 @@ pub fn separate_rejected(edit piece: Piece, pool: Pool) -> Bool {
 fn seats_of(piece: Piece) -> List<Seat> {
   List.filled_by(piece.pearls.size, place => Seat {
     pearl: piece.pearls[place],
-    is_pinned: piece.pinned.has(place),
+    hold: if piece.pinned.has(place) { :pinned } else { :unpinned },
   })
 }
 

@@ -130,36 +130,94 @@ test "rejecting two neighbors in a rich harvest replaces just one of them" {
   }
 }
 
+fn graded(id: Str, diameter: Diameter, luster: Luster) -> Pearl {
+  Pearl { ..samples.pearl(id, diameter), luster }
+}
+
+test "a pearl that's pinned elsewhere isn't swapped, if that would change a third place" {
+  pearls: List<Pearl> = [
+    graded("a", 20.9, :excellent),
+    graded("b", 21.0, :fair),
+    graded("c", 21.2, :good),
+    graded("d", 21.0, :good),
+    graded("e", 21.0, :excellent),
+  ]
+  design = Design { brief: samples.brief(:strand(105, 0)), size: 21, ranks: 2 }
+  var piece = Piece.of(design, pearls) else panic("they meet the design")
+
+  // e can't mirror b, so swapping it with d would replace b too.
+  expect seat_and_pin(edit piece, pearls[3], 4, Pool { loose: [graded("spare", 21.2, :good)] })
+  expect piece.pearls.map(pearl => pearl.id).join(" ") == "a b c spare d"
+}
+
+test "swapping two pearls is a smaller repair than replacing three" {
+  pearls: List<Pearl> = [
+    graded("a", 20.5, :excellent),
+    graded("b", 20.5, :fair),
+    graded("c", 21.0, :fair),
+    graded("d", 21.1, :good),
+    graded("e", 21.1, :fair),
+    graded("f", 20.7, :fair),
+    graded("g", 20.5, :good),
+  ]
+  design = Design { brief: samples.brief(:strand(145.4, 0.4)), size: 21, ranks: 3 }
+  var piece = Piece.of(design, pearls) else panic("they meet the design")
+  piece.pin(6)
+
+  pool = Pool {
+    loose: [graded("x", 21, :fair), graded("y", 20.9, :excellent), graded("z", 20.7, :excellent)],
+    rejected: [("c", "y"), ("e", "y"), ("b", "x"), ("f", "g")],
+  }
+
+  expect separate_rejected(edit piece, pool)
+  expect piece.pearls.map(pearl => pearl.id).join(" ") == "a f c d e b g"
+}
+
+// What any repair of a piece has to work with.
+data Puzzle {
+  piece: Piece,
+  loose: List<Pearl>,
+  fits: List<List<Pearl>>,  // For each place, the pearls of the harvest that it admits.
+  rejected: List<Neighbors>,
+  pins: Map<Int, Pearl>,
+}
+
+fn Puzzle.new(piece: Piece, harvest: [Pearl], rejected: [Neighbors]) -> Puzzle {
+  Puzzle {
+    piece,
+    loose: harvest.filter(pearl => piece.place_of(pearl.id) is none),
+    fits: List.filled_by(
+      piece.pearls.size,
+      place => harvest.filter(pearl => piece.design.admits(pearl, place)),
+    ),
+    rejected,
+    pins: Map.of(piece.pinned.keys(), place => (place, piece.pearls[place])),
+  }
+}
+
+fn Puzzle.pool(self) -> Pool { Pool { loose: @loose, rejected: @rejected } }
+
 // Tries every way to fill the places after `chosen`, and returns the fewest pearls that a valid one
-// changes.
-fn fewest_changes(
-  original: Piece,
-  edit chosen: List<Pearl>,
-  harvest: [Pearl],
-  rejected: [Neighbors],
-) -> Int? {
+// changes. It judges by `admits` and `meets`, which are proved to follow the brief.
+fn Puzzle.fewest_changes(self, take chosen: List<Pearl> = []) -> Int? {
   place = chosen.size
-  if place == original.pearls.size {
-    if not piece.meets(original.design, chosen) { return none }
-    return List.filled_by(place, i => chosen[i] != original.pearls[i]).count(differs => differs)
+  if place == @piece.pearls.size {
+    if not piece.meets(@piece.design, chosen) { return none }
+    return List.filled_by(place, i => chosen[i] != @piece.pearls[i]).count(differs => differs)
   }
 
-  var counts = List<Int>()
-  for pearl in harvest {
-    if chosen.has(pearl) or (original.pinned.has(place) and pearl != original.pearls[place]) {
-      continue
+  mirror = chosen.get(@piece.pearls.size - 1 - place)
+  candidates = @fits[place].filter(pearl => {
+    if chosen.has(pearl) { return false }
+    if mirror is some(other) and not @piece.design.brief.tolerance.allows(pearl, other) {
+      return false
     }
 
-    if chosen.last() is some(last) and rejected.has(neighbors(last.id, pearl.id)) { continue }
-    chosen.push(pearl)
-    if fewest_changes(original, edit chosen, harvest, rejected) is some(count) {
-      counts.push(count)
-    }
+    if @pins.get(place) is some(pinned) and pinned != pearl { return false }
+    not (chosen.last() is some(last) and @rejected.has(neighbors(last.id, pearl.id)))
+  })
 
-    _ = chosen.pop()
-  }
-
-  counts.min()
+  candidates.filter_map(pearl => @fewest_changes(chosen + [pearl])).min()
 }
 
 test "in a small harvest, a repair is found whenever there is one, and changes the fewest pearls" {
@@ -173,12 +231,12 @@ test "in a small harvest, a repair is found whenever there is one, and changes t
     var piece = propose(samples.brief(form), some(20.1), Pool { loose: harvest }) else continue
     if rng.below(2) == 0 { piece.pin(rng.below(piece.pearls.size)) }
 
-    var rejected = List<Neighbors>(), chosen = List<Pearl>()
+    var rejected = List<Neighbors>()
     loop {
       place = rng.below(piece.pearls.size - 1)
       rejected.push(neighbors(piece.pearls[place].id, piece.pearls[place + 1].id))
       before = copy piece
-      fewest = fewest_changes(before, edit chosen, harvest, rejected)
+      fewest = Puzzle(before, harvest, rejected).fewest_changes()
       loose = harvest.filter(pearl => piece.place_of(pearl.id) is none)
       expect separate_rejected(edit piece, Pool { loose, rejected }) == (fewest is not none)
       if fewest is none { break }
@@ -190,4 +248,78 @@ test "in a small harvest, a repair is found whenever there is one, and changes t
   }
 
   expect repaired > 200 and impossible > 60
+}
+
+// Returns a pair, or a strand of five or seven with a taper of up to 3 mm, and a harvest that has a
+// few pearls to spare for it.
+fn small_piece_and_harvest(edit rng: random.Rng) -> (Piece, List<Pearl>)? {
+  (ranks, taper) = (1 + rng.below(3), [0, 4, 10, 30][rng.below(4)])
+  length = 210 * (2 * ranks + 1) - taper * (ranks + 1)
+  form: design.Form = if ranks == 1 {
+    :pair
+  } else {
+    :strand(Mm.units(max(length, 1000)), Mm.units(taper))
+  }
+
+  outline = Design { brief: samples.brief(form), size: 21, ranks }
+  places = outline.place_count()
+  tenths = List.filled_by(places + 4, i => {
+    outline.ideal_diameter(if i < places { i } else { rng.below(places) }).units - 2 + rng.below(5)
+  })
+
+  harvest = samples.pearls(tenths).map(pearl => Pearl {
+    ..pearl,
+    color: Color.all[rng.below(6) / 5],
+    luster: Luster.all[1 + rng.below(3)],
+  })
+
+  (try propose(outline.brief, outline.size, Pool { loose: harvest }), harvest)
+}
+
+// Expects a repair to have done as well as brute force, and returns how many pearls it changed.
+fn Puzzle.expect_solved(self, was_repaired: Bool, after: Piece) -> Int {
+  fewest = @fewest_changes()
+  expect was_repaired == (fewest is not none)
+  expect changed_places(@piece, after).size == (fewest else 0)
+  if was_repaired {
+    expect @pins.all((place, pearl) => after.pearls[place] == pearl)
+    expect after.pinned == Set.of(@pins.keys())
+    expect not after.all_neighbors().any(pair => @rejected.has(pair))
+  } else {
+    expect after == @piece
+  }
+
+  fewest else 0
+}
+
+test "whatever the taper, PINs and REJECTs are repaired as well as by brute force" {
+  set_time_limit(120s)
+  var pins_by_changes = Map<Int, Int>(), rejections_by_changes = Map<Int, Int>()
+  for seed in 0..200 {
+    var rng = random.new(u64(seed)), rejected = List<Neighbors>()
+    var (piece, harvest) = small_piece_and_harvest(edit rng) else continue
+    for _ in 0..8 {
+      var puzzle = Puzzle(piece, harvest, rejected)
+      place = rng.below(piece.pearls.size)
+      if rng.below(2) == 0 {
+        if piece.pinned.has(place) { continue }
+        taken = puzzle.pins.values() + [piece.pearls[place]]
+        free = puzzle.fits[place].filter(pearl => not taken.has(pearl))
+        pearl = rng.choice(free) else continue
+        puzzle.pins[place] = pearl
+        was_repaired = seat_and_pin(edit piece, pearl, place, puzzle.pool())
+        pins_by_changes.increment(puzzle.expect_solved(was_repaired, piece))
+      } else if place > 0 {
+        puzzle.rejected.push(neighbors(piece.pearls[place - 1].id, piece.pearls[place].id))
+        was_repaired = separate_rejected(edit piece, puzzle.pool())
+        rejections_by_changes.increment(puzzle.expect_solved(was_repaired, piece))
+        if was_repaired { rejected = puzzle.rejected }
+      }
+    }
+  }
+
+  // The cases include refusals, and repairs that reach well beyond the place.
+  for changes in 0..=4 {
+    expect pins_by_changes.has(changes) and rejections_by_changes.has(changes)
+  }
 }

@@ -4,7 +4,7 @@
 // arrangement that exists, since it keeps only some of the partial strands at each rank.
 import ./design { Design, leeway }
 import ./pearl { Mm, Pearl }
-import ./stock { Match, PearlIndex, ShelfIndex, Stock }
+import ./stock { Match, PearlIndex, SeatShelf, ShelfIndex, Stock }
 
 // About how many partial strands are kept at each rank. The wider beam is tried if the narrow one
 // finds nothing, which can happen when there's hardly a pearl to spare.
@@ -18,8 +18,12 @@ const max_effort = 300_000
 // The cost of each tenth of a millimeter by which a strand is heading well away from its length.
 const cost_per_drift = 2
 
-// The grader has already looked at the strand, so in a repair this outweighs any gain in looks.
-const cost_per_change = 10_000
+// The grader has already looked at the strand, so in a repair one changed place outweighs all the
+// other costs of the longest strand together, including stock.stet's for moving every pearl.
+const cost_per_change = 10_000_000
+
+// If it changes no more places, a pearl that's pinned elsewhere swaps with the one that was there.
+const cost_of_declining_a_swap = 10_000
 
 pub data Arrangement { design: Design, pearls: List<Pearl>, cost: Int }
 
@@ -85,15 +89,20 @@ fn shelves_for(stock: Stock, design: Design, place: Int) -> List<(ShelfIndex, In
   var shelves = stock.shelves_between(ideal - leeway, ideal + leeway)
   seat = stock.seats.get(place)
   if seat is some(own) {
-    if own.is_pinned { shelves.clear() }
+    if own.hold is :pinned { shelves.clear() }
     if design.admits(stock.pearls[own.pearl], place) { shelves.push(own.shelf) }
   }
 
   shelves.map(shelf => {
-    is_change = seat is some(own) and shelf != own.shelf
     miss = (stock.shelves[shelf].diameter - ideal).units
-    (shelf, miss * miss + if is_change { cost_per_change } else { 0 })
+    (shelf, miss * miss + change_cost(seat, shelf))
   })
+}
+
+fn change_cost(seat: SeatShelf?, shelf: ShelfIndex) -> Int {
+  own = seat else return 0
+  if shelf == own.shelf { return 0 }
+  if own.hold is :stand_in { cost_of_declining_a_swap } else { cost_per_change }
 }
 
 fn centers(stock: Stock, design: Design, width: Int) -> List<Partial> {
@@ -210,7 +219,7 @@ fn Surroundings.new(stock: Stock, design: Design, rank: Int, partial: Partial) -
 }
 
 fn pinned_at(stock: Stock, place: Int) -> List<PearlIndex> {
-  if stock.seats.get(place) is some(seat) and seat.is_pinned { [seat.pearl] } else { [] }
+  if stock.seats.get(place) is some(seat) and seat.hold is :pinned { [seat.pearl] } else { [] }
 }
 
 // Returns up to `limit` ways to take two unused pearls from an offer, best first, each with its

@@ -33,11 +33,15 @@ pub data Match { left: LotIndex, right: LotIndex, cost: Int }
 // What the harvest has to offer.
 pub data Pool { loose: List<Pearl>, rejected: List<Neighbors> = [] }
 
+// How a repair regards the pearl in a place. A `stand_in` fills a place whose own pearl has been
+// pinned elsewhere, so that place has changed whichever pearl it ends up with.
+pub type Hold = pinned | unpinned | stand_in
+
 // What a place has before a repair.
-pub data Seat { pearl: Pearl, is_pinned: Bool }
+pub data Seat { pearl: Pearl, hold: Hold }
 
 // A seat's pearl has a shelf to itself, so that the search can tell keeping it from replacing it.
-pub data SeatShelf { shelf: ShelfIndex, pearl: PearlIndex, is_pinned: Bool }
+pub data SeatShelf { shelf: ShelfIndex, pearl: PearlIndex, hold: Hold }
 
 pub type Stock {
   tolerance: Tolerance,
@@ -105,8 +109,8 @@ fn Stock.add_seat(edit self, seat: Seat) {
   @pearls.push(seat.pearl)
   @shelves.push(Shelf { diameter: seat.pearl.diameter, lots: [] })
   @add_lot(own_shelf, [pearl])
-  @seats.push(SeatShelf { shelf: own_shelf, pearl, is_pinned: seat.is_pinned })
-  if not seat.is_pinned {
+  @seats.push(SeatShelf { shelf: own_shelf, pearl, hold: seat.hold })
+  if seat.hold is not :pinned {
     @add_lot(@shelf_for(seat.pearl.diameter), [pearl], cost_per_move)
   }
 }
