@@ -128,11 +128,91 @@ pub fn Piece.confirm(edit self) {
   @status = :confirmed
 }
 
+// ## Picking
+
+// One tray, and the places whose pearls are taken from it.
+pub data Visit { tray: Name, places: List<Int> }
+
+pub fn Piece.tray_visits(self) -> List<Visit> {
+  // **Picking.** Each tray comes once, in order, and only if there's a pearl to take from it.
+  claim every j in 0..result.size {
+    every i in 0..j { comes_before(result[i].tray, result[j].tray) }
+  }
+
+  claim every visit in result { visit.places.size > 0 }
+
+  // Under a tray are its own pearls and no others, each once and in order.
+  claim every visit in result {
+    every place in visit.places {
+      @pearls.get(place) is some(pearl) and pearl.tray == visit.tray
+    }
+  }
+
+  claim every visit in result {
+    every j in 0..visit.places.size {
+      every i in 0..j {
+        comes_before(@pearls[visit.places[i]].id, @pearls[visit.places[j]].id)
+      }
+    }
+  }
+
+  // No place is left out.
+  claim every place in 0..@pearls.size {
+    any visit in result { visit.places.has(place) }
+  }
+
+  var visits = List<Visit>()
+  order = @picking_order()
+  for at, place in order {
+    invariant every j in 0..visits.size {
+      visits[j].places.size > 0 and every i in 0..j { comes_before(visits[i].tray, visits[j].tray) }
+    }
+
+    invariant every i in 0..at {
+      any visit in visits { visit.places.has(order[i]) }
+    }
+
+    invariant every visit in visits {
+      every listed in visit.places {
+        order[..at].has(listed) and @pearls[listed].tray == visit.tray
+      }
+    }
+
+    invariant every visit in visits {
+      every j in 0..visit.places.size {
+        every i in 0..j {
+          comes_before(@pearls[visit.places[i]].id, @pearls[visit.places[j]].id)
+        }
+      }
+    }
+
+    tray = @pearls[place].tray
+    if edit visits.last() is some(visit) and visit.tray == tray {
+      visit.places.push(place)
+    } else {
+      visits.push(Visit { tray, places: [place] })
+    }
+  }
+
+  visits
+}
+
 // Returns the places in the order that their pearls are taken from the trays.
-pub fn Piece.picking_order(self) -> List<Int> {
-  // **Picking.** Every place is listed exactly once.
+fn Piece.picking_order(self) -> List<Int> {
+  // Every place is listed exactly once.
   claim result.size == @pearls.size
   claim every place in 0..@pearls.size { result.count(listed => listed == place) == 1 }
+  claim every place in result { 0 <= place < @pearls.size }
+  claim every j in 0..result.size {
+    every i in 0..j { is_picked_before(@pearls[result[i]], @pearls[result[j]]) }
+  }
 
   List.filled_by(@pearls.size, place => place).sorted_by(place => @pearls[place].tray_order())
 }
+
+spec fn is_picked_before(a: Pearl, b: Pearl) -> Bool {
+  comes_before(a.tray, b.tray) or (a.tray == b.tray and comes_before(a.id, b.id))
+}
+
+// Shorter names come first, and no name comes before itself.
+spec fn comes_before(a: Name, b: Name) -> Bool { a.size < b.size or (a.size == b.size and a < b) }

@@ -56,10 +56,9 @@ fn place_row(piece: Piece, place: Int) -> Text {
 // Has a heading for each tray, and under it the pearls to take and the place where each goes.
 pub fn picking_list(name: Name, piece: Piece) -> Reply {
   var rows = List<Text>()
-  order = piece.picking_order()
-  for places in order.chunks_by(place => piece.pearls[place].tray) {
-    rows.push("tray {piece.pearls[places[0]].tray}: {places.size.with_noun("pearl", "pearls")}")
-    for place in places {
+  for visit in piece.tray_visits() {
+    rows.push("tray {visit.tray}: {visit.places.size.with_noun("pearl", "pearls")}")
+    for place in visit.places {
       pearl = piece.pearls[place]
       rows.push("  {pearl.id} {piece.design.label(place)} {pearl.grades()}")
     }
