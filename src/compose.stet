@@ -40,6 +40,10 @@ pub fn propose(brief: Brief, size: Diameter?, pool: Pool) -> Piece? {
 // or elsewhere in the piece, and neither it nor the place may be pinned already. Returns false, and
 // changes nothing, if no repair was found.
 pub fn seat_and_pin(edit piece: Piece, pearl: Pearl, place: Int, take pool: Pool) -> Bool {
+  claim piece.is_revision_of(old piece)
+  claim if result { piece.pearls.get(place) == pearl and piece.pinned.has(place) }
+  claim every other in (old piece).pinned { piece.pinned.has(other) }
+
   var seats = seats_of(piece)
   pool.loose.retain(other => other.id != pearl.id)
   displaced = seats[place].pearl
@@ -60,6 +64,8 @@ pub fn seat_and_pin(edit piece: Piece, pearl: Pearl, place: Int, take pool: Pool
 // Separates any neighbors that the pool rejects, changing as few pearls as it can. Returns false,
 // and changes nothing, if no repair was found.
 pub fn separate_rejected(edit piece: Piece, pool: Pool) -> Bool {
+  claim piece.is_revision_of(old piece) and identical(piece.pinned, old piece.pinned)
+
   stock = Stock(piece.design.brief, pool, seats_of(piece))
   repair(edit piece, stock)
 }
@@ -72,6 +78,8 @@ fn seats_of(piece: Piece) -> List<Seat> {
 }
 
 fn repair(edit piece: Piece, take stock: Stock) -> Bool {
+  claim piece.is_revision_of(old piece) and identical(piece.pinned, old piece.pinned)
+
   found = search.arrange(edit stock, [piece.design]) else return false
   if not piece.rearrange(found.pearls) { panic("the search broke a rule of the piece") }
   true

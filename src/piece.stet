@@ -86,14 +86,16 @@ fn length_of(pearls: [Pearl]) -> Mm { pearls.sum(pearl => pearl.diameter) }
 
 pub fn Piece.length(self) -> Mm { length_of(@pearls) }
 
+// **Pins.** Whatever is done to a draft, it keeps its design, and its pinned pearls stay put.
+pub spec fn Piece.is_revision_of(self, before: Piece) -> Bool {
+  @design == before.design and @status == before.status and every place in 0..@pearls.size {
+    if before.pinned.has(place) { @pearls.get(place) == before.pearls.get(place) }
+  }
+}
+
 // Returns false, and changes nothing, if the new pearls would break a rule.
 pub fn Piece.rearrange(edit self, pearls: List<Pearl>) -> Bool {
-  // **Pins.** Pinned pearls stay put.
-  claim @pinned == old @pinned and @design == old @design
-  claim every place in 0..@pearls.size {
-    if @pinned.has(place) { @pearls[place] == (old @pearls)[place] }
-  }
-
+  claim identical(@pinned, old @pinned) and @is_revision_of(old self)
   claim @pearls == if result { pearls } else { old @pearls }
 
   // Nothing else is refused.

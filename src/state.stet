@@ -32,7 +32,8 @@ pub const database = saved_state.Database<State>.new()
 pub fn State.new() -> State { State {} }
 
 pub State is saved_state.Stored {
-  // This runs after every change, and nothing is saved if a rule is broken.
+  // This runs after every change, and nothing is saved if a rule is broken. A `proved require`
+  // shows that no command can break one, including any that's added later.
   fn rules(before: State, after: State, edit tx: saved_state.Tx) {
     // A piece has its own copy of each pearl, so that its claims can speak of their grades.
     copies_are_true = after.pieces.all_changes(before.pieces, (_, _, changed) => {
@@ -53,17 +54,21 @@ pub State is saved_state.Stored {
     tx.guard_rule("a pearl in a piece isn't changed or removed", only_loose_change)
 
     only_drafts_change = after.pieces.all_old_rows(before.pieces, piece => piece.status is :draft)
-    tx.guard_rule("a confirmed piece is never changed or removed", only_drafts_change)
+    kept_confirmed =
+      tx.keeps_rule("a confirmed piece is never changed or removed", only_drafts_change)
+    proved require kept_confirmed
 
     pins_stay = after.pieces.all_changes(before.pieces, (_, was, now) => {
       (some(old_piece), some(piece)) = (was, now) else return true
       old_piece.pinned.all(place => piece.pearls.get(place) == old_piece.pearls.get(place))
     })
 
-    tx.guard_rule("a pinned pearl stays in its place", pins_stay)
+    kept_pins = tx.keeps_rule("a pinned pearl stays in its place", pins_stay)
+    proved require kept_pins
 
     rejections_last = after.rejections.all_old_rows(before.rejections, _ => false)
-    tx.guard_rule("a rejection is never forgotten", rejections_last)
+    kept_rejections = tx.keeps_rule("a rejection is never forgotten", rejections_last)
+    proved require kept_rejections
 
     pieces_keep_apart = after.pieces.all_changes(before.pieces, (_, _, changed) => {
       piece = changed else return true
