@@ -46,6 +46,11 @@ fn show(state: State, edit session: Session, name: Name) -> Reply {
 }
 
 pub fn run(edit state: State, edit session: Session, command: Command) -> Reply {
+  // **The brief.** What STRAND or PAIR saves is what was asked for.
+  claim if succeeds and command is :open(name, brief, size) {
+    state.saved_piece(name) is some(piece) and piece.is_proposal_for(brief, size)
+  }
+
   match command {
     :add(pearl) => {
       state.add_pearl(pearl)

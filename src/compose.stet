@@ -11,29 +11,31 @@ const close_fit: Mm = 0.2
 // With no size, a strand is made where the harvest is richest, and a pair where it matches best.
 // Returns none if nothing was found.
 pub fn propose(brief: Brief, size: Diameter?, pool: Pool) -> Piece? {
+  claim if result is some(piece) { piece.is_proposal_for(brief, size) }
+
   var stock = Stock(brief, pool)
   sizes: List<Diameter> = if size is some(chosen) { [chosen] } else { all_sizes_largest_first() }
   found = try match brief.form {
-    :pair => {
-      var pairs = List<search.Arrangement>()
-      for each_size in sizes {
-        design = Design { brief, size: each_size, ranks: 1 }
-        if search.arrange(edit stock, [design]) is some(pair) { pairs.push(pair) }
-      }
-
-      pairs.min_by(pair => pair.cost)
-    }
+    :pair => closest_pair(edit stock, brief, sizes)
     :strand(length, taper) => {
-      supply = Supply(stock.pearls)
-      designs = sizes
-        .flat_map(center => strand_designs(brief, length, taper, center))
-        .filter(design => supply.could_fill(design))
-        .sorted_by(design => (is_far_from_length(design), supply.scarcity(design)))
+      designs = designs_to_try(Supply(stock.pearls), brief, length, taper, sizes)
       search.arrange(edit stock, designs)
     }
   }
 
   Piece.of(found.design, found.pearls) else panic("the search broke a rule of the design")
+}
+
+fn closest_pair(edit stock: Stock, brief: Brief, sizes: [Diameter]) -> search.Arrangement? {
+  claim if result is some(pair) { pair.design.brief == brief and sizes.has(pair.design.size) }
+
+  var pairs = List<search.Arrangement>()
+  for size in sizes {
+    design = Design { brief, size, ranks: 1 }
+    if search.arrange(edit stock, [design]) is some(pair) { pairs.push(pair) }
+  }
+
+  pairs.min_by(pair => pair.cost)
 }
 
 // Puts a pearl in a place and pins it there, changing as few others as it can. The pearl is loose
@@ -93,8 +95,26 @@ fn all_sizes_largest_first() -> List<Diameter> {
   sizes
 }
 
+// Returns the strands that the supply could fill, with the most promising first.
+fn designs_to_try(
+  supply: Supply,
+  brief: Brief,
+  length: Length,
+  taper: Taper,
+  sizes: [Diameter],
+) -> List<Design> {
+  claim every design in result { design.brief == brief and sizes.has(design.size) }
+
+  sizes
+    .flat_map(center => strand_designs(brief, length, taper, center))
+    .filter(design => supply.could_fill(design))
+    .sorted_by(design => (is_far_from_length(design), supply.scarcity(design)))
+}
+
 // Returns the design that falls just short of the length, and the one that goes just past it.
 fn strand_designs(brief: Brief, length: Length, taper: Taper, size: Diameter) -> List<Design> {
+  claim every design in result { design.brief == brief and design.size == size }
+
   if size - taper < min_diameter { return [] }
 
   // An even taper over n ranks is (2n + 1) * size - (n + 1) * taper long.

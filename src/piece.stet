@@ -1,8 +1,8 @@
 // A strand or a pair of earrings. Other modules can't write its fields, so whatever the search
 // proposes has to pass the checks here.
 import server/store
-import ./design { Design }
-import ./pearl { Mm, Name, Neighbors, Pearl, neighbors }
+import ./design { Brief, Design }
+import ./pearl { Diameter, Mm, Name, Neighbors, Pearl, neighbors }
 
 pub type Status = draft | confirmed
 
@@ -43,6 +43,15 @@ pub fn Piece.of(design: Design, take pearls: List<Pearl>) -> Piece? {
 
   if not meets(design, pearls) { return none }
   Piece { design, pearls }
+}
+
+// It's a new draft that meets the brief, at the size that was chosen, if one was.
+pub spec fn Piece.is_proposal_for(self, brief: Brief, size: Diameter?) -> Bool {
+  @design.brief == brief
+    and (size is none or size == @design.size)
+    and @design.is_met_by(@pearls)
+    and @status is :draft
+    and @pinned.is_empty()
 }
 
 pub fn meets(design: Design, pearls: [Pearl]) -> Bool {
@@ -86,11 +95,14 @@ fn length_of(pearls: [Pearl]) -> Mm { pearls.sum(pearl => pearl.diameter) }
 
 pub fn Piece.length(self) -> Mm { length_of(@pearls) }
 
-// **Pins.** Whatever is done to a draft, it keeps its design, and its pinned pearls stay put.
+// **Pins.** Whatever is done to a draft, it keeps to its design, and its pinned pearls stay put.
 pub spec fn Piece.is_revision_of(self, before: Piece) -> Bool {
-  @design == before.design and @status == before.status and every place in 0..@pearls.size {
-    if before.pinned.has(place) { @pearls.get(place) == before.pearls.get(place) }
-  }
+  @design == before.design
+    and @status == before.status
+    and (@pearls == before.pearls or @design.is_met_by(@pearls))
+    and every place in 0..@pearls.size {
+      if before.pinned.has(place) { @pearls.get(place) == before.pearls.get(place) }
+    }
 }
 
 // Returns false, and changes nothing, if the new pearls would break a rule.

@@ -47,6 +47,8 @@ data Step {
 
 // Fills the first of the designs that it can.
 pub fn arrange(edit stock: Stock, designs: [Design]) -> Arrangement? {
+  claim if result is some(found) { designs.has(found.design) }
+
   for width in beam_widths {
     var effort = 0
     for design in designs {
@@ -59,6 +61,8 @@ pub fn arrange(edit stock: Stock, designs: [Design]) -> Arrangement? {
 }
 
 fn fill(edit stock: Stock, design: Design, width: Int, edit effort: Int) -> Arrangement? {
+  claim if result is some(found) { found.design == design }
+
   var beam = centers(stock, design, width)
   for rank in 1..=design.ranks {
     offers = offers_for(edit stock, design, rank)

@@ -2,7 +2,7 @@
 import server/saved_state
 import server/store
 import ./pearl { Name, Neighbors, Pearl }
-import ./piece { Piece }
+import ./piece { Piece, meets }
 import ./refusal { Refusal }
 import ./stock { Pool }
 
@@ -66,6 +66,20 @@ pub State is saved_state.Stored {
     kept_pins = tx.keeps_rule("a pinned pearl stays in its place", pins_stay)
     proved require kept_pins
 
+    designs_are_met = after.pieces.all_changes(before.pieces, (_, was, now) => {
+      piece = now else return true
+      if was is some(old_piece) {
+        if piece.design != old_piece.design { return false }
+        if piece.pearls == old_piece.pearls { return true }
+      }
+
+      meets(piece.design, piece.pearls)
+    })
+
+    kept_designs =
+      tx.keeps_rule("a piece meets the design that it was opened with", designs_are_met)
+    proved require kept_designs
+
     rejections_last = after.rejections.all_old_rows(before.rejections, _ => false)
     kept_rejections = tx.keeps_rule("a rejection is never forgotten", rejections_last)
     proved require kept_rejections
@@ -127,6 +141,8 @@ pub fn State.remove_pearl(edit self, id: Name) {
 }
 
 // ## Pieces
+
+pub spec fn State.saved_piece(self, name: Name) -> Piece? { @pieces.row(name) }
 
 pub fn State.has_piece(self, name: Name) -> Bool { @pieces.has(name) }
 

@@ -1,5 +1,6 @@
 // These tests break each rule in `State.rules` on purpose, which the commands never do.
 import ./samples
+import ./design
 
 fn pair_of(left: Str, right: Str) -> Piece {
   pearls: List<Pearl> = [samples.pearl(left, 10), samples.pearl(right, 10)]
@@ -45,6 +46,14 @@ test "a pinned pearl can't be replaced" {
   expect is_allowed(state => state.save_piece("draft", pair_of("a", "e")))
   expect not is_allowed(state => state.save_piece("draft", pair_of("e", "b")))
   expect not is_allowed(state => state.save_piece("draft", pair_of("b", "a")))
+}
+
+test "a draft can't be given another design" {
+  draft = pair_of("a", "b")
+  resized = Piece.of(design.Design { ..draft.design, size: 10.1 }, draft.pearls)
+    else panic("they still fit")
+  expect is_allowed(state => state.save_piece("draft", draft))
+  expect not is_allowed(state => state.save_piece("draft", resized))
 }
 
 test "rejected neighbors can't be put or left side by side" {

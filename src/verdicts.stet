@@ -70,6 +70,8 @@ fn place_in(piece: Piece, id: Name) -> Int {
 }
 
 fn pin_at(state: State, edit piece: Piece, id: Name, label: Str) {
+  claim piece.is_revision_of(old piece)
+
   place =
     piece.design.place_called(label) else fail Refusal(:missing, "this piece has no such place")
   from = piece.place_of(id)
