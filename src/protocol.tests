@@ -1,3 +1,5 @@
+import random
+
 fn refusal_of(line: Str) -> Text {
   _ = parse(line) catch e { return "{e.code.name} {e.message}" }
   "accepted"
@@ -34,6 +36,8 @@ test "a brief's settings are checked as they come in" {
     ("PAIR p tolerance=1.1 shape=round", "bad tolerance is 0 to 1 mm"),
     ("PAIR p {rest} color-tolerance=3", "bad color-tolerance is 0 to 2"),
     ("PAIR p {rest} luster-tolerance=4", "bad luster-tolerance is 0 to 3"),
+    ("PAIR p {rest} luster-tolerance=-1", "bad write a number of steps in digits"),
+    ("PAIR p {rest} color=blue,pink", "bad {color_choices()}"),
     ("PAIR p {rest} shape=drop", "bad a setting is given twice"),
     ("PAIR p {rest} 10", "bad write each setting as key=value"),
     ("PAIR p {rest} length=450", "bad option is one of: {option_choices}"),
@@ -41,4 +45,75 @@ test "a brief's settings are checked as they come in" {
   ] {
     expect refusal_of(line) == refusal
   }
+}
+
+// The proofs begin with a parsed command, so these tests are what ties them to a grader's typing.
+
+// Writes a measurement without Decimal's help, and as a person would, so 10.0 is "10".
+fn typed(mm: Mm) -> Text {
+  if mm.units % 10 == 0 { "{mm.units / 10}" } else { "{mm.units / 10}.{mm.units % 10}" }
+}
+
+type SomeShapes = List<Shape> where 1 <= it.size <= 8
+type SomeColors = List<Color> where 1 <= it.size <= 12
+
+test "every setting is read as it was typed, in any order, or else has its default" (
+  form: Form,
+  tolerance: SizeTolerance,
+  color_steps: ColorSteps?,
+  luster_steps: LusterSteps?,
+  shapes: SomeShapes,
+  colors: SomeColors?,
+  luster: Luster?,
+  size: Diameter?,
+  seed: u64,
+) {
+  var words: List<Text> = [
+    "tolerance={typed(tolerance)}",
+    "shape={shapes.map(shape => shape.name).join(",")}",
+  ]
+  if form is :strand(length, taper) {
+    words.append(["length={typed(length)}", "taper={typed(taper)}"])
+  }
+
+  if size is some(mm) { words.push("size={typed(mm)}") }
+  if colors is some(chosen) {
+    words.push("color={chosen.map(color => color.name).join(",")}")
+  }
+
+  if luster is some(lowest) { words.push("luster={lowest.name}") }
+  if color_steps is some(steps) { words.push("color-tolerance={steps}") }
+  if luster_steps is some(steps) { words.push("luster-tolerance={steps}") }
+  var rng = random.new(seed)
+  rng.shuffle(edit words)
+
+  brief = Brief {
+    form,
+    tolerance: Tolerance {
+      size: tolerance,
+      color: color_steps else 0,
+      luster: luster_steps else 1,
+    },
+    selection: Selection {
+      shapes,
+      colors: colors else copy Color.all[..],
+      min_luster: luster else :dull,
+    },
+  }
+
+  line = "{if form is :pair { "PAIR" } else { "STRAND" }} Moana {words.join(" ")}"
+  for spelling in [line, line.upper_ascii()] {
+    expect parse(spelling) == :command(:open("moana", brief, size))
+  }
+}
+
+test "a pearl is read as it was typed" (
+  diameter: Diameter,
+  shape: Shape,
+  color: Color,
+  luster: Luster,
+) {
+  line = "ADD P-1 T_2 {typed(diameter)} {shape.name} {color.name} {luster.name}"
+  expect parse(line)
+    == :command(:add(Pearl { id: "p-1", tray: "t_2", diameter, shape, color, luster }))
 }
