@@ -46,6 +46,8 @@ fn show(state: State, edit session: Session, name: Name) -> Reply {
 }
 
 pub fn run(edit state: State, edit session: Session, command: Command) -> Reply {
+  claim if succeeds and (old state).is_valid() { state.is_valid() }
+
   // **The brief.** What STRAND or PAIR saves is what was asked for.
   claim if succeeds and command is :open(name, brief, size) {
     state.saved_piece(name) is some(piece) and piece.is_proposal_for(brief, size)

@@ -12,6 +12,9 @@ const close_fit: Mm = 0.2
 // Returns none if nothing was found.
 pub fn propose(brief: Brief, size: Diameter?, pool: Pool) -> Piece? {
   claim if result is some(piece) { piece.is_proposal_for(brief, size) }
+  claim if result is some(piece) {
+    every pearl in piece.pearls { pool.loose.has(pearl) }
+  }
 
   var stock = Stock(brief, pool)
   sizes: List<Diameter> = if size is some(chosen) { [chosen] } else { all_sizes_largest_first() }
@@ -28,6 +31,7 @@ pub fn propose(brief: Brief, size: Diameter?, pool: Pool) -> Piece? {
 
 fn closest_pair(edit stock: Stock, brief: Brief, sizes: [Diameter]) -> search.Arrangement? {
   claim if result is some(pair) { pair.design.brief == brief and sizes.has(pair.design.size) }
+  claim if result is some(pair) { (old stock).supplies(pair.pearls) }
 
   var pairs = List<search.Arrangement>()
   for size in sizes {
@@ -43,6 +47,10 @@ fn closest_pair(edit stock: Stock, brief: Brief, sizes: [Diameter]) -> search.Ar
 // changes nothing, if no repair was found.
 pub fn seat_and_pin(edit piece: Piece, pearl: Pearl, place: Int, take pool: Pool) -> Bool {
   claim piece.is_revision_of(old piece)
+  claim every used in piece.pearls {
+    used == pearl or (old piece).pearls.has(used) or (old pool).loose.has(used)
+  }
+
   claim if result { piece.pearls.get(place) == pearl and piece.pinned.has(place) }
   claim every other in (old piece).pinned { piece.pinned.has(other) }
 
@@ -67,6 +75,7 @@ pub fn seat_and_pin(edit piece: Piece, pearl: Pearl, place: Int, take pool: Pool
 // and changes nothing, if no repair was found.
 pub fn separate_rejected(edit piece: Piece, pool: Pool) -> Bool {
   claim piece.is_revision_of(old piece) and identical(piece.pinned, old piece.pinned)
+  claim every used in piece.pearls { (old piece).pearls.has(used) or pool.loose.has(used) }
 
   stock = Stock(piece.design.brief, pool, seats_of(piece))
   repair(edit piece, stock)
@@ -81,6 +90,7 @@ fn seats_of(piece: Piece) -> List<Seat> {
 
 fn repair(edit piece: Piece, take stock: Stock) -> Bool {
   claim piece.is_revision_of(old piece) and identical(piece.pinned, old piece.pinned)
+  claim if result { (old stock).supplies(piece.pearls) } else { piece.pearls == old piece.pearls }
 
   found = search.arrange(edit stock, [piece.design]) else return false
   if not piece.rearrange(found.pearls) { panic("the search broke a rule of the piece") }

@@ -126,6 +126,10 @@ pub fn Piece.rearrange(edit self, pearls: List<Pearl>) -> Bool {
   true
 }
 
+pub spec fn Piece.holds(self, id: Name) -> Bool {
+  any pearl in @pearls { pearl.id == id }
+}
+
 pub fn Piece.place_of(self, id: Name) -> Int? { @pearls.find_where(pearl => pearl.id == id) }
 
 // A strand's two ends aren't neighbors, since the clasp is between them.

@@ -47,7 +47,8 @@ data Step {
 
 // Fills the first of the designs that it can.
 pub fn arrange(edit stock: Stock, designs: [Design]) -> Arrangement? {
-  claim if result is some(found) { designs.has(found.design) }
+  claim if result is some(found) { designs.has(found.design) and stock.supplies(found.pearls) }
+  claim stock.pearls == old stock.pearls
 
   for width in beam_widths {
     var effort = 0
@@ -61,7 +62,8 @@ pub fn arrange(edit stock: Stock, designs: [Design]) -> Arrangement? {
 }
 
 fn fill(edit stock: Stock, design: Design, width: Int, edit effort: Int) -> Arrangement? {
-  claim if result is some(found) { found.design == design }
+  claim if result is some(found) { found.design == design and stock.supplies(found.pearls) }
+  claim stock.pearls == old stock.pearls
 
   var beam = centers(stock, design, width)
   for rank in 1..=design.ranks {

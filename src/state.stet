@@ -15,7 +15,15 @@ data PieceIndexes { pearl: store.Index<Name> }
 
 PieceIndexes is store.Indexes<Name, Piece> {
   fn add_keys(edit self, _name: Name, piece: Piece) {
-    for pearl in piece.pearls { @pearl.add_unique(pearl.id) }
+    claim every id: Name { @pearl.has(id) == ((old @pearl).has(id) or piece.holds(id)) }
+
+    for place, pearl in piece.pearls {
+      invariant every id: Name {
+        @pearl.has(id) == ((old @pearl).has(id) or any i in 0..place { piece.pearls[i].id == id })
+      }
+
+      @pearl.add_unique(pearl.id)
+    }
   }
 }
 
@@ -97,6 +105,58 @@ pub State is saved_state.Stored {
       "rejected neighbors aren't side by side",
       pieces_keep_apart and rejected_are_apart,
     )
+
+    // The guarded rules above depend on rows that a change doesn't read, so they're proved of the
+    // whole State. Only tests may skip this, as package.stet says.
+    if not tx.skips_proof {
+      proved require if before.is_valid() { after.is_valid() }
+      proved require if before.is_valid() { only_loose_change }
+    }
+  }
+}
+
+// ## What's true of everything that's saved
+// A new State is valid, and every change keeps it so. None of this relies on the index.
+
+pub spec fn State.is_valid(self) -> Bool { @has_true_copies() and @shares_no_pearl() }
+
+pub proof fn new_state_is_valid() { claim State.new().is_valid() }
+
+// **One piece.** No pearl is in two pieces, whether they're drafts or confirmed.
+spec fn State.shares_no_pearl(self) -> Bool {
+  every name: Name {
+    every other: Name {
+      every id: Name {
+        if @has_in(name, id) and @has_in(other, id) { name == other }
+      }
+    }
+  }
+}
+
+// A piece's pearls are in the harvest, with the grades that they were entered with.
+spec fn State.has_true_copies(self) -> Bool {
+  (every id: Name {
+    if @pearls.row(id) is some(pearl) { pearl.id == id }
+  })
+    and every name: Name {
+      if @pieces.row(name) is some(piece) {
+        every pearl in piece.pearls { @pearls.row(pearl.id) == pearl }
+      }
+    }
+}
+
+spec fn State.has_in(self, name: Name, id: Name) -> Bool {
+  @pieces.row(name) is some(piece) and piece.holds(id)
+}
+
+pub spec fn State.is_free(self, pearl: Pearl) -> Bool {
+  @pearls.row(pearl.id) == pearl and every name: Name { not @has_in(name, pearl.id) }
+}
+
+// The piece could be saved under this name, since each pearl is loose or already there.
+pub spec fn State.could_save(self, name: Name, piece: Piece) -> Bool {
+  every pearl in piece.pearls {
+    @is_free(pearl) or (@pieces.row(name) is some(saved) and saved.pearls.has(pearl))
   }
 }
 
@@ -112,12 +172,22 @@ pub fn State.all_pearls(self) -> List<Pearl> { @pearls.all().values() }
 
 // Returns the name of the piece that has this pearl, whether it's a draft or confirmed.
 pub fn State.holder_of(self, id: Name) -> Name? {
+  claim every name: Name { @has_in(name, id) == (result == name) }
+
   @pieces.find(it => it.pearl, id).map(row => row.0)
 }
 
-fn State.is_loose(self, id: Name) -> Bool { @pieces.count_by(it => it.pearl, id) == 0 }
+fn State.is_loose(self, id: Name) -> Bool {
+  claim result == every name: Name { not @has_in(name, id) }
+
+  @pieces.count_by(it => it.pearl, id) == 0
+}
 
 pub fn State.pool(self) -> Pool {
+  claim if @is_valid() {
+    every pearl in result.loose { @is_free(pearl) }
+  }
+
   Pool {
     loose: @all_pearls().filter(pearl => @is_loose(pearl.id)),
     rejected: @rejections.all().keys(),
@@ -125,17 +195,23 @@ pub fn State.pool(self) -> Pool {
 }
 
 pub fn State.loose_pearl(self, id: Name) -> Pearl {
+  claim if succeeds and @is_valid() { result.id == id and @is_free(result) }
+
   if @holder_of(id) is some(name) { fail Refusal(:held, "{id} is in {name}") }
   @pearl(id)
 }
 
 pub fn State.add_pearl(edit self, pearl: Pearl) {
+  claim if (old self).is_valid() { @is_valid() }
+
   if @pearls.has(pearl.id) { fail Refusal(:exists, "there is already a pearl {pearl.id}") }
   if @pearls.size() >= max_pearls { fail Refusal(:full, "the harvest has {max_pearls} pearls") }
   @pearls.insert(pearl.id, pearl)
 }
 
 pub fn State.remove_pearl(edit self, id: Name) {
+  claim if (old self).is_valid() { @is_valid() }
+
   _ = @loose_pearl(id)
   @pearls.remove(id)
 }
@@ -152,9 +228,17 @@ pub fn State.piece(self, name: Name) -> Piece {
 
 pub fn State.all_pieces(self) -> List<(Name, Piece)> { @pieces.all().to_list() }
 
-pub fn State.save_piece(edit self, name: Name, piece: Piece) { @pieces.put(name, piece) }
+pub fn State.save_piece(edit self, name: Name, piece: Piece) {
+  claim if (old self).is_valid() and (old self).could_save(name, piece) { @is_valid() }
 
-pub fn State.remove_piece(edit self, name: Name) { @pieces.remove(name) }
+  @pieces.put(name, piece)
+}
+
+pub fn State.remove_piece(edit self, name: Name) {
+  claim if (old self).is_valid() { @is_valid() }
+
+  @pieces.remove(name)
+}
 
 // ## Rejections
 

@@ -54,7 +54,14 @@ pub type Stock {
   known_matches: Map<(ShelfIndex, ShelfIndex), Frozen<List<Match>>> = Map(),
 }
 
+pub spec fn Stock.supplies(self, pearls: [Pearl]) -> Bool {
+  every pearl in pearls { @pearls.has(pearl) }
+}
+
 pub fn Stock.new(brief: Brief, pool: Pool, seats: [Seat] = []) -> Stock {
+  claim result.pearls
+    == pool.loose.filter(pearl => brief.selection.has(pearl)) + seats.map(seat => seat.pearl)
+
   pearls = pool.loose.filter(pearl => brief.selection.has(pearl))
   var alike = Map<(Mm, Shape, Color, Luster), List<PearlIndex>>()
   for index, pearl in pearls {

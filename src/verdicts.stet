@@ -10,6 +10,8 @@ import ./session { Session }
 import ./state { State }
 
 pub fn apply(edit state: State, edit session: Session, verdict: Verdict) -> Reply {
+  claim if succeeds and (old state).is_valid() { state.is_valid() }
+
   name = session.piece_name()
   before = session.current_draft(state)
   var piece = copy before
@@ -36,6 +38,8 @@ pub fn apply(edit state: State, edit session: Session, verdict: Verdict) -> Repl
 // Any two pearls can be rejected. If they're side by side now, that has to be in the draft under
 // inspection, which is then repaired.
 pub fn reject(edit state: State, edit session: Session, a: Name, b: Name) -> Reply {
+  claim if succeeds and (old state).is_valid() { state.is_valid() }
+
   for id in [a, b] { _ = state.pearl(id) }
   state.add_rejection(neighbors(a, b))
   name = state.piece_joining(neighbors(a, b))
@@ -71,6 +75,9 @@ fn place_in(piece: Piece, id: Name) -> Int {
 
 fn pin_at(state: State, edit piece: Piece, id: Name, label: Str) {
   claim piece.is_revision_of(old piece)
+  claim if state.is_valid() {
+    every pearl in piece.pearls { (old piece).pearls.has(pearl) or state.is_free(pearl) }
+  }
 
   place =
     piece.design.place_called(label) else fail Refusal(:missing, "this piece has no such place")
