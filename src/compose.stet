@@ -1,6 +1,6 @@
 // Proposes and repairs pieces, by setting up a search and checking what it finds.
 import ./design { Brief, Design, Length, Taper, leeway }
-import ./pearl { Diameter, Mm, Pearl, max_diameter, min_diameter }
+import ./pearl { Diameter, Mm, Pearl, has_no_repeats, max_diameter, min_diameter }
 import ./piece { Piece }
 import ./search
 import ./stock { Pool, Seat, Stock }
@@ -15,6 +15,8 @@ pub fn propose(brief: Brief, size: Diameter?, pool: Pool) -> Piece? {
   claim if result is some(piece) {
     every pearl in piece.pearls { pool.loose.has(pearl) }
   }
+
+  claim if result is some(piece) and has_no_repeats(pool.loose) { pool.keeps_apart(piece.pearls) }
 
   var stock = Stock(brief, pool)
   sizes: List<Diameter> = if size is some(chosen) { [chosen] } else { all_sizes_largest_first() }
@@ -31,7 +33,9 @@ pub fn propose(brief: Brief, size: Diameter?, pool: Pool) -> Piece? {
 
 fn closest_pair(edit stock: Stock, brief: Brief, sizes: [Diameter]) -> search.Arrangement? {
   claim if result is some(pair) { pair.design.brief == brief and sizes.has(pair.design.size) }
-  claim if result is some(pair) { (old stock).supplies(pair.pearls) }
+  claim if result is some(pair) {
+    (old stock).supplies(pair.pearls) and (old stock).keeps_apart(pair.pearls)
+  }
 
   var pairs = List<search.Arrangement>()
   for size in sizes {
@@ -53,6 +57,9 @@ pub fn seat_and_pin(edit piece: Piece, pearl: Pearl, place: Int, take pool: Pool
 
   claim if result { piece.pearls.get(place) == pearl and piece.pinned.has(place) }
   claim every other in (old piece).pinned { piece.pinned.has(other) }
+  claim if result and (old pool).is_distinct_from(old piece.pearls) {
+    (old pool).keeps_apart(piece.pearls)
+  }
 
   var seats = seats_of(piece)
   pool.loose.retain(other => other.id != pearl.id)
@@ -65,6 +72,11 @@ pub fn seat_and_pin(edit piece: Piece, pearl: Pearl, place: Int, take pool: Pool
 
   seats[place] = Seat { pearl, hold: :pinned }
 
+  prove has_no_repeats(seats.map(seat => seat.pearl))
+  prove if (old pool).is_distinct_from(piece.pearls) {
+    pool.is_distinct_from(seats.map(seat => seat.pearl))
+  }
+
   if not repair(edit piece, Stock(piece.design.brief, pool, seats)) { return false }
   if piece.pearls[place] != pearl { panic("the search moved the new pin") }
   piece.pin(place)
@@ -76,12 +88,15 @@ pub fn seat_and_pin(edit piece: Piece, pearl: Pearl, place: Int, take pool: Pool
 pub fn separate_rejected(edit piece: Piece, pool: Pool) -> Bool {
   claim piece.is_revision_of(old piece) and identical(piece.pinned, old piece.pinned)
   claim every used in piece.pearls { (old piece).pearls.has(used) or pool.loose.has(used) }
+  claim if result and pool.is_distinct_from(old piece.pearls) { pool.keeps_apart(piece.pearls) }
 
   stock = Stock(piece.design.brief, pool, seats_of(piece))
   repair(edit piece, stock)
 }
 
 fn seats_of(piece: Piece) -> List<Seat> {
+  claim result.map(seat => seat.pearl) == piece.pearls
+
   List.filled_by(piece.pearls.size, place => Seat {
     pearl: piece.pearls[place],
     hold: if piece.pinned.has(place) { :pinned } else { :unpinned },
@@ -90,7 +105,11 @@ fn seats_of(piece: Piece) -> List<Seat> {
 
 fn repair(edit piece: Piece, take stock: Stock) -> Bool {
   claim piece.is_revision_of(old piece) and identical(piece.pinned, old piece.pinned)
-  claim if result { (old stock).supplies(piece.pearls) } else { piece.pearls == old piece.pearls }
+  claim if result {
+    (old stock).supplies(piece.pearls) and (old stock).keeps_apart(piece.pearls)
+  } else {
+    piece.pearls == old piece.pearls
+  }
 
   found = search.arrange(edit stock, [piece.design]) else return false
   if not piece.rearrange(found.pearls) { panic("the search broke a rule of the piece") }

@@ -116,3 +116,9 @@ pub type Neighbors = (Name, Name)
 pub fn neighbors(a: Name, b: Name) -> Neighbors {
   if a <= b { (a, b) } else { (b, a) }
 }
+
+pub spec fn are_side_by_side(pearls: [Pearl], a: Name, b: Name) -> Bool {
+  any i in 1..pearls.size {
+    (pearls[i - 1].id == a and pearls[i].id == b) or (pearls[i - 1].id == b and pearls[i].id == a)
+  }
+}

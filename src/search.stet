@@ -48,6 +48,7 @@ data Step {
 // Fills the first of the designs that it can.
 pub fn arrange(edit stock: Stock, designs: [Design]) -> Arrangement? {
   claim if result is some(found) { designs.has(found.design) and stock.supplies(found.pearls) }
+  claim if result is some(found) { (old stock).keeps_apart(found.pearls) }
   claim stock.pearls == old stock.pearls
 
   for width in beam_widths {
@@ -63,10 +64,13 @@ pub fn arrange(edit stock: Stock, designs: [Design]) -> Arrangement? {
 
 fn fill(edit stock: Stock, design: Design, width: Int, edit effort: Int) -> Arrangement? {
   claim if result is some(found) { found.design == design and stock.supplies(found.pearls) }
+  claim if result is some(found) { (old stock).keeps_apart(found.pearls) }
   claim stock.pearls == old stock.pearls
 
   var beam = centers(stock, design, width)
-  for rank in 1..=design.ranks {
+  for rank in 1..design.ranks + 1 {
+    invariant every partial in beam { partial.is_sound(stock, design, rank - 1) }
+
     offers = offers_for(edit stock, design, rank)
     if beam.is_empty() or offers.is_empty() { return none }
     effort += beam.size
@@ -78,13 +82,21 @@ fn fill(edit stock: Stock, design: Design, width: Int, edit effort: Int) -> Arra
 }
 
 fn in_stringing_order(stock: Stock, design: Design, partial: Partial) -> List<Pearl> {
-  var pearls = Deque<PearlIndex>()
-  for turn, index in partial.pearls {
-    is_left = (design.place_count() - turn) % 2 == 0
-    if is_left { pearls.push_front(index) } else { pearls.push_back(index) }
+  proved require partial.is_sound(stock, design, design.ranks)
+  claim stock.supplies(result) and stock.keeps_apart(result)
+
+  // The two ends were the last to be added.
+  last = design.place_count() - 1
+  order = List.filled_by(last + 1, place => {
+    turns_from_last = if place < design.ranks { 2 * place + 1 } else { 2 * (last - place) }
+    partial.pearls[last - turns_from_last]
+  })
+
+  prove every i in 1..order.size {
+    not stock.forbids(order[i - 1], order[i]) or not stock.forbids(order[i], order[i - 1])
   }
 
-  pearls.map(index => stock.pearls[index])
+  order.map(index => stock.pearls[index])
 }
 
 // ## What each place may take
@@ -112,6 +124,8 @@ fn change_cost(seat: SeatShelf?, shelf: ShelfIndex) -> Int {
 }
 
 fn centers(stock: Stock, design: Design, width: Int) -> List<Partial> {
+  claim every partial in result { partial.is_sound(stock, design, 0) }
+
   if not design.has_center() { return [Partial {}] }
 
   var found = List<Partial>()
@@ -168,6 +182,10 @@ fn extend(
   offers: [Offer],
   width: Int,
 ) -> List<Partial> {
+  proved require 1 <= rank <= design.ranks
+  proved require every partial in beam { partial.is_sound(stock, design, rank - 1) }
+  claim every partial in result { partial.is_sound(stock, design, rank) }
+
   // A scarce harvest has few offers, so each is explored further.
   tries = max(tries_per_partial * width / (beam.size * offers.size), 1)
   var steps_by_offer = List.filled(offers.size, List<Step>())
@@ -175,17 +193,23 @@ fn extend(
   outlook = Outlook(design, rank)
 
   for parent, partial in beam {
+    invariant are_sound(steps_by_offer, stock, beam)
+
     for index in partial.pearls { is_used[index] = true }
     signature = partial.signature()
     around = Surroundings(stock, design, rank, partial)
     slack = partial.length_slack(stock)
     for at, offer in offers {
+      invariant are_sound(steps_by_offer, stock, beam)
+
       if not partial.can_take(stock, offer) { continue }
       length = partial.length + offer.left + offer.right
       drift_cost = outlook.drift_cost(design, length, slack) else continue
       spent = partial.count_up_to(stock, max(offer.left, offer.right))
 
       for (left, right, match_cost) in draw(stock, offer, is_used, around, tries) {
+        invariant are_sound(steps_by_offer, stock, beam)
+
         cost = partial.cost + offer.cost + match_cost
         steps_by_offer[at].push(Step {
           parent,
@@ -208,6 +232,14 @@ fn extend(
     length: step.length,
     cost: step.cost,
   })
+}
+
+spec fn are_sound(steps_by_offer: [List<Step>], stock: Stock, beam: [Partial]) -> Bool {
+  every steps in steps_by_offer {
+    every step in steps {
+      beam.get(step.parent) is some(partial) and partial.may_add(stock, step.left, step.right)
+    }
+  }
 }
 
 // The pearls that are already known to be beside a rank's two places.
@@ -237,6 +269,15 @@ fn draw(
   around: Surroundings,
   limit: Int,
 ) -> List<(PearlIndex, PearlIndex, Int)> {
+  claim every (left, right, _) in result {
+    stock.may_touch(left, around.left)
+      and if around.is_pair {
+        not stock.forbids(right, left)
+      } else {
+        stock.may_touch(right, around.right)
+      }
+  }
+
   var drawn = List<(PearlIndex, PearlIndex, Int)>()
   for lots in offer.matches {
     lefts = stock.lots[lots.left].choices(
@@ -264,6 +305,10 @@ fn draw(
 // Every offer keeps some steps, so that a strand which shrinks too early can't crowd out one that
 // doesn't. Each keeps its best-looking ones, and those that leave the most pearls for later.
 fn survivors(take steps_by_offer: List<List<Step>>, width: Int) -> List<Step> {
+  claim every step in result {
+    any steps in old steps_by_offer { steps.has(step) }
+  }
+
   steps_by_offer.retain(steps => not steps.is_empty())
   share = max(width / max(2 * steps_by_offer.size, 1), 1)
   var kept = List<Step>()
@@ -284,6 +329,8 @@ fn keep_first(
   edit seen: Set<(PearlIndex, PearlIndex, u64)>,
   edit kept: List<Step>,
 ) {
+  claim every step in kept { (old kept).has(step) or steps.has(step) }
+
   goal = kept.size + count
   for step in steps {
     if kept.size == goal { return }
@@ -292,6 +339,20 @@ fn keep_first(
 }
 
 // ## Partial strands
+
+// It has this many ranks, and no pearl is rejected beside the next one in. That was added two turns
+// before it, unless it's the center or the other earring.
+spec fn Partial.is_sound(self, stock: Stock, design: Design, ranks: Int) -> Bool {
+  @pearls.size == 2 * ranks + Int(design.has_center()) and every turn in 1..@pearls.size {
+    not stock.forbids(@pearls[turn], @pearls[max(turn - 2, 0)])
+  }
+}
+
+spec fn Partial.may_add(self, stock: Stock, left: PearlIndex, right: PearlIndex) -> Bool {
+  if @pearls.is_empty() { return not stock.forbids(right, left) }
+  not stock.forbids(left, @pearls[max(@pearls.size - 2, 0)])
+    and not stock.forbids(right, @pearls[@pearls.size - 1])
+}
 
 // Returns the outermost pearl on each side, or none before a pair's only rank.
 fn Partial.ends(self) -> (PearlIndex, PearlIndex)? {

@@ -1,7 +1,7 @@
 // The stored data, and the rules that every change to it has to follow.
 import server/saved_state
 import server/store
-import ./pearl { Name, Neighbors, Pearl }
+import ./pearl { Name, Neighbors, Pearl, are_side_by_side, has_no_repeats }
 import ./piece { Piece, meets }
 import ./refusal { Refusal }
 import ./stock { Pool }
@@ -118,7 +118,9 @@ pub State is saved_state.Stored {
 // ## What's true of everything that's saved
 // A new State is valid, and every change keeps it so. None of this relies on the index.
 
-pub spec fn State.is_valid(self) -> Bool { @has_true_copies() and @shares_no_pearl() }
+pub spec fn State.is_valid(self) -> Bool {
+  @has_true_copies() and @shares_no_pearl() and @keeps_rejected_apart()
+}
 
 pub proof fn new_state_is_valid() { claim State.new().is_valid() }
 
@@ -131,6 +133,21 @@ spec fn State.shares_no_pearl(self) -> Bool {
       }
     }
   }
+}
+
+// **Rejections.** No piece has two pearls side by side that have been rejected as neighbors.
+spec fn State.keeps_rejected_apart(self) -> Bool {
+  every name: Name {
+    if @pieces.row(name) is some(piece) { @keeps_apart(piece.pearls) }
+  }
+}
+
+pub spec fn State.keeps_apart(self, pearls: [Pearl]) -> Bool {
+  every i in 1..pearls.size { not @rejects(pearls[i - 1].id, pearls[i].id) }
+}
+
+pub spec fn State.rejects(self, a: Name, b: Name) -> Bool {
+  @rejections.row((a, b)) is not none or @rejections.row((b, a)) is not none
 }
 
 // A piece's pearls are in the harvest, with the grades that they were entered with.
@@ -153,9 +170,17 @@ pub spec fn State.is_free(self, pearl: Pearl) -> Bool {
   @pearls.row(pearl.id) == pearl and every name: Name { not @has_in(name, pearl.id) }
 }
 
-// The piece could be saved under this name, since each pearl is loose or already there.
+// It's valid, unless the piece with this name has rejected neighbors, as it does during a REJECT.
+pub spec fn State.is_valid_but_for(self, name: Name) -> Bool {
+  @has_true_copies() and @shares_no_pearl() and every other: Name {
+    if other != name and @pieces.row(other) is some(piece) { @keeps_apart(piece.pearls) }
+  }
+}
+
+// The piece could be saved under this name. Each pearl is loose or already there, and none is
+// beside one that it was rejected with.
 pub spec fn State.could_save(self, name: Name, piece: Piece) -> Bool {
-  every pearl in piece.pearls {
+  @keeps_apart(piece.pearls) and every pearl in piece.pearls {
     @is_free(pearl) or (@pieces.row(name) is some(saved) and saved.pearls.has(pearl))
   }
 }
@@ -168,7 +193,20 @@ pub fn State.pearl(self, id: Name) -> Pearl {
 
 pub fn State.pearl_count(self) -> Size { @pearls.size() }
 
-pub fn State.all_pearls(self) -> List<Pearl> { @pearls.all().values() }
+pub fn State.all_pearls(self) -> List<Pearl> {
+  claim if @has_true_copies() {
+    has_no_repeats(result) and every pearl in result { @pearls.row(pearl.id) == pearl }
+  }
+
+  spec rows = @pearls.entries()
+  pearls = @pearls.all().values()
+  prove pearls.size == rows.size and every i in 0..rows.size { pearls[i] == rows[i].1 }
+  prove every i in 0..rows.size {
+    every j in 0..i { rows[i].0 != rows[j].0 }
+  }
+
+  pearls
+}
 
 // Returns the name of the piece that has this pearl, whether it's a draft or confirmed.
 pub fn State.holder_of(self, id: Name) -> Name? {
@@ -184,8 +222,18 @@ fn State.is_loose(self, id: Name) -> Bool {
 }
 
 pub fn State.pool(self) -> Pool {
-  claim if @is_valid() {
-    every pearl in result.loose { @is_free(pearl) }
+  claim if @has_true_copies() {
+    has_no_repeats(result.loose) and every pearl in result.loose { @is_free(pearl) }
+  }
+
+  claim every a: Name {
+    every b: Name { result.rejects(a, b) == @rejects(a, b) }
+  }
+
+  claim every name: Name {
+    if @has_true_copies() and @pieces.row(name) is some(piece) {
+      result.is_distinct_from(piece.pearls)
+    }
   }
 
   Pool {
@@ -229,7 +277,7 @@ pub fn State.piece(self, name: Name) -> Piece {
 pub fn State.all_pieces(self) -> List<(Name, Piece)> { @pieces.all().to_list() }
 
 pub fn State.save_piece(edit self, name: Name, piece: Piece) {
-  claim if (old self).is_valid() and (old self).could_save(name, piece) { @is_valid() }
+  claim if (old self).is_valid_but_for(name) and (old self).could_save(name, piece) { @is_valid() }
 
   @pieces.put(name, piece)
 }
@@ -242,13 +290,32 @@ pub fn State.remove_piece(edit self, name: Name) {
 
 // ## Rejections
 
+pub spec fn State.joins(self, name: Name, pair: Neighbors) -> Bool {
+  @pieces.row(name) is some(piece) and are_side_by_side(piece.pearls, pair.0, pair.1)
+}
+
 // Returns the name of the piece in which these two are side by side.
 pub fn State.piece_joining(self, pair: Neighbors) -> Name? {
+  claim every name: Name {
+    if pair.0 <= pair.1 { (result == name) == @joins(name, pair) }
+  }
+
   (name, piece) = try @pieces.find(it => it.pearl, pair.0)
   if piece.all_neighbors().has(pair) { name } else { none }
 }
 
 pub fn State.add_rejection(edit self, pair: Neighbors) {
+  claim if succeeds { @rejects(pair.0, pair.1) }
+
+  // One piece at most now needs a repair.
+  claim every name: Name {
+    if (old self).is_valid() and @joins(name, pair) { @is_valid_but_for(name) }
+  }
+
+  claim if (old self).is_valid() {
+    @is_valid() or any name: Name { @joins(name, pair) }
+  }
+
   if @rejections.has(pair) { return }
   if @rejections.size() >= max_rejections {
     fail Refusal(:full, "there are {max_rejections} rejections")

@@ -3,7 +3,7 @@
 // Pearls with the same grades are interchangeable, and form a lot. Lots with the same diameter
 // share a shelf. Matching lots and not pearls keeps the work small however large the harvest is.
 import ./design { Brief, Tolerance }
-import ./pearl { Color, Luster, Mm, Name, Neighbors, Pearl, Shape }
+import ./pearl { Color, Luster, Mm, Name, Neighbors, Pearl, Shape, has_no_repeats }
 
 // These say what looks best. Each is a cost, in the same units as search.stet's.
 const cost_per_luster_grade = 6      // for each grade below excellent
@@ -33,6 +33,21 @@ pub data Match { left: LotIndex, right: LotIndex, cost: Int }
 // What the harvest has to offer.
 pub data Pool { loose: List<Pearl>, rejected: List<Neighbors> = [] }
 
+pub spec fn Pool.rejects(self, a: Name, b: Name) -> Bool {
+  @rejected.has((a, b)) or @rejected.has((b, a))
+}
+
+pub spec fn Pool.keeps_apart(self, pearls: [Pearl]) -> Bool {
+  every i in 1..pearls.size { not @rejects(pearls[i - 1].id, pearls[i].id) }
+}
+
+// It has no pearl twice, and none of these.
+pub spec fn Pool.is_distinct_from(self, pearls: [Pearl]) -> Bool {
+  has_no_repeats(@loose) and every loose in @loose {
+    every pearl in pearls { loose.id != pearl.id }
+  }
+}
+
 // How a repair regards the pearl in a place. A `stand_in` fills a place whose own pearl has been
 // pinned elsewhere, so that place has changed whichever pearl it ends up with.
 pub type Hold = pinned | unpinned | stand_in
@@ -58,9 +73,32 @@ pub spec fn Stock.supplies(self, pearls: [Pearl]) -> Bool {
   every pearl in pearls { @pearls.has(pearl) }
 }
 
+pub spec fn Stock.forbids(self, a: PearlIndex, b: PearlIndex) -> Bool { @rejected.has((a, b)) }
+
+// It forbids the pearls with these names to touch, whichever way round.
+pub spec fn Stock.rejects(self, first: Name, second: Name) -> Bool {
+  every a in 0..@pearls.size {
+    every b in 0..@pearls.size {
+      if @pearls[a].id == first and @pearls[b].id == second { @forbids(a, b) and @forbids(b, a) }
+    }
+  }
+}
+
+pub spec fn Stock.keeps_apart(self, pearls: [Pearl]) -> Bool {
+  every i in 1..pearls.size { not @rejects(pearls[i - 1].id, pearls[i].id) }
+}
+
 pub fn Stock.new(brief: Brief, pool: Pool, seats: [Seat] = []) -> Stock {
   claim result.pearls
     == pool.loose.filter(pearl => brief.selection.has(pearl)) + seats.map(seat => seat.pearl)
+  claim if pool.is_distinct_from(seats.map(seat => seat.pearl))
+      and has_no_repeats(seats.map(seat => seat.pearl)) {
+    every a: Name {
+      every b: Name {
+        if pool.rejects(a, b) { result.rejects(a, b) }
+      }
+    }
+  }
 
   pearls = pool.loose.filter(pearl => brief.selection.has(pearl))
   var alike = Map<(Mm, Shape, Color, Luster), List<PearlIndex>>()
@@ -80,9 +118,24 @@ pub fn Stock.new(brief: Brief, pool: Pool, seats: [Seat] = []) -> Stock {
 }
 
 fn Stock.add_rejections(edit self, rejected: [Neighbors]) {
+  claim if has_no_repeats(@pearls) {
+    every pair in rejected { @rejects(pair.0, pair.1) }
+  }
+
   var index_of = Map<Name, PearlIndex>(), is_plain = List.filled(@pearls.size, true)
-  for index, pearl in @pearls { index_of[pearl.id] = index }
-  for (first, second) in rejected {
+  for index, pearl in @pearls {
+    invariant if has_no_repeats(@pearls) {
+      every i in 0..index { index_of.get(@pearls[i].id) == i }
+    }
+
+    index_of[pearl.id] = index
+  }
+
+  for done, (first, second) in rejected {
+    invariant if has_no_repeats(@pearls) {
+      every i in 0..done { @rejects(rejected[i].0, rejected[i].1) }
+    }
+
     (some(a), some(b)) = (index_of.get(first), index_of.get(second)) else continue
     @rejected.extend([(a, b), (b, a)])
     is_plain[a] = false
@@ -97,6 +150,8 @@ fn Stock.add_rejections(edit self, rejected: [Neighbors]) {
 
 // Returns up to `limit` usable members that differ in a way that matters.
 pub fn Lot.choices(self, limit: Int, is_usable: fn(PearlIndex) -> Bool) -> List<PearlIndex> {
+  claim every member in result { is_usable(member) }
+
   var found = List<PearlIndex>()
   if @members[..@plain_count].first_where(is_usable) is some(plain) { found.push(plain) }
   for member in @members[@plain_count..] {
@@ -108,6 +163,8 @@ pub fn Lot.choices(self, limit: Int, is_usable: fn(PearlIndex) -> Bool) -> List<
 }
 
 pub fn Stock.may_touch(self, pearl: PearlIndex, others: [PearlIndex]) -> Bool {
+  claim result == every other in others { not @forbids(pearl, other) }
+
   not others.any(other => @rejected.has((pearl, other)))
 }
 

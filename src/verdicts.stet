@@ -63,6 +63,13 @@ pub fn reject(edit state: State, edit session: Session, a: Name, b: Name) -> Rep
 }
 
 fn save_revision(edit state: State, edit session: Session, before: Piece, after: Piece) -> Reply {
+  claim if succeeds
+      and (old session).piece_name() returns name
+      and (old state).is_valid_but_for(name)
+      and (old state).could_save(name, after) {
+    state.is_valid()
+  }
+
   name = session.piece_name()
   state.save_piece(name, after)
   session.look_at(name, after)
@@ -75,8 +82,10 @@ fn place_in(piece: Piece, id: Name) -> Int {
 
 fn pin_at(state: State, edit piece: Piece, id: Name, label: Str) {
   claim piece.is_revision_of(old piece)
-  claim if state.is_valid() {
-    every pearl in piece.pearls { (old piece).pearls.has(pearl) or state.is_free(pearl) }
+  claim every name: Name {
+    if succeeds and state.is_valid() and state.saved_piece(name)?.pearls == old piece.pearls {
+      state.could_save(name, piece)
+    }
   }
 
   place =
