@@ -53,6 +53,48 @@ pub fn run(edit state: State, edit session: Session, command: Command) -> Reply 
     state.saved_piece(name) is some(piece) and piece.is_proposal_for(brief, size)
   }
 
+  // **Rejections.** A REJECT that's accepted is remembered.
+  claim if succeeds and command is :reject(a, b) { state.rejects(a, b) }
+
+  // **Pins.** A PIN that's accepted pins that pearl, at the place that was named, if one was.
+  claim every name: Name {
+    if succeeds
+        and (old state).is_valid()
+        and command is :judge(:pin(id, label))
+        and (old session).last_seen(name) is not none {
+      state.saved_piece(name) is some(piece) and any place in piece.pinned {
+        piece.has_pinned(id, place) and (label is none or label == piece.design.label(place))
+      }
+    }
+  }
+
+  // It stays pinned there until a grader who's inspecting that piece unpins it, or discards the
+  // piece.
+  claim every name: Name {
+    if succeeds and (old state).saved_piece(name) is some(was) {
+      every place, pearl in was.pearls {
+        is_let_go = (old session).last_seen(name) is not none
+          and command is :judge(verdict)
+          and (verdict is :discard or verdict == :unpin(pearl.id))
+        if was.pinned.has(place) and not is_let_go {
+          state.saved_piece(name) is some(piece) and piece.has_pinned(pearl.id, place)
+        }
+      }
+    }
+  }
+
+  // **Confirming.** A piece is confirmed by CONFIRM alone, and has the pearls that the grader last
+  // saw.
+  claim every name: Name {
+    if succeeds
+        and state.saved_piece(name) is some(piece)
+        and (old state).saved_piece(name)?.status != :confirmed {
+      is_asked_for = command is :judge(:confirm) and (old session).last_seen(name) is not none
+      (piece.status is :confirmed) == is_asked_for
+        and (not is_asked_for or (old session).last_seen(name)?.pearls == piece.pearls)
+    }
+  }
+
   match command {
     :add(pearl) => {
       state.add_pearl(pearl)

@@ -126,6 +126,8 @@ pub fn Design.label(self, place: Int) -> Text {
 }
 
 pub fn Design.place_called(self, label: Str) -> Int? {
+  claim if result is some(place) { 0 <= place < @place_count() and label == @label(place) }
+
   List
     .filled_by(@place_count(), place => @label(place))
     .find_where(each_label => each_label == label)

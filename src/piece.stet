@@ -130,6 +130,10 @@ pub spec fn Piece.holds(self, id: Name) -> Bool {
   any pearl in @pearls { pearl.id == id }
 }
 
+pub spec fn Piece.has_pinned(self, id: Name, place: Int) -> Bool {
+  @pinned.has(place) and @pearls.get(place)?.id == id
+}
+
 pub fn Piece.place_of(self, id: Name) -> Int? { @pearls.find_where(pearl => pearl.id == id) }
 
 // A strand's two ends aren't neighbors, since the clasp is between them.

@@ -16,6 +16,10 @@ pub fn Session.look_at(edit self, name: Name, piece: Piece) {
   @inspection = Inspection { name, seen: piece }
 }
 
+pub spec fn Session.last_seen(self, name: Name) -> Piece? {
+  if @inspection is some(current) and current.name == name { current.seen } else { none }
+}
+
 pub fn Session.leave(edit self) { @inspection = none }
 
 pub fn Session.is_inspecting(self, name: Name) -> Bool { @inspection?.name == name }

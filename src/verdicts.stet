@@ -82,6 +82,13 @@ fn place_in(piece: Piece, id: Name) -> Int {
 
 fn pin_at(state: State, edit piece: Piece, id: Name, label: Str) {
   claim piece.is_revision_of(old piece)
+  claim every place in (old piece).pinned { piece.pinned.has(place) }
+  claim if succeeds and state.is_valid() {
+    any place in piece.pinned {
+      piece.has_pinned(id, place) and label == piece.design.label(place)
+    }
+  }
+
   claim every name: Name {
     if succeeds and state.is_valid() and state.saved_piece(name)?.pearls == old piece.pearls {
       state.could_save(name, piece)
