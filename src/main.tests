@@ -1,6 +1,10 @@
 // These tests run the real main on a simulated network, disk and clock.
+import random
 import tasks
-import server/scenarios { checkpoint, power_loss, send_sigterm, set_disk_fault, start, write_bytes }
+import server/scenarios {
+  checkpoint, close, power_loss, send_sigterm, set_disk_fault, start, write_bytes,
+}
+import ./model { Model, ModelPiece }
 
 with scenarios
 
@@ -143,5 +147,68 @@ test "a draft, its pins and its rejections survive a power failure" {
     start([])
     expect send("after", "INSPECT hina") == shown
     expect send("after", "REJECT a c").starts_with("ERR nomatch ")
+  })
+}
+
+// Returns a piece as a grader is shown it.
+fn inspect(name: Str) -> ModelPiece? {
+  reply = send("observer", "INSPECT {name}")
+  if reply.starts_with("ERR missing ") { return none }
+  var piece = ModelPiece { ids: [], is_confirmed: reply.contains("OK {name} confirmed ") }
+  for row in reply.lines().filter(line => line.starts_with("  ")) {
+    id = row.words().list()[1]
+    piece.ids.push(id)
+    if row.ends_with(" pinned") { piece.pins.add(id) }
+  }
+
+  piece
+}
+
+// Has the server and the model take the same action, and returns the reply's "OK" or its code.
+fn act_on_both(edit table: Model, grader: Str, action: model.Action) -> Text {
+  last_line = send(grader, action.line()).lines().last() else ""
+  order = table.act(grader, action) catch refused {
+    expect (action.line(), last_line.cut_text(" {refused.code} ").0) == (action.line(), "ERR")
+    return refused.code
+  }
+
+  expect (action.line(), last_line.cut(' ').0) == (action.line(), "OK")
+  if order is some(wanted) {
+    table.arrange(grader, wanted, inspect(wanted.name)?.ids else [])
+  }
+
+  "OK"
+}
+
+fn expect_to_agree(table: Model) {
+  for name in model.piece_names { expect inspect(name) == table.pieces.get(name) }
+  rows = table.pearls.keys().sorted().map(id => {
+    whereabouts: Text = if table.holder_of(id) is some(name) { "in {name}" } else { "loose" }
+    "  {id} t1 20.0 round green good {whereabouts}\n"
+  })
+
+  expect send("observer", "PEARLS").cut_text("OK ").0 == rows.join("")
+}
+
+test "two graders get the answers that a plain model gives, between power failures" {
+  set_time_limit(120s)
+  seed = each(0..12)
+  with_server(() => {
+    var table = Model {}, rng = random.new(u64(seed)), outcomes = Map<Text, Int>()
+    for id in model.ids { _ = act_on_both(edit table, "owner", :add(id)) }
+    for step in 1..=120 {
+      grader = ["ana", "ana", "teva"][rng.below(3)]
+      outcomes.increment(act_on_both(edit table, grader, table.draw_action(grader, edit rng)))
+      if step % 40 == 0 {
+        power_loss()
+        start([])
+        for connection in ["ana", "teva", "observer"] { close(connection) }
+        table.views.clear()
+      }
+
+      expect_to_agree(table)
+    }
+
+    expect (outcomes.get("OK") else 0) >= 20
   })
 }

@@ -1,0 +1,191 @@
+// A slow, plain model of the table, written from README.md and NOTES.md. It uses none of the
+// server's code. All its pearls are alike, so it can tell just which commands have to be accepted.
+import random
+
+pub const ids: List<Text> = ["a", "b", "c", "d", "e", "f", "g", "h"]
+pub const piece_names: List<Text> = ["hina", "moana"]
+
+// A pair has two pearls, and a strand has five.
+pub data ModelPiece { ids: List<Text>, pins: Set<Text> = Set(), is_confirmed: Bool = false }
+
+fn labels(size: Int) -> List<Text> {
+  if size == 2 { ["L1", "R1"] } else { ["L2", "L1", "C", "R1", "R2"] }
+}
+
+pub type Action =
+  | add(id: Text)
+  | remove(id: Text)
+  | open(name: Text, size: Int)
+  | inspect(name: Text)
+  | pin(id: Text, label: Text)
+  | unpin(id: Text)
+  | reject(a: Text, b: Text)
+  | confirm
+  | discard
+
+pub fn Action.line(self) -> Text {
+  match self {
+    :add(id) => "ADD {id} t1 20 round green good"
+    :remove(id) => "REMOVE {id}"
+    :open(name, 2) => "PAIR {name} tolerance=0 shape=round size=20"
+    :open(name, _) => "STRAND {name} length=100 taper=0 tolerance=0 shape=round size=20"
+    :inspect(name) => "INSPECT {name}"
+    :pin(id, label) => "PIN {id} {label}"
+    :unpin(id) => "UNPIN {id}"
+    :reject(a, b) => "REJECT {a} {b}"
+    :confirm => "CONFIRM"
+    :discard => "DISCARD"
+  }
+}
+
+// What a change calls for. The server may choose any `size` pearls that `allows` accepts.
+pub data Order { name: Text, size: Int, pins: Map<Int, Text>, rejected: Set<(Text, Text)> }
+
+pub data Model {
+  pearls: Set<Text> = Set(),
+  pieces: Map<Text, ModelPiece> = Map(),
+  rejected: Set<(Text, Text)> = Set(),           // Has each rejection both ways round.
+  views: Map<Text, (Text, ModelPiece)> = Map(),  // What each grader was last shown.
+}
+
+pub data Refused { code: Text }
+
+// Most actions are about the piece that the grader is looking at, so that many are accepted.
+pub fn Model.draw_action(self, grader: Str, edit rng: random.Rng) -> Action {
+  name = piece_names[rng.below(piece_names.size)]
+  if not @views.has(grader) and rng.below(3) > 0 {
+    return if @pieces.has(name) { :inspect(name) } else { :open(name, [2, 5][rng.below(2)]) }
+  }
+
+  seen = if @views.get(grader) is some((_, piece)) { copy piece.ids } else { copy ids[..5] }
+  (any_id, at) = (ids[rng.below(ids.size)], rng.below(seen.size - 1))
+  match rng.below(40) {
+    0..=3 => :add(any_id)
+    4..=5 => :remove(any_id)
+    6..=8 => :open(name, [2, 5][rng.below(2)])
+    9..=12 => :inspect(name)
+    13..=22 => :pin(any_id, labels(seen.size)[rng.below(seen.size)])
+    23..=26 => :unpin(seen[at])
+    27..=34 => :reject(seen[at], seen[at + 1])
+    35..=36 if any_id != seen[at] => :reject(any_id, seen[at])
+    37 => :confirm
+    else => :discard
+  }
+}
+
+pub fn Model.holder_of(self, id: Str) -> Text? {
+  @pieces.keys().first_where(name => @pieces[name].ids.has(id))
+}
+
+// Fails with the code that the server has to give. If the server has pearls to choose, this returns
+// the order, and `arrange` finishes the change.
+pub fn Model.act(edit self, grader: Str, action: Action) -> Order? {
+  match action {
+    :add(id) => if not @pearls.add(id) { refuse("exists") }
+    :remove(id) => {
+      @expect_loose(id)
+      @pearls.swap_remove(id)
+    }
+    :open(name, size) => {
+      if @pieces.has(name) { refuse("exists") }
+      return @possible(Order { name, size, pins: Map(), rejected: @rejected })
+    }
+    :inspect(name) => @views[grader] = (name, @pieces.get(name) else refuse("missing"))
+    :pin(id, label) => {
+      var order = @repair_order(grader)
+      place = labels(order.size).find(label) else refuse("missing")
+      if @holder_of(id) != order.name { @expect_loose(id) }
+      if order.pins.any((at, pinned) => (at == place) != (pinned == id)) { refuse("pinned") }
+      order.pins[place] = id
+      return @possible(order)
+    }
+    :unpin(id) => {
+      var (name, piece) = @draft(grader)
+      if not piece.ids.has(id) { refuse("missing") }
+      piece.pins.swap_remove(id)
+      @pieces[name] = piece
+      @views[grader] = (name, piece)
+    }
+    :reject(a, b) => return @reject(grader, a, b)
+    :confirm | :discard => {
+      (name, piece) = @draft(grader)
+      @pieces[name] = ModelPiece { ..piece, is_confirmed: true }
+      if action is :discard { _ = @pieces.swap_remove(name) }
+      _ = @views.swap_remove(grader)
+    }
+  }
+
+  none
+}
+
+pub fn Model.arrange(edit self, grader: Str, order: Order, chosen: List<Text>) {
+  expect chosen.size == order.size and @allows(order, chosen)
+  piece = ModelPiece { ids: chosen, pins: Set.of(order.pins.values()) }
+  @pieces[order.name] = piece
+  @views[grader] = (order.name, piece)
+  @rejected = order.rejected
+}
+
+fn refuse(code: Str) -> never { fail Refused { code } }
+
+fn Model.expect_loose(self, id: Str) {
+  if not @pearls.has(id) { refuse("missing") }
+  if @holder_of(id) is not none { refuse("held") }
+}
+
+fn Model.draft(self, grader: Str) -> (Text, ModelPiece) {
+  (name, seen) = @views.get(grader) else refuse("mode")
+  piece = @pieces.get(name) else refuse("missing")
+  if piece.is_confirmed { refuse("final") }
+  if piece != seen { refuse("changed") }
+  (name, piece)
+}
+
+fn Model.repair_order(self, grader: Str) -> Order {
+  (name, piece) = @draft(grader)
+  var pins = Map<Int, Text>()
+  for place, id in piece.ids {
+    if piece.pins.has(id) { pins[place] = id }
+  }
+
+  Order { name, size: piece.ids.size, pins, rejected: @rejected }
+}
+
+fn Model.reject(edit self, grader: Str, a: Text, b: Text) -> Order? {
+  if not @pearls.has(a) or not @pearls.has(b) { refuse("missing") }
+  for name, piece in @pieces {
+    (some(at_a), some(at_b)) = (piece.ids.find(a), piece.ids.find(b)) else continue
+    if (at_a - at_b).abs() != 1 { continue }
+    if piece.is_confirmed { refuse("final") }
+    if @views.get(grader)?.0 != name { refuse("mode") }
+    var order = @repair_order(grader)
+    if piece.pins.has(a) and piece.pins.has(b) { refuse("pinned") }
+    order.rejected.extend([(a, b), (b, a)])
+    return @possible(order)
+  }
+
+  @rejected.extend([(a, b), (b, a)])
+  none
+}
+
+// Returns whether these could be the first pearls of the piece.
+fn Model.allows(self, order: Order, chosen: [Text]) -> Bool {
+  for place, id in chosen {
+    if not @pearls.has(id) or (@holder_of(id) else order.name) != order.name { return false }
+    if chosen[..place].has(id) { return false }
+    if order.pins.any((at, pinned) => (at == place) != (pinned == id)) { return false }
+    if place > 0 and order.rejected.has((chosen[place - 1], id)) { return false }
+  }
+
+  true
+}
+
+fn Model.possible(self, order: Order) -> Order {
+  if not @can_finish(order, []) { refuse("nomatch") }
+  order
+}
+
+fn Model.can_finish(self, order: Order, chosen: List<Text>) -> Bool {
+  if not @allows(order, chosen) { return false }
+  chosen.size == order.size or ids.any(id => @can_finish(order, chosen + [id]))
+}
