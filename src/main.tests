@@ -136,6 +136,63 @@ test "whatever fails, a picking list is only issued for a piece that stays confi
   })
 }
 
+test "whatever fails, a rejection and its repair are saved together or not at all" {
+  with_server(() => {
+    open_a_pair("grader")
+    expect send("grader", "ADD c t2 10 drop blue good") == "OK added c"
+    reply = simulate(() => send("grader", "REJECT a b"))
+
+    is_repaired = send("reader", "PEARL c").ends_with(" in hina")
+    if reply.contains("OK hina draft ") { expect is_repaired }
+
+    // Without c, there's only a pair to be had if the rejection wasn't saved.
+    for line in ["INSPECT hina", "DISCARD", "REMOVE c"] {
+      expect not send("reader", line).starts_with("ERR")
+    }
+
+    pair = send("reader", "PAIR hina tolerance=0 shape=drop")
+    expect pair.starts_with(if is_repaired { "ERR nomatch " } else { "  L1 " })
+  })
+}
+
+test "when one grader rejects two pearls as another pairs them, only one succeeds" {
+  with_server(() => {
+    for id in ["a", "b"] {
+      expect send("owner", "ADD {id} t1 10 drop blue good") == "OK added {id}"
+    }
+
+    (rejected, paired) = simulate(only: [], () => {
+      tasks.all(
+        () => send("first", "REJECT a b"),
+        () => send("second", "PAIR hina tolerance=0 shape=drop"),
+      )
+    })
+
+    if rejected.starts_with("OK ") {
+      expect paired.starts_with("ERR nomatch ")
+    } else {
+      expect rejected.starts_with("ERR mode ") and paired.contains("\nOK hina draft ")
+    }
+  })
+}
+
+test "when one grader confirms as another repairs, what's confirmed is what was shown" {
+  with_server(() => {
+    open_a_pair("first")
+    for line in ["ADD c t2 10 drop blue good", "INSPECT hina"] { _ = send("second", line) }
+    (confirmed, pinned) = simulate(only: [], () => {
+      tasks.all(() => send("first", "CONFIRM"), () => send("second", "PIN c L1"))
+    })
+
+    if pinned.starts_with("ERR final ") {
+      expect confirmed.starts_with("  tray t1: 2 pearls\n")
+        and send("first", "PICK hina") == confirmed
+    } else {
+      expect pinned.starts_with("  L1 c ") and confirmed.starts_with("ERR changed ")
+    }
+  })
+}
+
 test "a draft, its pins and its rejections survive a power failure" {
   with_server(() => {
     open_a_pair("before")
