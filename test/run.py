@@ -106,6 +106,15 @@ def check_piece(seats, tolerance, color_steps, pins, rejected):
     assert not any(frozenset((a.id, b.id)) in rejected for a, b in zip(seats, seats[1:]))
 
 
+def check_outline(seats, length, taper):
+    """Checks a strand against the length and taper that were typed, in millimeters."""
+    ranks = len(seats) // 2
+    assert abs(sum(seat.tenths for seat in seats) - 10 * length) <= seats[ranks].tenths
+    # Each pearl is within 5 tenths of the taper from one size, and rounding adds half a tenth.
+    sizes = [seat.tenths + 10 * taper * abs(i - ranks) / ranks for i, seat in enumerate(seats)]
+    assert max(sizes) - min(sizes) < 11
+
+
 def check_picking_list(rows, seats):
     trays, picks = [], []
     for row in rows:
@@ -123,10 +132,17 @@ def work_on_pieces(number):
     for turn in range(4):
         name, pins = f"g{number}-{turn}", {}
         tolerance, color_steps = rng.randint(1, 4), rng.randint(0, 2)
-        form = "PAIR {}" if turn == 0 else f"STRAND {{}} length=250 taper={rng.randint(0, 2)}"
+        taper = None if turn == 0 else rng.randint(0, 2)
+        form = f"PAIR {name}" if taper is None else f"STRAND {name} length=250 taper={taper}"
         settings = f"tolerance={tolerance / 10} color-tolerance={color_steps} shape=round,drop"
-        seats = seats_of(grader.ok(f"{form.format(name)} {settings}"))
-        check_piece(seats, tolerance, color_steps, pins, rejected)
+
+        def check(seats):
+            check_piece(seats, tolerance, color_steps, pins, rejected)
+            if taper is not None:
+                check_outline(seats, 250, taper)
+
+        seats = seats_of(grader.ok(f"{form} {settings}"))
+        check(seats)
 
         for _ in range(25):
             at = rng.randrange(len(seats) - 1)
@@ -149,7 +165,7 @@ def work_on_pieces(number):
                 assert pins.setdefault(words[1], words[2]) == words[2]
             else:
                 pins.pop(words[1], None)
-            check_piece(seats, tolerance, color_steps, pins, rejected)
+            check(seats)
 
         if turn == 1:
             grader.ok("DISCARD")
@@ -183,12 +199,18 @@ def test_largest_sizes():
         assert len(grader.ok("PEARLS")) == 100_000
 
         loosest = f"tolerance=1 color-tolerance=2 shape={','.join(SHAPES)}"
-        for form in "STRAND a length=1500 taper=0 size=4", "STRAND b length=1500 taper=10", "PAIR c":
+        for form, taper in [
+            ("STRAND a length=1500 taper=0 size=4", 0),
+            ("STRAND b length=1500 taper=10", 10),
+            ("PAIR c", None),
+        ]:
             a, b = seats_of(grader.ok(f"{form} {loosest}"))[:2]
             grader.ok(f"REJECT {a.id} {b.id}")
             grader.ok(f"PIN {a.id} {a.place}")
             seats = seats_of(grader.ok("SHOW"))
             check_piece(seats, 10, 2, {a.id: a.place}, {frozenset((a.id, b.id))})
+            if taper is not None:
+                check_outline(seats, 1500, taper)
             check_picking_list(grader.ok("CONFIRM"), seats)
 
         assert grader.ask("REJECT p0 p2")[1].startswith("ERR full ")
