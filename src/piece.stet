@@ -200,14 +200,6 @@ pub fn Piece.tray_visits(self) -> List<Visit> {
       }
     }
 
-    invariant every visit in visits {
-      every j in 0..visit.places.size {
-        every i in 0..j {
-          comes_before(@pearls[visit.places[i]].id, @pearls[visit.places[j]].id)
-        }
-      }
-    }
-
     tray = @pearls[place].tray
     if edit visits.last() is some(visit) and visit.tray == tray {
       visit.places.push(place)

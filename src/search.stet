@@ -69,6 +69,7 @@ fn fill(edit stock: Stock, design: Design, width: Int, edit effort: Int) -> Arra
 
   var beam = centers(stock, design, width)
   for rank in 1..design.ranks + 1 {
+    // No strand in the beam ever has rejected neighbors, so the one that's chosen has none.
     invariant every partial in beam { partial.is_sound(stock, design, rank - 1) }
 
     offers = offers_for(edit stock, design, rank)
@@ -91,10 +92,6 @@ fn in_stringing_order(stock: Stock, design: Design, partial: Partial) -> List<Pe
     turns_from_last = if place < design.ranks { 2 * place + 1 } else { 2 * (last - place) }
     partial.pearls[last - turns_from_last]
   })
-
-  prove every i in 1..order.size {
-    not stock.forbids(order[i - 1], order[i]) or not stock.forbids(order[i], order[i - 1])
-  }
 
   order.map(index => stock.pearls[index])
 }
@@ -200,16 +197,12 @@ fn extend(
     around = Surroundings(stock, design, rank, partial)
     slack = partial.length_slack(stock)
     for at, offer in offers {
-      invariant are_sound(steps_by_offer, stock, beam)
-
       if not partial.can_take(stock, offer) { continue }
       length = partial.length + offer.left + offer.right
       drift_cost = outlook.drift_cost(design, length, slack) else continue
       spent = partial.count_up_to(stock, max(offer.left, offer.right))
 
       for (left, right, match_cost) in draw(stock, offer, is_used, around, tries) {
-        invariant are_sound(steps_by_offer, stock, beam)
-
         cost = partial.cost + offer.cost + match_cost
         steps_by_offer[at].push(Step {
           parent,

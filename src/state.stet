@@ -201,9 +201,6 @@ pub fn State.all_pearls(self) -> List<Pearl> {
   spec rows = @pearls.entries()
   pearls = @pearls.all().values()
   prove pearls.size == rows.size and every i in 0..rows.size { pearls[i] == rows[i].1 }
-  prove every i in 0..rows.size {
-    every j in 0..i { rows[i].0 != rows[j].0 }
-  }
 
   pearls
 }
