@@ -5,7 +5,7 @@ SPEC.md is a short brief. These are the readings that its owner may want to chan
 - **Does a draft hold its pearls?** Here it does, so that nobody can take a pearl that another grader has pinned or is looking at. The price is that two drafts can't be compared if they need the same pearl.
 - **How long does a rejection last?** Here it's for good and for every piece, and it can't be taken back.
 - **What does the tolerance cover?** Here it's diameter, color and luster, each with its own limit. Mirrored pearls always have the same shape.
-- **How near must a strand come to its target?** Here each pearl is within 0.5 mm of an even taper, and the length is within one center pearl of the target. Length is the sum of the diameters, without knots or clasp.
+- **How near must a strand come to its target?** Here each pearl is within 0.5 mm of an even taper, which is worked out to the nearest 0.1 mm, and the length is within the center pearl's diameter of the target. Length is the sum of the diameters, without knots or clasp.
 - **Can a confirmed piece be taken apart?** Here it can't.
 
 ## Rules that must always hold
@@ -21,6 +21,7 @@ SPEC.md is a short brief. These are the readings that its owner may want to chan
 - A strand always has a center pearl, so its count is odd. A strand with no taper is graduated too, with its largest pearls in the middle.
 - The two ends of a strand aren't neighbors, since the clasp is between them. The two pearls of a pair are.
 - A repair keeps the piece's size and number of places. To change those, discard it and open another.
+- A repair changes as few places as it can. If it changes no more of them, a pearl that's pinned to another place swaps with the one that was there.
 - A pinned pearl has to meet the same rules as any other in its place.
 - A REJECT or a PIN that can't be repaired is refused and isn't remembered. To reject those two anyway, discard the draft first.
 - A rejection goes by the pearls' names, so it still holds if one is removed and entered again.

@@ -98,8 +98,28 @@ A request is one line, and case is ignored. A reply is any number of indented ro
 The search isn't exhaustive, so `ERR nomatch` means that it found nothing, and not that nothing exists. A necklace from 5,000 pearls takes about 10 ms, and the slowest search that was measured at the limits took about 3 s. Other graders' changes wait during a search.
 
 ## How sure it is
-**Proved:** the search's answer is checked on every call, and the proofs show that nothing gets past that check. In every piece, sizes never increase away from the center, mirrored pearls meet the tolerance, and no pearl is in two places. A repair leaves the pinned pearls where they were. The picking order has each place exactly once. Counting the steps between two colors, and printing the list, are only tested.
+The proofs begin with a command that has been parsed, and end with what's saved. They take the store's own code on trust. They don't say that a command is accepted, so that's tested.
 
-**Checked at run time,** before each change is saved: no pearl is in two pieces, a confirmed piece never changes, pinned pearls stay put, and rejected neighbors are never side by side. Each arrangement is also checked against the length, the taper and the shapes, colors and luster that were asked for.
+**Proved,** for every command, and for any that's added later:
+- No pearl is in two pieces, and a piece's pearls are in the harvest with the grades that they were entered with.
+- Rejected neighbors are never side by side, and a rejection is never forgotten.
+- A confirmed piece never changes.
 
-**Only tested:** that the search finds a piece when there is one, and that a repair changes the fewest pearls (both against brute force, on small harvests); reading commands; that nobody confirms a piece that they haven't seen; and that saved changes survive crashes and several graders at once.
+The first two are proved from an empty data folder onward, and follow the pearls through the search itself. All three are also checked before each save.
+
+**Proved** of the commands and the picking list:
+- A REJECT that's accepted is saved. A PIN that's accepted pins that pearl, at the place that was named, and the pin stays until that pearl is unpinned or the draft is discarded.
+- Only CONFIRM confirms a piece, and then its pearls are the ones that the connection has on record as last shown. That the replies did show them is only tested.
+- The picking list has each tray once, in order, with each of its own pearls under it once, and leaves no pearl out. Printing it is only tested.
+
+**Checked on every search,** by a check that's proved to accept just what these rules allow. It's also proved that nothing is saved without it. The search isn't proved to pass the check, and if it didn't, that grader's connection would end with nothing changed.
+- Sizes never increase away from the center, and no pearl is in two places.
+- Mirrored pearls have the same shape, and are within the tolerances for size, color and luster, with colors counted along the wheel and the line above.
+- A piece has the length, taper, size, shapes, colors and luster that its STRAND or PAIR asked for, as nearly as NOTES.md says, both when it's proposed and after each repair.
+- A repair leaves the pinned pearls where they were.
+
+**Only tested:**
+- That commands are read as they were typed, with generated briefs and pearls, and the wording of replies.
+- That the search finds a strand when there is one, against brute force on five places. That a PIN or a REJECT is repaired when it can be, and changes the fewest pearls, against brute force on pairs and on strands of five and seven, with and without a taper. On a larger harvest the search may miss the smallest repair.
+- That a valid command is accepted, and that a refused one gets the right code and changes nothing, against a plain model with two graders and eight like pearls.
+- That saved changes survive crashes, and several graders at once.
