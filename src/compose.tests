@@ -50,6 +50,12 @@ test "a strand is within its own center pearl of the length, even if that's unde
   expect propose(samples.brief(:strand(117.4, 0)), some(20.0), pool)?.length() == 136.5
 }
 
+test "a strand isn't bent to reach its length, if two more pearls would reach it evenly" {
+  // 35 of 11 mm are 15 mm short, and 37 are 7 mm over.
+  pool = Pool { loose: samples.pearls(List.filled(40, 110) + List.filled(40, 112)) }
+  expect propose(samples.brief(:strand(400, 0)), some(11.0), pool)?.length() == 407.0
+}
+
 test "a long uniform strand goes on to duller pearls when the bright ones run out" {
   var loose = samples.pearls(List.filled(900, 40)), rng = random.new(0)
   for edit pearl in loose {
