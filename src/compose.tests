@@ -21,6 +21,27 @@ test "a rich harvest gives an even taper, near to the length, at any size that i
   }
 }
 
+// Has `count` like pearls of each diameter from `smallest` to `largest`.
+fn plenty(smallest: Mm, largest: Mm, count: Size) -> List<Pearl> {
+  samples.pearls(
+    List.filled_by(count * ((largest - smallest).units + 1), i => smallest.units + i / count)
+  )
+}
+
+test "with plenty of every size, a strand has a count at which its taper meets its length" {
+  pool = Pool { loose: plenty(7.5, 11.5, 50) }
+  for seed in 0..100 {
+    var rng = random.new(u64(seed))
+    (length, taper) = (Mm.units(1000 + rng.below(4000)), Mm.units([0, 0, 10, 30][rng.below(4)]))
+    piece = propose(samples.brief(:strand(length, taper)), some(11.0), pool)
+      else panic("no strand was found")
+
+    even = List.filled_by(piece.pearls.size, place => piece.design.ideal_diameter(place))
+    expect (even.sum() - length).abs() <= 11
+    for place, pearl in piece.pearls { expect (pearl.diameter - even[place]).abs() <= 0.2 }
+  }
+}
+
 test "a small harvest still gives a strand" {
   for seed in 0..10 {
     expect propose(samples.brief(:strand(450, 2)), none, Pool {
