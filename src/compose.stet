@@ -137,7 +137,7 @@ fn designs_to_try(
   sizes
     .flat_map(center => strand_designs(brief, length, taper, center))
     .filter(design => supply.could_fill(design))
-    .sorted_by(design => (is_far_from_length(design), supply.scarcity(design)))
+    .sorted_by(design => (distance_from_length(design), supply.scarcity(design)))
 }
 
 // Returns the design that falls just short of the length, and the one that goes just past it.
@@ -151,11 +151,12 @@ fn strand_designs(brief: Brief, length: Length, taper: Taper, size: Diameter) ->
   [Design { brief, size, ranks }, Design { brief, size, ranks: ranks + 1 }]
 }
 
-// Such a design can only reach its length by leaving the even taper, so it's tried last.
-fn is_far_from_length(design: Design) -> Bool {
+// How far the even taper is from the length, in halves of the center pearl. It's 0 for up to one
+// half. Beyond two halves, the pearls have to leave that taper.
+fn distance_from_length(design: Design) -> Int {
   var length: Mm = 0
   for place in 0..design.place_count() { length += design.ideal_diameter(place) }
-  design.excess(length).abs() * 2 > design.size
+  max(2 * design.excess(length).units.abs() - 1, 0) / design.size.units
 }
 
 // How many pearls there are of each diameter, in tenths of a millimeter.
