@@ -71,6 +71,16 @@ test "a strand is within its own center pearl of the length, even if that's unde
   expect propose(samples.brief(:strand(117.4, 0)), some(20.0), pool)?.length() == 136.5
 }
 
+test "pearls that are all a little under the size make a strand, with more of them" {
+  pool = Pool { loose: samples.pearls(List.filled(400, 96)) }
+  expect propose(samples.brief(:strand(500, 0)), some(10.0), pool)?.pearls.size == 53
+}
+
+test "a taper may end just under the smallest diameter, since its pearls needn't" {
+  pool = Pool { loose: plenty(4, 6.5, 10) }
+  expect propose(samples.brief(:strand(400, 2.2)), some(6.0), pool) is not none
+}
+
 test "a strand isn't bent to reach its length, if two more pearls would reach it evenly" {
   // 35 of 11 mm are 15 mm short, and 37 are 7 mm over.
   pool = Pool { loose: samples.pearls(List.filled(40, 110) + List.filled(40, 112)) }
