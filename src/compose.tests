@@ -42,6 +42,33 @@ test "with plenty of every size, a strand has a count at which its taper meets i
   }
 }
 
+test "a strand is found if the harvest has its pearls, wherever they are within the leeway" {
+  set_time_limit(120s)
+  var planted = 0
+  for seed in 0..150 {
+    var rng = random.new(u64(seed))
+    (end, taper) = (35 + rng.below(80), [0, 10, 30][rng.below(3)])
+    (ranks, offset) = (5 + rng.below(50), rng.below(11) - 5)
+    size = Diameter.of(Mm.units(end + taper)) else continue
+    tenths = List.filled_by(
+      2 * ranks + 1,
+      place => max(size.units - taper * (place - ranks).abs() / ranks + offset, 40),
+    )
+
+    miss = rng.below(2 * tenths[ranks] + 1) - tenths[ranks]
+    length = Length.of(Mm.units(tenths.sum() + miss)) else continue
+    brief = samples.brief(:strand(length, Mm.units(taper)))
+    if not piece.meets(Design { brief, size, ranks }, samples.pearls(tenths)) { continue }
+
+    pool = Pool { loose: samples.pearls(tenths + tenths) }
+    expect (seed, propose(brief, size, pool) is not none) == (seed, true)
+    expect (seed, propose(brief, none, pool) is not none) == (seed, true)
+    planted += 1
+  }
+
+  expect planted > 100
+}
+
 test "a small harvest still gives a strand" {
   for seed in 0..10 {
     expect propose(samples.brief(:strand(450, 2)), none, Pool {
