@@ -140,15 +140,24 @@ fn designs_to_try(
     .sorted_by(design => (distance_from_length(design), supply.scarcity(design)))
 }
 
-// Returns the design that falls just short of the length, and the one that goes just past it.
+// Returns a design for each number of ranks that could come near enough to the length. Pearls that
+// are all a little under the even taper need more ranks than it does, and those over it fewer.
 fn strand_designs(brief: Brief, length: Length, taper: Taper, size: Diameter) -> List<Design> {
   claim every design in result { design.brief == brief and design.size == size }
 
-  if size - taper < min_diameter { return [] }
+  if size - taper + leeway < min_diameter { return [] }
 
-  // An even taper over n ranks is (2n + 1) * size - (n + 1) * taper long.
-  ranks = (length - size + taper).units / (size * 2 - taper).units
-  [Design { brief, size, ranks }, Design { brief, size, ranks: ranks + 1 }]
+  var designs = List<Design>()
+  largest_center = size + leeway
+  for ranks in 1..=(length + largest_center).units / (2 * min_diameter.units) {
+    even_length = size * (2 * ranks + 1) - taper * (ranks + 1)
+    play = (leeway + 0.1) * (2 * ranks + 1)  // The 0.1 covers the rounding of the taper.
+    if (even_length - length).abs() <= largest_center + play {
+      designs.push(Design { brief, size, ranks })
+    }
+  }
+
+  designs
 }
 
 // How far the even taper is from the length, in halves of the center pearl. It's 0 for up to one
@@ -174,23 +183,38 @@ fn Supply.count_between(self, smallest: Mm, largest: Mm) -> Int {
   count
 }
 
-// Returns false if, whatever their colors, there are too few pearls of the sizes that it needs.
+// Returns false if, whatever their colors, the pearls of the sizes that it needs are too few, or
+// can't add up to its length.
 fn Supply.could_fill(self, design: Design) -> Bool {
-  var left = copy @counts
-  for rank in 0..=design.ranks {
+  longest = @extreme_length(design, :longest) else return false
+  shortest = @extreme_length(design, :shortest) else return false
+  largest_center = design.size + leeway
+  design.excess(longest) >= -largest_center and design.excess(shortest) <= largest_center
+}
+
+type Extreme = longest | shortest
+
+// Hands out the largest pearls from the center outward, or the smallest from the ends inward.
+// Returns none if they run out.
+fn Supply.extreme_length(self, design: Design, extreme: Extreme) -> Mm? {
+  var left = copy @counts, length: Mm = 0
+  for turn in 0..=design.ranks {
+    rank = if extreme is :longest { turn } else { design.ranks - turn }
     ideal = design.ideal_diameter(design.left_place(rank))
     var needed = if rank == 0 { 1 } else { 2 }
-    for tenths in reverse (ideal - leeway).units..=(ideal + leeway).units {
+    for offset in -leeway.units..=leeway.units {
+      tenths = if extreme is :longest { ideal.units - offset } else { ideal.units + offset }
       edit available = left.get(tenths) else continue
       taken = min(needed, available)
       available -= taken
       needed -= taken
+      length += Mm.units(tenths) * taken
     }
 
-    if needed > 0 { return false }
+    if needed > 0 { return none }
   }
 
-  true
+  length
 }
 
 // This is lowest when there are few ranks to fill, and each has many pearls to choose from.
