@@ -181,6 +181,14 @@ test "a pinned pearl that's larger than its inner neighbors has them replaced" {
   expect 2 < changed_places(original, piece).size <= 8
 }
 
+test "a pin that shortens the ends is made up for with larger pearls in the middle" {
+  harvest = plenty(10.5, 11.5, 50)
+  var piece = propose(samples.brief(:strand(460, 0)), some(11.0), Pool { loose: harvest })
+    else panic("no strand was found")
+  pool = Pool { loose: harvest.filter(pearl => piece.place_of(pearl.id) is none) }
+  expect seat_and_pin(edit piece, samples.pearl("small", 10.6), piece.design.left_place(10), pool)
+}
+
 test "rejecting two neighbors in a rich harvest replaces just one of them" {
   var (piece, pool) = strand_and_rest()
   for place in 0..piece.pearls.size - 1 by 3 {
