@@ -189,6 +189,38 @@ test "a pin that shortens the ends is made up for with larger pearls in the midd
   expect seat_and_pin(edit piece, samples.pearl("small", 10.6), piece.design.left_place(10), pool)
 }
 
+// Returns a strand that sits anywhere in the leeway, and has a length that it only just meets.
+fn strand_at_its_limit(edit rng: random.Rng) -> Piece {
+  (ranks, taper) = (12 + rng.below(10), [0, 10][rng.below(2)])
+  sizes = List
+    .filled_by(ranks + 1, rank => 110 - taper * rank / ranks - 4 + rng.below(9))
+    .sorted()
+    .reversed()
+  tenths = List.filled_by(2 * ranks + 1, place => sizes[(place - ranks).abs()])
+  miss = [-sizes[0], sizes[0]][rng.below(2)]
+  brief = samples.brief(:strand(Mm.units(tenths.sum() + miss), Mm.units(taper)))
+  pearls = List.filled_by(tenths.size, i => samples.pearl("wish{i}", Mm.units(tenths[i])))
+  Piece.of(Design { brief, size: 11, ranks }, pearls) else panic("it's made to meet the design")
+}
+
+test "with plenty of every size, any pins that a strand could have are accepted" {
+  set_time_limit(120s)
+  harvest = plenty(9.5, 11.5, 45)
+  for seed in 0..12 {
+    var rng = random.new(u64(seed))
+    wish = strand_at_its_limit(edit rng)
+    var stock = Stock(wish.design.brief, Pool { loose: harvest })
+    found = search.arrange(edit stock, [wish.design]) else panic("no strand was found")
+    var piece = Piece.of(wish.design, found.pearls) else panic("it broke a rule")
+    for _ in 0..4 {
+      place = rng.below(piece.pearls.size)
+      if piece.pinned.has(place) { continue }
+      pool = Pool { loose: harvest.filter(pearl => piece.place_of(pearl.id) is none) }
+      expect (seed, seat_and_pin(edit piece, wish.pearls[place], place, pool)) == (seed, true)
+    }
+  }
+}
+
 test "rejecting two neighbors in a rich harvest replaces just one of them" {
   var (piece, pool) = strand_and_rest()
   for place in 0..piece.pearls.size - 1 by 3 {
