@@ -11,8 +11,8 @@ import ./stock { Match, PearlIndex, SeatShelf, ShelfIndex, Stock }
 const beam_widths = [256, 2_048]
 const tries_per_partial = 64
 
-// Once a beam has extended this many partial strands, it begins no more designs. That takes under
-// a second, during which other graders' changes wait.
+// Once a beam has worked through this many partial strands and offers, it begins no more designs.
+// That takes about a second, during which other graders' changes wait.
 const max_effort = 300_000
 
 // The cost of each tenth of a millimeter by which a strand is heading well away from its length.
@@ -30,8 +30,12 @@ pub data Arrangement { design: Design, pearls: List<Pearl>, cost: Int }
 // The middle of a strand. Its pearls are in the order C, L1, R1, L2, R2 and so on.
 data Partial { pearls: List<PearlIndex> = [], length: Mm = 0, cost: Int = 0 }
 
-// The matches that a rank could take from two shelves, and what their sizes would cost there.
-data Offer { left: Mm, right: Mm, matches: Frozen<List<Match>>, cost: Int }
+// The matches that a rank could take from two shelves, what their sizes would cost there, and what
+// the ranks beyond them could add.
+data Offer { left: Mm, right: Mm, matches: Frozen<List<Match>>, cost: Int, beyond: Reach }
+
+// The least and the most length that some ranks could add.
+data Reach { least: Mm, most: Mm }
 
 // One way to add a rank to a partial strand.
 data Step {
@@ -67,15 +71,15 @@ fn fill(edit stock: Stock, design: Design, width: Int, edit effort: Int) -> Arra
   claim if result is some(found) { (old stock).keeps_apart(found.pearls) }
   claim stock.pearls == old stock.pearls
 
+  offers_by_rank = try all_offers(edit stock, design, edit effort)
   var beam = centers(stock, design, width)
   for rank in 1..design.ranks + 1 {
     // No strand in the beam ever has rejected neighbors, so the one that's chosen has none.
     invariant every partial in beam { partial.is_sound(stock, design, rank - 1) }
 
-    offers = offers_for(edit stock, design, rank)
-    if beam.is_empty() or offers.is_empty() { return none }
+    if beam.is_empty() { return none }
     effort += beam.size
-    beam = extend(stock, design, rank, beam, offers, width)
+    beam = extend(stock, design, rank, beam, offers_by_rank[rank], width)
   }
 
   best = try beam.min_by(partial => partial.cost)
@@ -149,20 +153,32 @@ fn centers(stock: Stock, design: Design, width: Int) -> List<Partial> {
   found
 }
 
-fn offers_for(edit stock: Stock, design: Design, rank: Int) -> List<Offer> {
+// Returns each rank's offers, or none if a rank has none. It works inward from the ends, so that
+// each offer knows what can follow it, given the pins and the sizes that there are.
+fn all_offers(edit stock: Stock, design: Design, edit effort: Int) -> List<List<Offer>>? {
+  var by_rank = List.filled(design.ranks + 1, List<Offer>())
+  for rank in reverse 1..=design.ranks {
+    offers = offers_for(edit stock, design, rank, by_rank.get(rank + 1))
+    if offers.is_empty() { return none }
+    effort += offers.size
+    by_rank[rank] = offers
+  }
+
+  by_rank
+}
+
+// `next` has the offers of the next rank out, unless this is the last.
+fn offers_for(edit stock: Stock, design: Design, rank: Int, next: List<Offer>?) -> List<Offer> {
   var offers = List<Offer>()
   left_shelves = shelves_for(stock, design, design.left_place(rank))
   right_shelves = shelves_for(stock, design, design.right_place(rank))
-  for (left, left_cost) in left_shelves {
-    for (right, right_cost) in right_shelves {
-      matches = stock.matches(left, right)
+  for (left_shelf, left_cost) in left_shelves {
+    for (right_shelf, right_cost) in right_shelves {
+      matches = stock.matches(left_shelf, right_shelf)
       if matches.is_empty() { continue }
-      offers.push(Offer {
-        left: stock.shelves[left].diameter,
-        right: stock.shelves[right].diameter,
-        matches,
-        cost: left_cost + right_cost,
-      })
+      (left, right) = (stock.shelves[left_shelf].diameter, stock.shelves[right_shelf].diameter)
+      beyond = reach_beyond(left, right, next) else continue
+      offers.push(Offer { left, right, matches, cost: left_cost + right_cost, beyond })
     }
   }
 
@@ -187,7 +203,7 @@ fn extend(
   tries = max(tries_per_partial * width / (beam.size * offers.size), 1)
   var steps_by_offer = List.filled(offers.size, List<Step>())
   var is_used = List.filled(stock.pearls.size, false)
-  outlook = Outlook(design, rank)
+  ideal_beyond = ideal_length_beyond(design, rank)
 
   for parent, partial in beam {
     invariant are_sound(steps_by_offer, stock, beam)
@@ -199,7 +215,8 @@ fn extend(
     for at, offer in offers {
       if not partial.can_take(stock, offer) { continue }
       length = partial.length + offer.left + offer.right
-      drift_cost = outlook.drift_cost(design, length, slack) else continue
+      if not offer.beyond.can_finish(design, length, slack) { continue }
+      drift = drift_cost(design, length + ideal_beyond)
       spent = partial.count_up_to(stock, max(offer.left, offer.right))
 
       for (left, right, match_cost) in draw(stock, offer, is_used, around, tries) {
@@ -210,7 +227,7 @@ fn extend(
           right,
           length,
           cost,
-          score: cost + drift_cost,
+          score: cost + drift,
           spent,
           signature: signature +% scramble(left) +% scramble(right),
         })
@@ -380,19 +397,35 @@ fn scramble(index: PearlIndex) -> u64 {
 
 // ## Length
 
-// The places beyond a rank, as far as the strand's length is concerned.
-data Outlook { ideal_length: Mm, play: Mm }
+// Returns none if nothing can follow pearls of these sizes.
+fn reach_beyond(left: Mm, right: Mm, next: List<Offer>?) -> Reach? {
+  offers = next else return Reach { least: 0, most: 0 }
+  var reach: Reach? = none
+  for offer in offers {
+    if offer.left > left or offer.right > right { continue }
+    least = offer.left + offer.right + offer.beyond.least
+    most = offer.left + offer.right + offer.beyond.most
+    reach = Reach {
+      least: min(least, reach?.least else least),
+      most: max(most, reach?.most else most),
+    }
+  }
 
-fn Outlook.new(design: Design, rank: Int) -> Outlook {
-  places_per_side = design.left_place(rank)
-  var ideal_length: Mm = 0
-  for place in 0..places_per_side { ideal_length += design.ideal_diameter(place) * 2 }
-  Outlook { ideal_length, play: leeway * 2 * places_per_side }
+  reach
 }
 
-// Returns none if a strand whose middle has this length can no longer come near enough its target.
-fn Outlook.drift_cost(self, design: Design, length: Mm, slack: Mm) -> Int? {
-  drift = design.excess(length + @ideal_length).abs()
-  if drift > slack + @play { return none }
-  cost_per_drift * max(drift.units - design.size.units / 2, 0)
+// Returns whether a strand whose middle has this length can still come near enough its target.
+fn Reach.can_finish(self, design: Design, length: Mm, slack: Mm) -> Bool {
+  design.excess(length + @least) <= slack and design.excess(length + @most) >= -slack
+}
+
+// Returns the length of the places beyond a rank, if each has its ideal size.
+fn ideal_length_beyond(design: Design, rank: Int) -> Mm {
+  var length: Mm = 0
+  for place in 0..design.left_place(rank) { length += design.ideal_diameter(place) * 2 }
+  length
+}
+
+fn drift_cost(design: Design, expected_length: Mm) -> Int {
+  cost_per_drift * max(design.excess(expected_length).units.abs() - design.size.units / 2, 0)
 }
