@@ -234,6 +234,24 @@ test "rejecting two neighbors in a rich harvest replaces just one of them" {
   }
 }
 
+test "a replacement isn't one that was rejected beside the next pearl out" {
+  tenths = List.filled(41, 110)
+  design = Design { brief: samples.brief(:strand(451, 0)), size: 11, ranks: 20 }
+  original = Piece.of(design, samples.pearls(tenths)) else panic("they're alike")
+
+  var piece = copy original
+  piece.pin(11)
+  pool = Pool {
+    loose: [graded("bright", 11, :excellent), graded("duller", 11, :good)]
+      + plenty(10.5, 10.9, 2).map(pearl => Pearl { ..pearl, id: samples.name("small-{pearl.id}") })
+      + plenty(11.1, 11.5, 2).map(pearl => Pearl { ..pearl, id: samples.name("large-{pearl.id}") }),
+    rejected: [("p10", "p11"), ("bright", "p9")],
+  }
+
+  expect separate_rejected(edit piece, pool)
+  expect changed_places(original, piece) == [10] and piece.pearls[10].id == "duller"
+}
+
 fn graded(id: Str, diameter: Diameter, luster: Luster) -> Pearl {
   Pearl { ..samples.pearl(id, diameter), luster }
 }
