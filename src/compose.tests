@@ -252,6 +252,43 @@ test "a replacement isn't one that was rejected beside the next pearl out" {
   expect changed_places(original, piece) == [10] and piece.pearls[10].id == "duller"
 }
 
+// Returns whether one loose pearl in this place would leave a valid piece with no rejected pair.
+fn one_spare_would_do(strand: Piece, pool: Pool, place: Int) -> Bool {
+  rejected = Set.of(pool.rejected)
+  pool.loose.any(spare => {
+    if not strand.design.admits(spare, place) { return false }
+    var pearls = copy strand.pearls
+    pearls[place] = spare
+    Piece.of(strand.design, pearls) is some(repaired)
+      and not repaired.all_neighbors().any(pair => rejected.has(pair))
+  })
+}
+
+test "whatever was rejected before, a REJECT changes one pearl if one spare would do" {
+  set_time_limit(120s)
+  (original, rest) = strand_and_rest()
+  var checked = 0
+  for seed in 0..80 {
+    var rng = random.new(u64(seed)), piece = copy original, pool = copy rest
+    place = rng.below(piece.pearls.size - 1)
+    pool.rejected.push(neighbors(piece.pearls[place].id, piece.pearls[place + 1].id))
+    for pearl in piece.pearls[max(place - 1, 0)..].first_items(4) {
+      for spare in rest.loose {
+        if rng.below(2) == 0 { pool.rejected.push(neighbors(pearl.id, spare.id)) }
+      }
+    }
+
+    (kept, replaced) = if rng.below(2) == 0 { (place, place + 1) } else { (place + 1, place) }
+    piece.pin(kept)
+    if not one_spare_would_do(piece, pool, replaced) { continue }
+    expect separate_rejected(edit piece, pool)
+    expect (seed, changed_places(original, piece).size) == (seed, 1)
+    checked += 1
+  }
+
+  expect checked > 30
+}
+
 fn graded(id: Str, diameter: Diameter, luster: Luster) -> Pearl {
   Pearl { ..samples.pearl(id, diameter), luster }
 }
