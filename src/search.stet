@@ -4,7 +4,7 @@
 // arrangement that exists, since it keeps only some of the partial strands at each rank.
 import ./design { Design, leeway }
 import ./pearl { Mm, Pearl }
-import ./stock { Match, PearlIndex, SeatShelf, ShelfIndex, Stock }
+import ./stock { Hold, Match, PearlIndex, SeatShelf, ShelfIndex, Stock }
 
 // About how many partial strands are kept at each rank. The wider beam is tried if the narrow one
 // finds nothing, which can happen when there's hardly a pearl to spare.
@@ -44,7 +44,7 @@ data Step {
   right: PearlIndex,
   length: Mm,
   cost: Int,
-  score: Int,      // The cost, with a penalty for heading away from the target length.
+  score: Int,      // The cost, plus penalties for what it leaves to the ranks further out.
   spent: Int,      // How many pearls have been used that would still be small enough to come next.
   signature: u64,  // The same for steps that have used the same pearls, in whatever order.
 }
@@ -204,6 +204,7 @@ fn extend(
   var steps_by_offer = List.filled(offers.size, List<Step>())
   var is_used = List.filled(stock.pearls.size, false)
   ideal_beyond = ideal_length_beyond(design, rank)
+  outer = OuterSeats(stock, design, rank)
 
   for parent, partial in beam {
     invariant are_sound(steps_by_offer, stock, beam)
@@ -219,7 +220,7 @@ fn extend(
       drift = drift_cost(design, length + ideal_beyond)
       spent = partial.count_up_to(stock, max(offer.left, offer.right))
 
-      for (left, right, match_cost) in draw(stock, offer, is_used, around, tries) {
+      for (left, right, match_cost) in draw_sparing(stock, offer, is_used, around, outer, tries) {
         cost = partial.cost + offer.cost + match_cost
         steps_by_offer[at].push(Step {
           parent,
@@ -227,7 +228,7 @@ fn extend(
           right,
           length,
           cost,
-          score: cost + drift,
+          score: cost + drift + cost_per_change * outer.count_ousted(stock, left, right),
           spent,
           signature: signature +% scramble(left) +% scramble(right),
         })
@@ -266,8 +267,53 @@ fn Surroundings.new(stock: Stock, design: Design, rank: Int, partial: Partial) -
   Surroundings { left, right, is_pair: not design.has_center() }
 }
 
-fn pinned_at(stock: Stock, place: Int) -> List<PearlIndex> {
-  if stock.seats.get(place) is some(seat) and seat.hold is :pinned { [seat.pearl] } else { [] }
+spec fn Surroundings.allow(self, stock: Stock, left: PearlIndex, right: PearlIndex) -> Bool {
+  stock.may_touch(left, @left)
+    and if @is_pair { not stock.forbids(right, left) } else { stock.may_touch(right, @right) }
+}
+
+fn pinned_at(stock: Stock, place: Int) -> List<PearlIndex> { held_at(stock, place, :pinned) }
+
+fn held_at(stock: Stock, place: Int, hold: Hold) -> List<PearlIndex> {
+  if stock.seats.get(place) is some(seat) and seat.hold == hold { [seat.pearl] } else { [] }
+}
+
+// The unpinned pearls that are just outside a rank's two places. A repair may replace them, but
+// would rather not.
+data OuterSeats { left: List<PearlIndex>, right: List<PearlIndex> }
+
+fn OuterSeats.new(stock: Stock, design: Design, rank: Int) -> OuterSeats {
+  OuterSeats {
+    left: held_at(stock, design.left_place(rank + 1), :unpinned),
+    right: held_at(stock, design.right_place(rank + 1), :unpinned),
+  }
+}
+
+// Returns how many of them would have to go, because they were rejected beside these two.
+fn OuterSeats.count_ousted(self, stock: Stock, left: PearlIndex, right: PearlIndex) -> Int {
+  Int(not stock.may_touch(left, @left)) + Int(not stock.may_touch(right, @right))
+}
+
+// Returns what `draw` does. If some of that would oust an outer pearl, it adds ways that wouldn't.
+fn draw_sparing(
+  stock: Stock,
+  offer: Offer,
+  is_used: [Bool],
+  around: Surroundings,
+  outer: OuterSeats,
+  limit: Int,
+) -> List<(PearlIndex, PearlIndex, Int)> {
+  claim every (left, right, _) in result { around.allow(stock, left, right) }
+
+  drawn = draw(stock, offer, is_used, around, limit)
+  if drawn.all(((left, right, _)) => outer.count_ousted(stock, left, right) == 0) { return drawn }
+  wider = Surroundings {
+    ..around,
+    left: around.left + outer.left,
+    right: around.right + outer.right,
+  }
+
+  drawn + draw(stock, offer, is_used, wider, limit)
 }
 
 // Returns up to `limit` ways to take two unused pearls from an offer, best first, each with its
@@ -279,14 +325,7 @@ fn draw(
   around: Surroundings,
   limit: Int,
 ) -> List<(PearlIndex, PearlIndex, Int)> {
-  claim every (left, right, _) in result {
-    stock.may_touch(left, around.left)
-      and if around.is_pair {
-        not stock.forbids(right, left)
-      } else {
-        stock.may_touch(right, around.right)
-      }
-  }
+  claim every (left, right, _) in result { around.allow(stock, left, right) }
 
   var drawn = List<(PearlIndex, PearlIndex, Int)>()
   for lots in offer.matches {
