@@ -48,6 +48,24 @@ fn show(state: State, edit session: Session, name: Name) -> Reply {
 pub fn run(edit state: State, edit session: Session, command: Command) -> Reply {
   claim if succeeds and (old state).is_valid() { state.is_valid() }
 
+  // **The harvest.** ADD saves the pearl that it was given. That keeps its tray and its grades
+  // until REMOVE names it.
+  claim if succeeds and command is :add(pearl) { state.saved_pearl(pearl.id) == pearl }
+  claim every id: Name {
+    if succeeds and (old state).saved_pearl(id) is some(was) and command != :remove(id) {
+      state.saved_pearl(id) == was
+    }
+  }
+
+  // **Other graders' work.** A piece is only changed by a grader who last saw it just as it is, and
+  // only DISCARD removes it.
+  claim every name: Name {
+    if succeeds and (old state).saved_piece(name) is some(was) {
+      (state.saved_piece(name) == was or (old session).last_seen(name) == was)
+        and (state.saved_piece(name) is not none or command is :judge(:discard))
+    }
+  }
+
   // **The brief.** What STRAND or PAIR saves is what was asked for.
   claim if succeeds and command is :open(name, brief, size) {
     state.saved_piece(name) is some(piece) and piece.is_proposal_for(brief, size)

@@ -187,6 +187,8 @@ pub spec fn State.could_save(self, name: Name, piece: Piece) -> Bool {
 
 // ## Pearls
 
+pub spec fn State.saved_pearl(self, id: Name) -> Pearl? { @pearls.row(id) }
+
 pub fn State.pearl(self, id: Name) -> Pearl {
   @pearls.get(id) else fail Refusal(:missing, "there is no pearl {id}")
 }
