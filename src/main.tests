@@ -130,7 +130,10 @@ test "whatever fails, a picking list is only issued for a piece that stays confi
     reply = simulate(() => send("grader", "CONFIRM"))
 
     reprint = send("reader", "PICK hina")
-    if reply.contains("tray t1") { expect reprint == reply }
+
+    // A server that's stopped just then says goodbye after the list.
+    list = reply.trim_suffix("\nBYE the server is stopping")
+    if list.contains("tray t1") { expect reprint == list }
     expect reprint.contains("tray t1: 2 pearls") or reprint.starts_with("ERR draft ")
     expect send("reader", "PEARL a").ends_with(" in hina")
   })
@@ -142,6 +145,8 @@ test "whatever fails, a rejection and its repair are saved together or not at al
     expect send("grader", "ADD c t2 10 drop blue good") == "OK added c"
     reply = simulate(() => send("grader", "REJECT a b"))
 
+    // If the grader was cut off, the REJECT may still be on its way to the disk. This waits for it.
+    expect send("reader", "ADD later t3 20 oval gray dull") == "OK added later"
     is_repaired = send("reader", "PEARL c").ends_with(" in hina")
     if reply.contains("OK hina draft ") { expect is_repaired }
 
