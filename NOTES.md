@@ -7,6 +7,10 @@ SPEC.md is a short brief. These are the readings that its owner may want to chan
 - **What does the tolerance cover?** Here it's diameter, color and luster, each with its own limit. Mirrored pearls always have the same shape.
 - **How near must a strand come to its target?** Here each pearl is within 0.5 mm of an even taper, which is worked out to the nearest 0.1 mm, and the length is within the center pearl's diameter of the target. Length is the sum of the diameters, without knots or clasp.
 - **Can a confirmed piece be taken apart?** Here it can't.
+- **Should a REJECT count even if it can't be repaired?** Here it's refused and forgotten, so that draft can still be confirmed with those two side by side. The alternative is to remember it, and refuse CONFIRM until they're parted.
+- **Should a refused STRAND, PAIR or INSPECT end the inspection of the piece before?** Here it doesn't, so a CONFIRM that's typed ahead confirms that earlier piece, for good.
+- **Is a quick search good enough when pearls are scarce?** With hardly a pearl to spare, it can answer `ERR nomatch` though a strand or a repair exists, or change more places than it has to. An exhaustive search wouldn't, but could hold up other graders' changes for much longer.
+- **Is a data folder for one harvest?** Here confirmed pearls and rejections count toward the quotas for good, and a new pearl with a removed one's name gets its rejections. So each harvest needs its own folder.
 
 ## Rules that must always hold
 1. No pearl is promised to two pieces, and a confirmed piece never changes.
@@ -21,7 +25,7 @@ SPEC.md is a short brief. These are the readings that its owner may want to chan
 - A strand always has a center pearl, so its count is odd. A strand with no taper is graduated too, with its largest pearls in the middle.
 - The two ends of a strand aren't neighbors, since the clasp is between them. The two pearls of a pair are.
 - A repair keeps the piece's size and number of places. To change those, discard it and open another.
-- A repair changes as few places as it can. If it changes no more of them, a pearl that's pinned to another place swaps with the one that was there.
+- A repair changes as few places as the search can find. That may be most of the strand, if a pin is far from its place's size, and there's no undo. If it changes no more of them, a pearl that's pinned to another place swaps with the one that was there.
 - A pinned pearl has to meet the same rules as any other in its place.
 - A REJECT or a PIN that can't be repaired is refused and isn't remembered. To reject those two anyway, discard the draft first.
 - A rejection goes by the pearls' names, so it still holds if one is removed and entered again.

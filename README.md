@@ -95,19 +95,21 @@ A request is one line, and case is ignored. A reply is any number of indented ro
 - **Millimeters** have one decimal place. A diameter is 4 to 25, a length 100 to 1500, and a tolerance 0 to 1.
 - **Names** have up to 24 letters, digits, `-` or `_`. A data folder holds 100,000 pearls and 100,000 rejections.
 
-The search isn't exhaustive, so `ERR nomatch` means that it found nothing, and not that nothing exists. A necklace from 5,000 pearls takes about 10 ms, and the slowest search that was measured at the limits took about 3 s. Other graders' changes wait during a search.
+The search isn't exhaustive, so `ERR nomatch` means that it found nothing, and not that nothing exists. A necklace from 5,000 pearls takes about 20 ms, and a search at the limits takes up to about 3 s. If one pearl has been rejected beside thousands of others, a repair next to it can take from several seconds to minutes. Other graders' changes wait during a search.
 
 ## How sure it is
 The proofs begin with a command that has been parsed, and end with what's saved. They take the store's own code on trust. They don't say that a command is accepted, so that's tested.
 
 **Proved,** for every command, and for any that's added later:
-- No pearl is in two pieces, and a piece's pearls are in the harvest with the grades that they were entered with.
+- No pearl is in two pieces, and a piece's pearls are in the harvest, with the same trays and grades.
 - Rejected neighbors are never side by side, and a rejection is never forgotten.
 - A confirmed piece never changes.
 
 The first two are proved from an empty data folder onward, and follow the pearls through the search itself. All three are also checked before each save.
 
 **Proved** of the commands and the picking list:
+- An ADD that's accepted saves that pearl, which keeps its tray and grades until it's removed.
+- A draft is only changed from a connection that has it on record, as last shown, just as it is now. Only DISCARD removes it.
 - A REJECT that's accepted is saved. A PIN that's accepted pins that pearl, at the place that was named, and the pin stays until that pearl is unpinned or the draft is discarded.
 - Only CONFIRM confirms a piece, and then its pearls are the ones that the connection has on record as last shown. That the replies did show them is only tested.
 - The picking list has each tray once, in order, with each of its own pearls under it once, and leaves no pearl out. Printing it is only tested.
@@ -120,6 +122,7 @@ The first two are proved from an empty data folder onward, and follow the pearls
 
 **Only tested:**
 - That commands are read as they were typed, with generated briefs and pearls, and the wording of replies.
-- That the search finds a strand when there is one, against brute force on five places. That a PIN or a REJECT is repaired when it can be, and changes the fewest pearls, against brute force on pairs and on strands of five and seven, with and without a taper. On a larger harvest the search may miss the smallest repair.
+- That the search finds a strand when there is one, against brute force on five places, and on longer strands that are planted in a harvest.
+- That a PIN or a REJECT is repaired when it can be, and changes the fewest pearls, against brute force on pairs and on strands of five and seven. On necklaces, just two things are tested: that pins which a strand could have are accepted when there's plenty of every size, and that a REJECT changes one pearl when one spare would do. Beyond that, the search can miss a repair, or the smallest one.
 - That a valid command is accepted, and that a refused one gets the right code and changes nothing, against a plain model with two graders and eight like pearls.
 - That saved changes survive crashes, and several graders at once.
