@@ -101,6 +101,15 @@ pub fn run(edit state: State, edit session: Session, command: Command) -> Reply 
     }
   }
 
+  // No command moves a pinned pearl, not even its UNPIN. `State.rules` relies on this.
+  claim every name: Name {
+    if succeeds
+        and (old state).saved_piece(name) is some(was)
+        and state.saved_piece(name) is some(piece) {
+      every place in was.pinned { piece.pearls.get(place) == was.pearls.get(place) }
+    }
+  }
+
   // **Confirming.** A piece is confirmed by CONFIRM alone, and has the pearls that the grader last
   // saw.
   claim every name: Name {

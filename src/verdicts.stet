@@ -11,6 +11,12 @@ import ./state { State }
 
 pub fn apply(edit state: State, edit session: Session, verdict: Verdict) -> Reply {
   claim if succeeds and (old state).is_valid() { state.is_valid() }
+  claim every name: Name {
+    if succeeds and (old state).saved_piece(name) is some(was) and state.saved_piece(name) != was {
+      (old session).last_seen(name) == was
+        and (state.saved_piece(name) is not none or verdict is :discard)
+    }
+  }
 
   name = session.piece_name()
   before = session.current_draft(state)
@@ -39,6 +45,11 @@ pub fn apply(edit state: State, edit session: Session, verdict: Verdict) -> Repl
 // inspection, which is then repaired.
 pub fn reject(edit state: State, edit session: Session, a: Name, b: Name) -> Reply {
   claim if succeeds and (old state).is_valid() { state.is_valid() }
+  claim every name: Name {
+    if succeeds and (old state).saved_piece(name) is some(was) and state.saved_piece(name) != was {
+      (old session).last_seen(name) == was and state.saved_piece(name) is not none
+    }
+  }
 
   for id in [a, b] { _ = state.pearl(id) }
   state.add_rejection(neighbors(a, b))
