@@ -5,6 +5,7 @@ import server/scenarios {
   checkpoint, close, power_loss, send_sigterm, set_disk_fault, start, write_bytes,
 }
 import ./model { Model, ModelPiece }
+import ./samples
 
 with scenarios
 
@@ -97,6 +98,48 @@ test "graders who compose at once never get the same pearl" {
 
     expect replies.count(reply => reply.starts_with("ERR nomatch ")) == 1
     for i in 0..4 { expect replies.count(reply => reply.contains(" p{i} ")) == 1 }
+  })
+}
+
+fn send_all(connection: Str, lines: [Text]) {
+  for line in lines { expect not send(connection, line).starts_with("ERR") }
+}
+
+test "a CONFIRM that's sent along with a refused PAIR doesn't confirm the piece before" {
+  with_server(() => {
+    send_all("grader", samples.moana)
+    expect send("grader", "PAIR ears tolerance=0 shape=drop\nCONFIRM")
+      == "ERR nomatch found no match among the loose pearls\nERR mode INSPECT a piece first"
+    expect send("grader", "PIECES").starts_with("  moana draft ")
+
+    send_all("grader", ["INSPECT moana"])
+    expect send("grader", "CONFIRM").contains("\nOK moana confirmed ")
+  })
+}
+
+test "a refused STRAND, PAIR or INSPECT ends just that inspection, and no other refusal does" {
+  (line, code, ends_inspection) = each(
+    ("INSPECT moanna", "missing", true),
+    ("INSPECT", "bad", true),
+    ("pair ears tolerance=0 shape=rond", "bad", true),
+    (samples.open_moana, "exists", true),
+    ("PIAR ears", "unknown", false),
+    ("PIN zz", "missing", false),
+  )
+  with_server(() => {
+    send_all("grader", samples.moana + ["PIN a"])
+    shown = send("other", "INSPECT moana")
+    expect shown.contains(" C a t1 16.0 round peacock excellent pinned\n")
+
+    expect send("grader", line).starts_with("ERR {code} ")
+    if ends_inspection {
+      expect send("grader", "DISCARD") == "ERR mode INSPECT a piece first"
+    } else {
+      expect send("grader", "SHOW") == shown
+    }
+
+    expect send("other", "SHOW") == shown
+    expect send("grader", "INSPECT moana") == shown
   })
 }
 

@@ -46,3 +46,18 @@ pub fn harvest(seed: u64, count: Size) -> List<Pearl> {
 
   found
 }
+
+// README.md's session as far as its STRAND, which strings g e b a c f h and leaves d loose.
+pub const moana: List<Text> = [
+  "ADD a t1 16.0 round peacock excellent",
+  "ADD b t1 15.0 round green good",
+  "ADD c t2 15.0 round green good",
+  "ADD d t2 14.9 round green good",
+  "ADD e t1 14.3 round blue good",
+  "ADD f t2 14.4 round blue good",
+  "ADD g t3 13.5 round gray good",
+  "ADD h t3 13.5 round gray good",
+  open_moana,
+]
+
+pub const open_moana = "STRAND moana length=100 taper=2.5 tolerance=0.2 shape=round size=16"
