@@ -5,6 +5,7 @@ import server/scenarios {
   checkpoint, close, power_loss, send_sigterm, set_disk_fault, start, write_bytes,
 }
 import ./model { Model, ModelPiece }
+import ./protocol
 import ./samples
 
 with scenarios
@@ -149,6 +150,28 @@ fn open_a_pair(connection: Str) {
   }
 
   expect send(connection, "PAIR hina tolerance=0 shape=drop").contains("\nOK hina draft ")
+}
+
+test "however a command is mistyped, only a STRAND, PAIR or INSPECT ends the inspection" {
+  verbs =
+    protocol.help().map(row => Text(row.cut(' ').0)).filter(word => word == word.upper_ascii())
+  expect verbs.has("STRAND") and verbs.has("CONFIRM")
+  with_server(() => {
+    open_a_pair("grader")
+    for verb in verbs + ["PAIRS", "INSPECT,", ""] {
+      for line in ["{verb} ?", " \t{verb.lower_ascii()}\thina é", "{verb} ? PAIR INSPECT\r"] {
+        shown = send("grader", "INSPECT hina")
+        expect send("grader", line).starts_with("ERR ")
+        if ["STRAND", "PAIR", "INSPECT"].has(verb) {
+          for next in ["SHOW", "CONFIRM", "DISCARD", "PIN a", "REJECT a b"] {
+            expect (line, send("grader", next).starts_with("ERR mode ")) == (line, true)
+          }
+        } else {
+          expect (line, send("grader", "SHOW")) == (line, shown)
+        }
+      }
+    }
+  })
 }
 
 test "when one grader confirms as another discards, only one succeeds" {

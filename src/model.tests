@@ -80,6 +80,13 @@ pub fn Model.holder_of(self, id: Str) -> Text? {
 // Fails with the code that the server has to give. If the server has pearls to choose, this returns
 // the order, and `arrange` finishes the change.
 pub fn Model.act(edit self, grader: Str, action: Action) -> Order? {
+  @carry_out(grader, action) catch refused {
+    if action is :open(_, _) | :inspect(_) { _ = @views.swap_remove(grader) }
+    fail refused
+  }
+}
+
+fn Model.carry_out(edit self, grader: Str, action: Action) -> Order? {
   match action {
     :add(id) => if not @pearls.add(id) { refuse("exists") }
     :remove(id) => {
