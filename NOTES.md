@@ -8,7 +8,6 @@ SPEC.md is a short brief. These are the readings that its owner may want to chan
 - **How near must a strand come to its target?** Here each pearl is within 0.5 mm of an even taper, which is worked out to the nearest 0.1 mm, and the length is within the center pearl's diameter of the target. Length is the sum of the diameters, without knots or clasp.
 - **Can a confirmed piece be taken apart?** Here it can't.
 - **Should a REJECT count even if it can't be repaired?** Here it's refused and forgotten, so that draft can still be confirmed with those two side by side. The alternative is to remember it, and refuse CONFIRM until they're parted.
-- **Should a refused STRAND, PAIR or INSPECT end the inspection of the piece before?** Here it doesn't, so a CONFIRM that's typed ahead confirms that earlier piece, for good.
 - **Is a quick search good enough when pearls are scarce?** With hardly a pearl to spare, it can answer `ERR nomatch` though a strand or a repair exists, or change more places than it has to. An exhaustive search wouldn't, but could hold up other graders' changes for much longer.
 - **Is a data folder for one harvest?** Here confirmed pearls and rejections count toward the quotas for good, and a new pearl with a removed one's name gets its rejections. So each harvest needs its own folder.
 
@@ -19,7 +18,8 @@ SPEC.md is a short brief. These are the readings that its owner may want to chan
 4. A pearl that I pinned stays in its place until I unpin it.
 5. Two pearls that I rejected as neighbors are never side by side again.
 6. I confirm the piece that I was shown, and its picking list has each of its pearls once, under the right tray.
-7. What the server has answered with OK survives a crash, and what it has refused changes nothing.
+7. What the server has answered with OK survives a crash, and what it has refused changes nothing that's saved.
+8. Once my STRAND, PAIR or INSPECT has been refused, I can't confirm or discard anything until I've been shown a piece again.
 
 ## Other rules
 - A strand always has a center pearl, so its count is odd. A strand with no taper is graduated too, with its largest pearls in the middle.

@@ -58,7 +58,9 @@ The lines that begin with `>` are the grader's.
     BYE
 
 ## The protocol
-A request is one line, and case is ignored. A reply is any number of indented rows, and then a line that begins with `OK`, `ERR code` or `BYE`. src/refusal.stet explains the codes. A refused command changes nothing. After `ERR down`, or no reply, the change may or may not have been saved.
+A request is one line, and case is ignored. A reply is any number of indented rows, and then a line that begins with `OK`, `ERR code` or `BYE`. src/refusal.stet explains the codes. A refused command changes nothing that's saved. After `ERR down`, or no reply, the change may or may not have been saved.
+
+A refused line whose first word is STRAND, PAIR or INSPECT ends that connection's inspection, whatever the code, and the earlier draft is kept with its pins. Every other refusal leaves the inspection going. That includes `ERR unknown`, so if the first word itself is misspelled, as in `PIAR`, a CONFIRM or DISCARD that was typed ahead still acts on the earlier piece.
 
 | At any time | |
 |-|-|
@@ -112,6 +114,7 @@ The first two are proved from an empty data folder onward, and follow the pearls
 - A draft is only changed from a connection that has it on record, as last shown, just as it is now. Only DISCARD removes it.
 - A REJECT that's accepted is saved. A PIN that's accepted pins that pearl, at the place that was named, and the pin stays until that pearl is unpinned or the draft is discarded.
 - Only CONFIRM confirms a piece, and then its pearls are the ones that the connection has on record as last shown. That the replies did show them is only tested.
+- A refused STRAND, PAIR or INSPECT ends the inspection, and no other refusal does. No CONFIRM or DISCARD is then accepted until one of those three is. Telling them by a line's first word is only tested.
 - The picking list has each tray once, in order, with each of its own pearls under it once, and leaves no pearl out. Printing it is only tested.
 
 **Checked on every search,** by a check that's proved to accept just what these rules allow. It's also proved that nothing is saved without it. The search isn't proved to pass the check, and if it didn't, that grader's connection would end with nothing changed.
@@ -124,5 +127,5 @@ The first two are proved from an empty data folder onward, and follow the pearls
 - That commands are read as they were typed, with generated briefs and pearls, and the wording of replies.
 - That the search finds a strand when there is one, against brute force on five places, and on longer strands that are planted in a harvest.
 - That a PIN or a REJECT is repaired when it can be, and changes the fewest pearls, against brute force on pairs and on strands of five and seven. On necklaces, just two things are tested: that pins which a strand could have are accepted when there's plenty of every size, and that a REJECT changes one pearl when one spare would do. Beyond that, the search can miss a repair, or the smallest one.
-- That a valid command is accepted, and that a refused one gets the right code and changes nothing, against a plain model with two graders and eight like pearls.
+- That a valid command is accepted, and that a refused one gets the right code and saves nothing, against a plain model with two graders and eight like pearls.
 - That saved changes survive crashes, and several graders at once.

@@ -10,6 +10,8 @@ import ./state { State }
 import ./verdicts
 
 pub fn answer(state: State, edit session: Session, query: Query) -> Reply {
+  claim if (old session).has_no_piece() and query is not :inspect(_) { session.has_no_piece() }
+
   match query {
     :help => Reply { rows: protocol.help(), summary: "help" }
     :pearl(id) => Reply { summary: replies.pearl_row(state.pearl(id), state.holder_of(id)) }
@@ -64,6 +66,11 @@ pub fn run(edit state: State, edit session: Session, command: Command) -> Reply 
       (state.saved_piece(name) == was or (old session).last_seen(name) == was)
         and (state.saved_piece(name) is not none or command is :judge(:discard))
     }
+  }
+
+  // With no piece under inspection, no verdict is accepted, and only STRAND or PAIR begins one.
+  claim if succeeds and (old session).has_no_piece() {
+    command is not :judge(_) and (session.has_no_piece() or command is :open(_, _, _))
   }
 
   // **The brief.** What STRAND or PAIR saves is what was asked for.

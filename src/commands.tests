@@ -6,6 +6,7 @@ fn Bench.send_as_other(edit self, line: Str) -> Text { @send_as(1, line) }
 
 // Handles a line as talk.stet does.
 fn Bench.send_as(edit self, grader: Int, line: Str) -> Text {
+  if protocol.asks_for_a_piece(line) { @sessions[grader].leave() }
   var draft = copy @state, session = copy @sessions[grader]
   reply = {
     match protocol.parse(line) {

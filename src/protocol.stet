@@ -59,10 +59,17 @@ pub fn help() -> List<Text> {
 }
 
 // Case is ignored everywhere, so that P7 and p7 can't be entered as two pearls.
+fn folded(line: [u8]) -> Text { line.utf8_lossy().lower_ascii() }
+
+fn verb_of(line: [u8]) -> Verb? { Verb.from_name(try folded(line).words().first()) }
+
+// This goes by the first word alone, so the rest of the line needn't parse.
+pub fn asks_for_a_piece(line: [u8]) -> Bool { verb_of(line) is some(:strand | :pair | :inspect) }
+
 pub fn parse(line: [u8]) -> Request {
-  text = line.utf8_lossy().lower_ascii()
+  verb = verb_of(line) else fail Refusal(:unknown, "no such command")
+  text = folded(line)
   words = text.words().list()
-  verb = Verb.from_name(words.first() else "") else fail Refusal(:unknown, "no such command")
   match (verb, words[1..]) {
     (:add, [id, tray, diameter, shape, color, luster]) => :command(:add(Pearl {
       id: parse_name(id),

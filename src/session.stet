@@ -20,6 +20,8 @@ pub spec fn Session.last_seen(self, name: Name) -> Piece? {
   if @inspection is some(current) and current.name == name { current.seen } else { none }
 }
 
+pub spec fn Session.has_no_piece(self) -> Bool { @inspection is none }
+
 pub fn Session.leave(edit self) { @inspection = none }
 
 pub fn Session.is_inspecting(self, name: Name) -> Bool { @inspection?.name == name }

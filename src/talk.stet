@@ -26,17 +26,7 @@ pub fn handle_connection(edit connection: listener.Connection) {
     connection.mark_idle()  // A shutdown doesn't wait for a connection that is between requests.
     line = connection.read_line(max_line_size)
     reply = {
-      match protocol.parse(line) {
-        :query(query) => {
-          if query is :pearls(_) | :pieces {
-            connection.reserve_memory(database.state().pearl_count() * listing_bytes_per_pearl)
-          }
-
-          commands.answer(database.state(), edit session, query).text()
-        }
-        :command(command) => save(edit session, command).text()
-        :quit => break
-      }
+      respond(edit connection, edit session, line) else break
     } catch e {
       match e {
         // The client may be speaking another protocol, so its later lines mustn't be run.
@@ -56,6 +46,28 @@ pub fn handle_connection(edit connection: listener.Connection) {
   }
 
   connection.send("BYE\n")
+}
+
+// Returns the reply, or none for QUIT.
+fn respond(edit connection: listener.Connection, edit session: Session, line: [u8]) -> Text? {
+  // **The wrong piece.** A refused STRAND, PAIR or INSPECT leaves nothing under inspection, so a
+  // verdict that was typed ahead can't land on the piece before. Other refusals leave it as it was.
+  claim if fails {
+    if protocol.asks_for_a_piece(line) { session.has_no_piece() } else { session == old session }
+  }
+
+  if protocol.asks_for_a_piece(line) { session.leave() }
+  match protocol.parse(line) {
+    :query(query) => {
+      if query is :pearls(_) | :pieces {
+        connection.reserve_memory(database.state().pearl_count() * listing_bytes_per_pearl)
+      }
+
+      commands.answer(database.state(), edit session, query).text()
+    }
+    :command(command) => save(edit session, command).text()
+    :quit => none
+  }
 }
 
 // The whole command is one change, search included, so the pearls that it finds are still loose
