@@ -1,3 +1,5 @@
+import ./samples
+
 // A State with two graders at it, and no disk.
 type Bench { state: State = State.new(), sessions: [Session; 2] = [Session(), Session()] }
 
@@ -23,7 +25,7 @@ fn Bench.send_as(edit self, grader: Int, line: Str) -> Text {
   reply.text().trim_end()
 }
 
-fn bench_after(lines: [Str]) -> Bench {
+fn bench_after(lines: [Text]) -> Bench {
   var bench = Bench {}
   for line in lines { expect not bench.send(line).starts_with("ERR") }
   bench
@@ -233,4 +235,73 @@ test "earrings that were rejected aren't paired again" {
   expect bench.send("PAIR hina tolerance=0.1 shape=drop").starts_with("ERR nomatch ")
   _ = bench.send("ADD c t1 9.1 drop blue good")
   expect bench.send("PAIR hina tolerance=0.1 shape=drop").contains(" c t1 ")
+}
+
+const ears_to_part = "ears draft pair: 10.0 and 10.0 mm; still to part: x y"
+
+test "a rejection counts even when there's no spare" {
+  var bench = bench_after(samples.ears)
+  expect bench.send("REJECT x y") == "OK {ears_to_part}"
+  expect bench.send("CONFIRM") == "ERR rejected x and y are still side by side"
+  expect bench.send("DISCARD") == "OK discarded ears"
+  expect bench.send(samples.open_ears).starts_with("ERR nomatch ")
+}
+
+test "a spare that's entered later is only used when the REJECT is repeated" {
+  var bench = bench_after(samples.ears + ["REJECT x y", "PIN x", "ADD z t1 10.0 drop green good"])
+  expect bench.send("SHOW") == """
+      L1 x t1 10.0 drop green good pinned
+      R1 y t1 10.0 drop green good
+    OK {ears_to_part}
+    """
+  for line in ["UNPIN x", "PIN x L1"] {
+    expect bench.send(line).lines()[1..] == ["OK {ears_to_part}"]
+  }
+
+  expect bench.send("REJECT z y") == "OK z and y are apart, and will stay apart"
+  expect bench.send("LEAVE") == "OK left ears"
+  expect bench.send("INSPECT ears").ends_with(ears_to_part)
+  expect bench.send("REJECT x y") == """
+      R1 z t1 10.0 drop green good replaces y
+    OK ears draft pair: 10.0 and 10.0 mm
+    """
+  expect bench.send("CONFIRM").contains("\nOK ears confirmed ")
+}
+
+test "a repair parts all of a draft's rejected neighbors, or moves nothing" {
+  var bench = bench_after(samples.moana)
+  summary = "OK moana draft strand: 7 pearls, 13.5 to 16.0 mm, 101.7 mm long"
+  expect bench.send("REJECT e g") == """
+      L3 h t3 13.5 round gray good replaces g
+      R3 g t3 13.5 round gray good replaces h
+    {summary}
+    """
+  expect bench.send("REJECT f g") == "{summary}; still to part: f g"
+  expect bench.send("PIN d L1").starts_with("ERR nomatch ")
+  expect bench.send("REJECT a b") == "{summary}; still to part: b a, f g"
+  expect bench.send("CONFIRM") == "ERR rejected b and a are still side by side"
+
+  expect bench.send("ADD i t3 13.5 round gray good") == "OK added i"
+  (line, pin) = each(("REJECT f g", ""), ("PIN d L1", " pinned"))
+  expect bench.send(line) == """
+      L1 d t2 14.9 round green good{pin} replaces b
+      R3 i t3 13.5 round gray good replaces g
+    OK moana draft strand: 7 pearls, 13.5 to 16.0 mm, 101.6 mm long
+    """
+}
+
+test "a REJECT of two pinned pearls is refused, and isn't remembered" {
+  var bench = bench_after(samples.ears + ["PIN x", "PIN y"])
+  expect bench.send("REJECT x y") == "ERR pinned x and y are both pinned"
+  expect bench.send("CONFIRM").contains("\nOK ears confirmed ")
+}
+
+test "rejected neighbors can both be pinned, and CONFIRM's other refusals come first" {
+  var bench = bench_after(samples.ears + ["REJECT x y"])
+  expect bench.send_as_other("CONFIRM").starts_with("ERR mode ")
+  _ = bench.send_as_other("INSPECT ears")
+  for line in ["PIN x", "PIN y"] { expect bench.send(line).ends_with("\nOK {ears_to_part}") }
+  expect bench.send_as_other("CONFIRM").starts_with("ERR changed ")
+  expect bench.send("REJECT x y").starts_with("ERR pinned ")
+  expect bench.send("CONFIRM").starts_with("ERR rejected ")
 }

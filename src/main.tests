@@ -278,6 +278,23 @@ test "a draft, its pins and its rejections survive a power failure" {
   })
 }
 
+test "a rejection with no repair stops every grader's CONFIRM, and survives a power failure" {
+  summary = "ears draft pair: 10.0 and 10.0 mm; still to part: x y"
+  refusal = "ERR rejected x and y are still side by side"
+  with_server(() => {
+    send_all("first", samples.ears)
+    send_all("second", ["INSPECT ears"])
+    expect send("first", "REJECT y x") == "OK {summary}"
+    expect send("second", "CONFIRM") == refusal
+
+    power_loss()
+    start([])
+    expect send("after", "PIECES") == "  {summary}\nOK 1 piece"
+    send_all("after", ["INSPECT ears"])
+    expect send("after", "CONFIRM") == refusal
+  })
+}
+
 // Returns a piece as a grader is shown it.
 fn inspect(name: Str) -> ModelPiece? {
   reply = send("observer", "INSPECT {name}")

@@ -61,3 +61,12 @@ pub const moana: List<Text> = [
 ]
 
 pub const open_moana = "STRAND moana length=100 taper=2.5 tolerance=0.2 shape=round size=16"
+
+// Two drops with no spare, proposed as earrings with x at L1 and y at R1.
+pub const ears: List<Text> = [
+  "ADD x t1 10.0 drop green good",
+  "ADD y t1 10.0 drop green good",
+  open_ears,
+]
+
+pub const open_ears = "PAIR ears tolerance=0 shape=drop"
