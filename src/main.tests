@@ -309,6 +309,14 @@ fn inspect(name: Str) -> ModelPiece? {
   piece
 }
 
+// If the line is a piece's summary, it has to end with the neighbors that are still to part.
+fn expect_to_name_unparted(table: Model, line: Str) {
+  [name, "draft" | "confirmed", ..] = line.trim_prefix("OK").words().list() else return
+  to_part = table.to_part(table.pieces[name])
+  (_, ending) = line.cut_text("; still to part: ")
+  expect (ending is none) == to_part.is_empty() and (ending else "") == to_part.join(", ")
+}
+
 // Has the server and the model take the same action, and returns the reply's "OK" or its code.
 fn act_on_both(edit table: Model, grader: Str, action: model.Action) -> Text {
   last_line = send(grader, action.line()).lines().last() else ""
@@ -322,11 +330,16 @@ fn act_on_both(edit table: Model, grader: Str, action: model.Action) -> Text {
     table.arrange(grader, wanted, inspect(wanted.name)?.ids else [])
   }
 
+  expect_to_name_unparted(table, last_line)
   "OK"
 }
 
 fn expect_to_agree(table: Model) {
   for name in model.piece_names { expect inspect(name) == table.pieces.get(name) }
+  for row in send("observer", "PIECES").lines().filter(line => line.starts_with("  ")) {
+    expect_to_name_unparted(table, row)
+  }
+
   rows = table.pearls.keys().sorted().map(id => {
     whereabouts: Text = if table.holder_of(id) is some(name) { "in {name}" } else { "loose" }
     "  {id} t1 20.0 round green good {whereabouts}\n"

@@ -57,6 +57,10 @@ pub fn Model.draw_action(self, grader: Str, edit rng: random.Rng) -> Action {
     return if @pieces.has(name) { :inspect(name) } else { :open(name, [2, 5][rng.below(2)]) }
   }
 
+  if @views.get(grader) is some((_, piece)) and not @to_part(piece).is_empty() {
+    if rng.below(4) == 0 { return :confirm }
+  }
+
   seen = if @views.get(grader) is some((_, piece)) { copy piece.ids } else { copy ids[..5] }
   (any_id, at) = (ids[rng.below(ids.size)], rng.below(seen.size - 1))
   match rng.below(40) {
@@ -75,6 +79,17 @@ pub fn Model.draw_action(self, grader: Str, edit rng: random.Rng) -> Action {
 
 pub fn Model.holder_of(self, id: Str) -> Text? {
   @pieces.keys().first_where(name => @pieces[name].ids.has(id))
+}
+
+// Returns each two neighbors that have been rejected, as in "b a", in stringing order.
+pub fn Model.to_part(self, piece: ModelPiece) -> List<Text> {
+  var found = List<Text>()
+  for place in 1..piece.ids.size {
+    (left, right) = (piece.ids[place - 1], piece.ids[place])
+    if @rejected.has((left, right)) { found.push("{left} {right}") }
+  }
+
+  found
 }
 
 // Fails with the code that the server has to give. If the server has pearls to choose, this returns
@@ -104,7 +119,10 @@ fn Model.carry_out(edit self, grader: Str, action: Action) -> Order? {
       if @holder_of(id) != order.name { @expect_loose(id) }
       if order.pins.any((at, pinned) => (at == place) != (pinned == id)) { refuse("pinned") }
       order.pins[place] = id
-      return @possible(order)
+      edit piece = @pieces[order.name]
+      if piece.ids[place] != id { return @possible(order) }
+      piece.pins.add(id)
+      @views[grader] = (order.name, piece)
     }
     :unpin(id) => {
       var (name, piece) = @draft(grader)
@@ -116,6 +134,7 @@ fn Model.carry_out(edit self, grader: Str, action: Action) -> Order? {
     :reject(a, b) => return @reject(grader, a, b)
     :confirm | :discard => {
       (name, piece) = @draft(grader)
+      if action is :confirm and not @to_part(piece).is_empty() { refuse("rejected") }
       @pieces[name] = ModelPiece { ..piece, is_confirmed: true }
       if action is :discard { _ = @pieces.swap_remove(name) }
       _ = @views.swap_remove(grader)
@@ -168,7 +187,7 @@ fn Model.reject(edit self, grader: Str, a: Text, b: Text) -> Order? {
     var order = @repair_order(grader)
     if piece.pins.has(a) and piece.pins.has(b) { refuse("pinned") }
     order.rejected.extend([(a, b), (b, a)])
-    return @possible(order)
+    if @can_finish(order, []) { return order }
   }
 
   @rejected.extend([(a, b), (b, a)])
