@@ -7,7 +7,6 @@ SPEC.md is a short brief. These are the readings that its owner may want to chan
 - **What does the tolerance cover?** Here it's diameter, color and luster, each with its own limit. Mirrored pearls always have the same shape.
 - **How near must a strand come to its target?** Here each pearl is within 0.5 mm of an even taper, which is worked out to the nearest 0.1 mm, and the length is within the center pearl's diameter of the target. Length is the sum of the diameters, without knots or clasp.
 - **Can a confirmed piece be taken apart?** Here it can't.
-- **Should a REJECT count even if it can't be repaired?** Here it's refused and forgotten, so that draft can still be confirmed with those two side by side. The alternative is to remember it, and refuse CONFIRM until they're parted.
 - **Is a quick search good enough when pearls are scarce?** With hardly a pearl to spare, it can answer `ERR nomatch` though a strand or a repair exists, or change more places than it has to. An exhaustive search wouldn't, but could hold up other graders' changes for much longer.
 - **Is a data folder for one harvest?** Here confirmed pearls and rejections count toward the quotas for good, and a new pearl with a removed one's name gets its rejections. So each harvest needs its own folder.
 
@@ -16,7 +15,7 @@ SPEC.md is a short brief. These are the readings that its owner may want to chan
 2. Going outward from the center of a strand, a pearl is never larger than the one before it.
 3. Mirrored pearls, and the two pearls of a pair of earrings, are within the tolerance that I chose.
 4. A pearl that I pinned stays in its place until I unpin it.
-5. Two pearls that I rejected as neighbors are never side by side again.
+5. Two pearls that I rejected as neighbors are never confirmed side by side, and no proposal or repair leaves them so.
 6. I confirm the piece that I was shown, and its picking list has each of its pearls once, under the right tray.
 7. What the server has answered with OK survives a crash, and what it has refused changes nothing that's saved.
 8. Once my STRAND, PAIR or INSPECT has been refused, I can't confirm or discard anything until I've been shown a piece again.
@@ -27,7 +26,7 @@ SPEC.md is a short brief. These are the readings that its owner may want to chan
 - A repair keeps the piece's size and number of places. To change those, discard it and open another.
 - A repair changes as few places as the search can find. That may be most of the strand, if a pin is far from its place's size, and there's no undo. If it changes no more of them, a pearl that's pinned to another place swaps with the one that was there.
 - A pinned pearl has to meet the same rules as any other in its place.
-- A REJECT or a PIN that can't be repaired is refused and isn't remembered. To reject those two anyway, discard the draft first.
+- A REJECT that moves nothing doesn't count as a change to the draft, so another grader's CONFIRM gets `ERR rejected` and not `ERR changed`.
 - A rejection goes by the pearls' names, so it still holds if one is removed and entered again.
 - Any grader may change any draft. If another has changed it since you were shown it, your verdict gets `ERR changed` until you SHOW it again.
 - A draft outlives its connection, and holds its pearls until it's confirmed or discarded.

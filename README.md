@@ -77,9 +77,13 @@ A refused line whose first word is STRAND, PAIR or INSPECT ends that connection'
 |-|-|
 | `SHOW` | Lists the places in stringing order, as in L2 L1 C R1 R2. |
 | `PIN pearl [place]`, `UNPIN pearl` | Keeps a pearl where it is, or brings it to a place and repairs the rest. |
-| `REJECT pearl other-pearl` | Parts two neighbors for good. Two that aren't side by side can be rejected in any mode. |
+| `REJECT pearl other-pearl` | Rejects two neighbors for good, and repairs the draft if it can. Two that aren't side by side can be rejected in any mode. |
 | `CONFIRM` | Makes the piece final, and issues its picking list. |
 | `DISCARD`, `LEAVE` | Frees the draft's pearls, or keeps the draft for later. |
+
+If a REJECT finds no repair, it's still saved, and no pearl moves. That's the only way for rejected neighbors to be side by side. Until they're parted, the draft's summary ends as in `; still to part: b a, f g`, in stringing order, and any grader's CONFIRM gets `ERR rejected`, which names the first two. A REJECT of two pinned pearls gets `ERR pinned`, and isn't saved.
+
+A repair parts all of a draft's rejected neighbors, or moves nothing. Only two things try for one: a REJECT of two of its neighbors, new or repeated, and a PIN that brings a pearl to another place, which gets `ERR nomatch` if none is found. So after you enter a spare or unpin a pearl, send the REJECT again.
 
 `tolerance` is how much mirrored pearls may differ in diameter. STRAND and PAIR also take these options:
 
@@ -104,7 +108,7 @@ The proofs begin with a command that has been parsed, and end with what's saved.
 
 **Proved,** for every command, and for any that's added later:
 - No pearl is in two pieces, and a piece's pearls are in the harvest, with the same trays and grades.
-- Rejected neighbors are never side by side, and a rejection is never forgotten.
+- Rejected neighbors are never side by side in a confirmed piece, in a new proposal, or in a draft in which a pearl has just moved. A rejection is never forgotten.
 - A confirmed piece never changes.
 
 The first two are proved from an empty data folder onward, and follow the pearls through the search itself. All three are also checked before each save.
@@ -112,7 +116,8 @@ The first two are proved from an empty data folder onward, and follow the pearls
 **Proved** of the commands and the picking list:
 - An ADD that's accepted saves that pearl, which keeps its tray and grades until it's removed.
 - A draft is only changed from a connection that has it on record, as last shown, just as it is now. Only DISCARD removes it.
-- A REJECT that's accepted is saved. A PIN that's accepted pins that pearl, at the place that was named, and the pin stays until that pearl is unpinned or the draft is discarded.
+- A REJECT that's accepted is saved, and nothing else is rejected. If the two are side by side, it came from a connection that has that piece on record, just as it is. That a REJECT with no repair is accepted, and that summaries name what's still to part, is only tested.
+- A PIN that's accepted pins that pearl, at the place that was named, and the pin stays until that pearl is unpinned or the draft is discarded.
 - Only CONFIRM confirms a piece, and then its pearls are the ones that the connection has on record as last shown. That the replies did show them is only tested.
 - A refused STRAND, PAIR or INSPECT ends the inspection, and no other refusal does. No CONFIRM or DISCARD is then accepted until one of those three is. Telling them by a line's first word is only tested.
 - The picking list has each tray once, in order, with each of its own pearls under it once, and leaves no pearl out. Printing it is only tested.
@@ -126,6 +131,6 @@ The first two are proved from an empty data folder onward, and follow the pearls
 **Only tested:**
 - That commands are read as they were typed, with generated briefs and pearls, and the wording of replies.
 - That the search finds a strand when there is one, against brute force on five places, and on longer strands that are planted in a harvest.
-- That a PIN or a REJECT is repaired when it can be, and changes the fewest pearls, against brute force on pairs and on strands of five and seven. On necklaces, just two things are tested: that pins which a strand could have are accepted when there's plenty of every size, and that a REJECT changes one pearl when one spare would do. Beyond that, the search can miss a repair, or the smallest one.
+- That a PIN or a REJECT is repaired when it can be, and changes the fewest pearls, against brute force on pairs and on strands of five and seven, with one rejection to part or several. On necklaces, just two things are tested: that pins which a strand could have are accepted when there's plenty of every size, and that a repair changes one pearl for each rejection when one spare would do. Beyond that, the search can miss a repair, or the smallest one.
 - That a valid command is accepted, and that a refused one gets the right code and saves nothing, against a plain model with two graders and eight like pearls.
 - That saved changes survive crashes, and several graders at once.

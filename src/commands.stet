@@ -23,7 +23,8 @@ pub fn answer(state: State, edit session: Session, query: Query) -> Reply {
       Reply { rows, summary: rows.size.with_noun("pearl", "pearls") }
     }
     :pieces => {
-      rows = state.all_pieces().map(((name, piece)) => replies.piece_summary(name, piece))
+      rows = state.all_pieces()
+        .map(((name, piece)) => replies.piece_summary(name, piece, state.still_to_part(piece)))
       Reply { rows, summary: rows.size.with_noun("piece", "pieces") }
     }
     :inspect(name) => show(state, edit session, name)
@@ -44,11 +45,13 @@ pub fn answer(state: State, edit session: Session, query: Query) -> Reply {
 fn show(state: State, edit session: Session, name: Name) -> Reply {
   piece = state.piece(name)
   session.look_at(name, piece)
-  replies.whole_piece(name, piece)
+  replies.whole_piece(name, piece, state.still_to_part(piece))
 }
 
 pub fn run(edit state: State, edit session: Session, command: Command) -> Reply {
-  claim if succeeds and (old state).is_valid() { state.is_valid() }
+  claim if succeeds and (old state).is_valid() {
+    state.is_valid() and state.has_arranged_apart_since(old state)
+  }
 
   // **The harvest.** ADD saves the pearl that it was given. That keeps its tray and its grades
   // until REMOVE names it.
@@ -78,8 +81,23 @@ pub fn run(edit state: State, edit session: Session, command: Command) -> Reply 
     state.saved_piece(name) is some(piece) and piece.is_proposal_for(brief, size)
   }
 
-  // **Rejections.** A REJECT that's accepted is remembered.
+  // **Rejections.** A REJECT that's accepted is remembered, and nothing else is rejected.
   claim if succeeds and command is :reject(a, b) { state.rejects(a, b) }
+  claim every a: Name {
+    every b: Name {
+      if succeeds and command != :reject(a, b) and command != :reject(b, a) {
+        state.rejects(a, b) == (old state).rejects(a, b)
+      }
+    }
+  }
+
+  // Even if no pearl moves, a piece's neighbors are only rejected by a grader who last saw it just
+  // as it is.
+  claim every name: Name {
+    if succeeds and command is :reject(a, b) and (old state).joins(name, (a, b)) {
+      (old session).last_seen(name) == (old state).saved_piece(name)
+    }
+  }
 
   // **Pins.** A PIN that's accepted pins that pearl, at the place that was named, if one was.
   claim every name: Name {

@@ -224,7 +224,6 @@ test "a rejection that can't be honored is refused, and changes nothing" {
   expect bench.send("REJECT a b") == "ERR pinned a and b are both pinned"
   expect bench.send_as_other("REJECT b d").starts_with("ERR mode ")
   expect bench.send_as_other("REJECT e b") == "OK e and b are apart, and will stay apart"
-  expect bench.send("REJECT b d").starts_with("ERR nomatch ")
   expect bench.send("CONFIRM").contains(" d L2 ")
   expect bench.send("REJECT b d").starts_with("ERR final ")
 }

@@ -89,6 +89,7 @@ pub fn separate_rejected(edit piece: Piece, pool: Pool) -> Bool {
   claim piece.is_revision_of(old piece) and identical(piece.pinned, old piece.pinned)
   claim every used in piece.pearls { (old piece).pearls.has(used) or pool.loose.has(used) }
   claim if result and pool.is_distinct_from(old piece.pearls) { pool.keeps_apart(piece.pearls) }
+  claim result or piece.pearls == old piece.pearls
 
   stock = Stock(piece.design.brief, pool, seats_of(piece))
   repair(edit piece, stock)

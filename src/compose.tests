@@ -482,3 +482,30 @@ test "whatever the taper, PINs and REJECTs are repaired as well as by brute forc
     expect pins_by_changes.has(changes) and rejections_by_changes.has(changes)
   }
 }
+
+test "several rejections are parted at once as well as by brute force, or not at all" {
+  set_time_limit(120s)
+  var outcomes = Set<(Bool, Int)>()
+  for seed in 0..200 {
+    var rng = random.new(u64(seed))
+    var (piece, harvest) = small_piece_and_harvest(edit rng) else continue
+    if rng.below(2) == 0 { piece.pin(rng.below(piece.pearls.size)) }
+    puzzle = Puzzle(piece, harvest, piece.all_neighbors().filter(_ => rng.below(2) == 0))
+    was_repaired = separate_rejected(edit piece, puzzle.pool())
+    outcomes.add((was_repaired, puzzle.expect_solved(was_repaired, piece)))
+  }
+
+  expect outcomes.has((false, 0))
+  for changes in 1..=4 { expect outcomes.has((true, changes)) }
+}
+
+test "in a rich harvest, rejections all along a necklace are parted with one spare each" {
+  (original, rest) = strand_and_rest()
+  var piece = copy original, pool = copy rest
+  for place in each(0..5)..piece.pearls.size - 1 by 5 {
+    pool.rejected.push(neighbors(piece.pearls[place].id, piece.pearls[place + 1].id))
+  }
+
+  expect separate_rejected(edit piece, pool)
+  expect changed_places(original, piece).size == pool.rejected.size
+}

@@ -264,6 +264,22 @@ test "when one grader confirms as another repairs, what's confirmed is what was 
   })
 }
 
+test "when one grader confirms as another rejects with no spare, only one succeeds" {
+  with_server(() => {
+    open_a_pair("first")
+    send_all("second", ["INSPECT hina"])
+    (confirmed, rejected) = simulate(only: [], () => {
+      tasks.all(() => send("first", "CONFIRM"), () => send("second", "REJECT a b"))
+    })
+
+    if rejected.starts_with("ERR final ") {
+      expect confirmed.contains("\nOK hina confirmed ")
+    } else {
+      expect rejected.ends_with("; still to part: a b") and confirmed.starts_with("ERR rejected ")
+    }
+  })
+}
+
 test "a draft, its pins and its rejections survive a power failure" {
   with_server(() => {
     open_a_pair("before")
@@ -274,7 +290,7 @@ test "a draft, its pins and its rejections survive a power failure" {
     power_loss()
     start([])
     expect send("after", "INSPECT hina") == shown
-    expect send("after", "REJECT a c").starts_with("ERR nomatch ")
+    expect send("after", "REJECT a c") == "OK hina draft pair: 10.0 and 10.0 mm; still to part: a c"
   })
 }
 

@@ -16,25 +16,29 @@ pub fn pearl_row(pearl: Pearl, holder: Name?) -> Text {
   "{pearl.id} {pearl.tray} {pearl.grades()} {whereabouts}"
 }
 
-pub fn piece_summary(name: Name, piece: Piece) -> Text {
+pub fn piece_summary(name: Name, piece: Piece, to_part: [(Name, Name)]) -> Text {
+  summary = "{name} {piece.status.name} {measurements(piece)}"
+  if to_part.is_empty() { return summary }
+  "{summary}; still to part: {to_part.map(((left, right)) => "{left} {right}").join(", ")}"
+}
+
+fn measurements(piece: Piece) -> Text {
   (end, other_end) = (piece.pearls[0].diameter, piece.pearls[piece.pearls.size - 1].diameter)
-  if not piece.design.has_center() {
-    return "{name} {piece.status.name} pair: {end} and {other_end} mm"
-  }
+  if not piece.design.has_center() { return "pair: {end} and {other_end} mm" }
 
   center = piece.pearls[piece.design.left_place(0)].diameter
   sizes = "{min(end, other_end)} to {center} mm"
-  "{name} {piece.status.name} strand: {piece.pearls.size} pearls, {sizes}, {piece.length()} mm long"
+  "strand: {piece.pearls.size} pearls, {sizes}, {piece.length()} mm long"
 }
 
 // Has a row for each place, in stringing order.
-pub fn whole_piece(name: Name, piece: Piece) -> Reply {
+pub fn whole_piece(name: Name, piece: Piece, to_part: [(Name, Name)]) -> Reply {
   rows = List.filled_by(piece.pearls.size, place => place_row(piece, place))
-  Reply { rows, summary: piece_summary(name, piece) }
+  Reply { rows, summary: piece_summary(name, piece, to_part) }
 }
 
 // Has a row for each place whose pearl or pin is different.
-pub fn changed_places(name: Name, before: Piece, after: Piece) -> Reply {
+pub fn changed_places(name: Name, before: Piece, after: Piece, to_part: [(Name, Name)]) -> Reply {
   var rows = List<Text>()
   for place, was in before.pearls {
     if after.pearls[place] != was {
@@ -44,7 +48,7 @@ pub fn changed_places(name: Name, before: Piece, after: Piece) -> Reply {
     }
   }
 
-  Reply { rows, summary: piece_summary(name, after) }
+  Reply { rows, summary: piece_summary(name, after, to_part) }
 }
 
 fn place_row(piece: Piece, place: Int) -> Text {
@@ -64,5 +68,5 @@ pub fn picking_list(name: Name, piece: Piece) -> Reply {
     }
   }
 
-  Reply { rows, summary: piece_summary(name, piece) }
+  Reply { rows, summary: piece_summary(name, piece, to_part: []) }
 }

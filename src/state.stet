@@ -92,17 +92,19 @@ pub State is saved_state.Stored {
     kept_rejections = tx.keeps_rule("a rejection is never forgotten", rejections_last)
     proved require kept_rejections
 
-    pieces_keep_apart = after.pieces.all_changes(before.pieces, (_, _, changed) => {
-      piece = changed else return true
+    pieces_keep_apart = after.pieces.all_changes(before.pieces, (_, was, now) => {
+      piece = now else return true
+      if piece.status is :draft and was?.pearls == piece.pearls { return true }
       not piece.all_neighbors().any(pair => after.rejections.has(pair))
     })
 
-    rejected_are_apart = after.rejections.all_changes(
-      before.rejections,
-      (pair, _, _) => after.piece_joining(pair) is none,
-    )
+    rejected_are_apart = after.rejections.all_changes(before.rejections, (pair, _, _) => {
+      name = after.piece_joining(pair) else return true
+      after.pieces.get(name)?.status == :draft
+    })
+
     tx.guard_rule(
-      "rejected neighbors aren't side by side",
+      "rejected neighbors are only side by side in a draft that hasn't moved",
       pieces_keep_apart and rejected_are_apart,
     )
 
@@ -111,6 +113,7 @@ pub State is saved_state.Stored {
     if not tx.skips_proof {
       proved require if before.is_valid() { after.is_valid() }
       proved require if before.is_valid() { only_loose_change }
+      proved require if before.is_valid() { after.has_arranged_apart_since(before) }
     }
   }
 }
@@ -119,7 +122,7 @@ pub State is saved_state.Stored {
 // A new State is valid, and every change keeps it so. None of this relies on the index.
 
 pub spec fn State.is_valid(self) -> Bool {
-  @has_true_copies() and @shares_no_pearl() and @keeps_rejected_apart()
+  @has_true_copies() and @shares_no_pearl() and @confirms_no_rejected()
 }
 
 pub proof fn new_state_is_valid() { claim State.new().is_valid() }
@@ -135,10 +138,23 @@ spec fn State.shares_no_pearl(self) -> Bool {
   }
 }
 
-// **Rejections.** No piece has two pearls side by side that have been rejected as neighbors.
-spec fn State.keeps_rejected_apart(self) -> Bool {
+// **Rejections.** No confirmed piece has two pearls side by side that have been rejected as
+// neighbors.
+spec fn State.confirms_no_rejected(self) -> Bool {
   every name: Name {
-    if @pieces.row(name) is some(piece) { @keeps_apart(piece.pearls) }
+    if @pieces.row(name) is some(piece) and piece.status is :confirmed {
+      @keeps_apart(piece.pearls)
+    }
+  }
+}
+
+// Nor has any piece that was just proposed, or in which a pearl has just moved. So a draft only has
+// such neighbors if they were rejected where they lie.
+pub spec fn State.has_arranged_apart_since(self, before: State) -> Bool {
+  every name: Name {
+    if @pieces.row(name) is some(piece) and before.pieces.row(name)?.pearls != piece.pearls {
+      @keeps_apart(piece.pearls)
+    }
   }
 }
 
@@ -170,17 +186,11 @@ pub spec fn State.is_free(self, pearl: Pearl) -> Bool {
   @pearls.row(pearl.id) == pearl and every name: Name { not @has_in(name, pearl.id) }
 }
 
-// It's valid, unless the piece with this name has rejected neighbors, as it does during a REJECT.
-pub spec fn State.is_valid_but_for(self, name: Name) -> Bool {
-  @has_true_copies() and @shares_no_pearl() and every other: Name {
-    if other != name and @pieces.row(other) is some(piece) { @keeps_apart(piece.pearls) }
-  }
-}
-
 // The piece could be saved under this name. Each pearl is loose or already there, and none is
-// beside one that it was rejected with.
+// beside one that it was rejected with, unless it's a draft in which nothing has moved.
 pub spec fn State.could_save(self, name: Name, piece: Piece) -> Bool {
-  @keeps_apart(piece.pearls) and every pearl in piece.pearls {
+  is_unmoved_draft = piece.status is :draft and @pieces.row(name)?.pearls == piece.pearls
+  (is_unmoved_draft or @keeps_apart(piece.pearls)) and every pearl in piece.pearls {
     @is_free(pearl) or (@pieces.row(name) is some(saved) and saved.pearls.has(pearl))
   }
 }
@@ -276,7 +286,9 @@ pub fn State.piece(self, name: Name) -> Piece {
 pub fn State.all_pieces(self) -> List<(Name, Piece)> { @pieces.all().to_list() }
 
 pub fn State.save_piece(edit self, name: Name, piece: Piece) {
-  claim if (old self).is_valid_but_for(name) and (old self).could_save(name, piece) { @is_valid() }
+  claim if (old self).is_valid() and (old self).could_save(name, piece) {
+    @is_valid() and @has_arranged_apart_since(old self)
+  }
 
   @pieces.put(name, piece)
 }
@@ -303,16 +315,30 @@ pub fn State.piece_joining(self, pair: Neighbors) -> Name? {
   if piece.all_neighbors().has(pair) { name } else { none }
 }
 
+// Returns a draft's neighbors that have been rejected, all in stringing order.
+pub fn State.still_to_part(self, piece: Piece) -> List<(Name, Name)> {
+  claim result.is_empty() == @keeps_apart(piece.pearls)
+
+  var found = List<(Name, Name)>()
+  for place in 1..piece.pearls.size {
+    invariant found.is_empty() == @keeps_apart(piece.pearls[..place])
+
+    (left, right) = (piece.pearls[place - 1].id, piece.pearls[place].id)
+    if @rejections.has((left, right)) or @rejections.has((right, left)) {
+      found.push((left, right))
+    }
+  }
+
+  found
+}
+
 pub fn State.add_rejection(edit self, pair: Neighbors) {
   claim if succeeds { @rejects(pair.0, pair.1) }
 
-  // One piece at most now needs a repair.
-  claim every name: Name {
-    if (old self).is_valid() and @joins(name, pair) { @is_valid_but_for(name) }
-  }
-
   claim if (old self).is_valid() {
-    @is_valid() or any name: Name { @joins(name, pair) }
+    @is_valid() or any name: Name {
+      @joins(name, pair) and @saved_piece(name)?.status == :confirmed
+    }
   }
 
   if @rejections.has(pair) { return }

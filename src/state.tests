@@ -9,7 +9,7 @@ fn pair_of(left: Str, right: Str) -> Piece {
 
 // Returns whether the rules allow this edit. At the start, a and b are in a draft with a pinned,
 // c and d are in a confirmed pair, and e, f and g are loose, with f rejected beside g.
-fn is_allowed(make_edit: fn(edit State) fails Refusal) -> Bool {
+fn is_allowed(make_edit: fn(edit State) fails Refusal, also_rejected: [Neighbors] = []) -> Bool {
   var before = State.new(), draft = pair_of("a", "b"), sold = pair_of("c", "d")
   for id in ["a", "b", "c", "d", "e", "f", "g"] { before.add_pearl(samples.pearl(id, 10)) }
   before.add_rejection(("f", "g"))
@@ -17,6 +17,7 @@ fn is_allowed(make_edit: fn(edit State) fails Refusal) -> Bool {
   sold.confirm()
   before.save_piece("draft", draft)
   before.save_piece("sold", sold)
+  for pair in also_rejected { before.add_rejection(pair) }
 
   var after = copy before, tx = saved_state.fake_tx("", Moment.epoch())
   make_edit(edit after)
@@ -56,9 +57,22 @@ test "a draft can't be given another design" {
   expect not is_allowed(state => state.save_piece("draft", resized))
 }
 
-test "rejected neighbors can't be put or left side by side" {
+test "rejected neighbors can't be put side by side, and only a draft can be left so" {
   expect is_allowed(state => state.add_rejection(("a", "e")))
-  expect not is_allowed(state => state.add_rejection(("a", "b")))
+  expect is_allowed(state => state.add_rejection(("a", "b")))
+  expect not is_allowed(state => state.add_rejection(("c", "d")))
   expect not is_allowed(state => state.save_piece("new", pair_of("g", "f")))
   expect not is_allowed(state => state.rejections.remove(("f", "g")))
+}
+
+test "a draft with rejected neighbors can be unpinned, but not confirmed, or moved with them" {
+  var confirmed = pair_of("a", "b")
+  confirmed.confirm()
+  expect is_allowed(state => state.save_piece("draft", confirmed))
+
+  rejected: List<Neighbors> = [("a", "b"), ("a", "e")]
+  expect is_allowed(state => state.save_piece("draft", pair_of("a", "b")), rejected)
+  expect is_allowed(state => state.save_piece("draft", pair_of("a", "f")), rejected)
+  expect not is_allowed(state => state.save_piece("draft", pair_of("a", "e")), rejected)
+  expect not is_allowed(state => state.save_piece("draft", confirmed), rejected)
 }

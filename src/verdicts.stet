@@ -10,7 +10,10 @@ import ./session { Session }
 import ./state { State }
 
 pub fn apply(edit state: State, edit session: Session, verdict: Verdict) -> Reply {
-  claim if succeeds and (old state).is_valid() { state.is_valid() }
+  claim if succeeds and (old state).is_valid() {
+    state.is_valid() and state.has_arranged_apart_since(old state)
+  }
+
   claim every name: Name {
     if succeeds and (old state).saved_piece(name) is some(was) and state.saved_piece(name) != was {
       (old session).last_seen(name) == was
@@ -26,6 +29,10 @@ pub fn apply(edit state: State, edit session: Session, verdict: Verdict) -> Repl
     :pin(id, some(label)) => pin_at(state, edit piece, id, label)
     :unpin(id) => piece.unpin(place_in(piece, id))
     :confirm => {
+      if state.still_to_part(piece).first() is some((left, right)) {
+        fail Refusal(:rejected, "{left} and {right} are still side by side")
+      }
+
       piece.confirm()
       state.save_piece(name, piece)
       session.leave()
@@ -42,9 +49,12 @@ pub fn apply(edit state: State, edit session: Session, verdict: Verdict) -> Repl
 }
 
 // Any two pearls can be rejected. If they're side by side now, that has to be in the draft under
-// inspection, which is then repaired.
+// inspection, which is then repaired if it can be. The rejection is saved either way.
 pub fn reject(edit state: State, edit session: Session, a: Name, b: Name) -> Reply {
-  claim if succeeds and (old state).is_valid() { state.is_valid() }
+  claim if succeeds and (old state).is_valid() {
+    state.is_valid() and state.has_arranged_apart_since(old state)
+  }
+
   claim every name: Name {
     if succeeds and (old state).saved_piece(name) is some(was) and state.saved_piece(name) != was {
       (old session).last_seen(name) == was and state.saved_piece(name) is not none
@@ -66,25 +76,22 @@ pub fn reject(edit state: State, edit session: Session, a: Name, b: Name) -> Rep
   }
 
   var piece = copy before
-  if not compose.separate_rejected(edit piece, state.pool()) {
-    fail Refusal(:nomatch, "found no repair that parts {a} and {b}, so nothing has changed")
-  }
-
+  _ = compose.separate_rejected(edit piece, state.pool())
   save_revision(edit state, edit session, before, piece)
 }
 
 fn save_revision(edit state: State, edit session: Session, before: Piece, after: Piece) -> Reply {
   claim if succeeds
       and (old session).piece_name() returns name
-      and (old state).is_valid_but_for(name)
+      and (old state).is_valid()
       and (old state).could_save(name, after) {
-    state.is_valid()
+    state.is_valid() and state.has_arranged_apart_since(old state)
   }
 
   name = session.piece_name()
   state.save_piece(name, after)
   session.look_at(name, after)
-  replies.changed_places(name, before, after)
+  replies.changed_places(name, before, after, state.still_to_part(after))
 }
 
 fn place_in(piece: Piece, id: Name) -> Int {
@@ -101,7 +108,10 @@ fn pin_at(state: State, edit piece: Piece, id: Name, label: Str) {
   }
 
   claim every name: Name {
-    if succeeds and state.is_valid() and state.saved_piece(name)?.pearls == old piece.pearls {
+    if succeeds
+        and state.is_valid()
+        and state.saved_piece(name) == old piece
+        and piece.status is :draft {
       state.could_save(name, piece)
     }
   }

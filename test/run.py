@@ -91,7 +91,12 @@ def colors_match(a, b, steps):
     return a in NEUTRALS and b in NEUTRALS and abs(NEUTRALS.index(a) - NEUTRALS.index(b)) <= steps
 
 
-def check_piece(seats, tolerance, color_steps, pins, rejected):
+def still_to_part(seats, rejected):
+    pairs = [(a.id, b.id) for a, b in zip(seats, seats[1:])]
+    return [" ".join(pair) for pair in pairs if frozenset(pair) in rejected]
+
+
+def check_piece(seats, tolerance, color_steps, pins, rejected, to_part=()):
     assert len({seat.id for seat in seats}) == len(seats)
     if len(seats) > 2:
         sizes, center = [seat.tenths for seat in seats], len(seats) // 2
@@ -103,7 +108,7 @@ def check_piece(seats, tolerance, color_steps, pins, rejected):
         assert colors_match(a.color, b.color, color_steps)
         assert abs(LUSTERS.index(a.luster) - LUSTERS.index(b.luster)) <= 1
     assert pins.items() <= {seat.id: seat.place for seat in seats}.items()
-    assert not any(frozenset((a.id, b.id)) in rejected for a, b in zip(seats, seats[1:]))
+    assert still_to_part(seats, rejected) == list(to_part)
 
 
 def check_outline(seats, length, taper):
@@ -136,8 +141,8 @@ def work_on_pieces(number):
         form = f"PAIR {name}" if taper is None else f"STRAND {name} length=250 taper={taper}"
         settings = f"tolerance={tolerance / 10} color-tolerance={color_steps} shape=round,drop"
 
-        def check(seats):
-            check_piece(seats, tolerance, color_steps, pins, rejected)
+        def check(seats, to_part=()):
+            check_piece(seats, tolerance, color_steps, pins, rejected, to_part)
             if taper is not None:
                 check_outline(seats, 250, taper)
 
@@ -156,18 +161,25 @@ def work_on_pieces(number):
                 ("UNPIN", other.id),
             ])
             last = grader.ask(" ".join(words))[1]
-            before, seats = seats, seats_of(grader.ok("SHOW"))
+            rows, summary = grader.ask("SHOW")
+            before, seats = seats, seats_of(rows)
+            ending = summary.partition("; still to part: ")[2]
+            to_part = ending.split(", ") if ending else []
+            assert seats == before or not to_part
             if not last.startswith("OK "):
                 assert last.split()[1] in ("nomatch", "pinned", "unfit", "held") and seats == before
+                assert words[0] != "REJECT" or last.split()[1] == "pinned"
             elif words[0] == "REJECT":
                 rejected.add(frozenset(words[1:]))
             elif words[0] == "PIN":
                 assert pins.setdefault(words[1], words[2]) == words[2]
             else:
                 pins.pop(words[1], None)
-            check(seats)
+            check(seats, to_part)
 
-        if turn == 1:
+        if to_part:
+            assert grader.ask("CONFIRM")[1].startswith("ERR rejected ")
+        if to_part or turn == 1:
             grader.ok("DISCARD")
         else:
             check_picking_list(grader.ok("CONFIRM"), seats)
@@ -182,7 +194,7 @@ def test_many_graders():
         send_all(harvest(random.Random(0), 3000, (80, 140), ["round", "drop"]))
         pieces = {name: seats for own in together(8, work_on_pieces) for name, seats in own.items()}
         ids = [seat.id for seats in pieces.values() for seat in seats]
-        assert len(set(ids)) == len(ids)
+        assert len(set(ids)) == len(ids) and len(pieces) >= 8
 
     with Server("many"):
         grader = Grader()
