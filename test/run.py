@@ -2,8 +2,10 @@
 """Drives the built server over real sockets. PROGRAM is its path, and PORT is a free port."""
 import os
 import random
+import shutil
 import socket
 import subprocess
+import time
 from collections import namedtuple
 from concurrent.futures import ThreadPoolExecutor
 
@@ -50,6 +52,14 @@ class Grader:
         rows, last = self.ask(line)
         assert last.startswith("OK "), (line, last)
         return rows
+
+    def ask_promptly(self, line):
+        """Other graders' changes wait during a search, so README.md gives it about 3 s."""
+        start = time.monotonic()
+        reply = self.ask(line)
+        seconds = time.monotonic() - start
+        assert seconds < 3, f"{line} took {seconds:.0f} s"
+        return reply
 
     def ok_all(self, lines):
         for start in range(0, len(lines), 200):
@@ -231,5 +241,26 @@ def test_largest_sizes():
         assert len(Grader().ok("PIECES")) == 3
 
 
+def test_one_pearl_rejected_beside_every_loose_one():
+    with Server("unpinned"):
+        ids = [f"p{i}" for i in range(1, 50_001)]
+        send_all([f"ADD {id} t1 10.0 round green good" for id in ids])
+        rows = Grader().ok("STRAND a length=450 taper=0 tolerance=1 shape=round size=10")
+        at = {seat.place: seat.id for seat in seats_of(rows)}
+        assert len(at) == 45
+        send_all([f"REJECT {at['L5']} {id}" for id in set(ids) - set(at.values())])
+
+    shutil.copytree("unpinned", "pinned")
+    for folder in "unpinned", "pinned":
+        with Server(folder):
+            grader = Grader()
+            grader.ok("INSPECT a")
+            if folder == "pinned":
+                grader.ok(f"PIN {at['L5']}")
+            places = [row[0] for row in grader.ask_promptly(f"REJECT {at['L5']} {at['L6']}")[0]]
+            assert (len(places) == 2 and "L6" in places) if folder == "pinned" else places == ["L5"]
+
+
 test_many_graders()
 test_largest_sizes()
+test_one_pearl_rejected_beside_every_loose_one()
