@@ -261,6 +261,45 @@ def test_one_pearl_rejected_beside_every_loose_one():
             assert (len(places) == 2 and "L6" in places) if folder == "pinned" else places == ["L5"]
 
 
+def test_searches_beside_much_rejected_pearls():
+    """A few drawn pearls of a necklace share all the rejections that a mixed harvest can have."""
+    rng, count = random.Random(0), 33_000
+    settings = f"size=10 tolerance=1 color-tolerance=2 shape={','.join(SHAPES)}"
+    with Server("mixed"):
+        send_all(harvest(rng, count, (95, 105), SHAPES))
+        seats = seats_of(Grader().ok(f"STRAND a length=450 taper=0 {settings}"))
+        loose = sorted({f"p{i}" for i in range(count)} - {seat.id for seat in seats})
+
+        # No spare may touch the first, and hardly any the second. None may lie between the others.
+        first, second, between = (low + rng.randrange(5) for low in (14, 25, 34))
+        shares = {
+            first: loose,
+            second: rng.sample(loose, len(loose) - 20),
+            between - 1: loose[::2],
+            between + 1: loose[1::2],
+        }
+        rejected = {frozenset((seats[at].id, id)) for at, ids in shares.items() for id in ids}
+        send_all([f"REJECT {a} {b}" for a, b in rejected])
+
+    def check_search(setup, line, also_rejected=()):
+        shutil.copytree("mixed", "trial")
+        with Server("trial"):
+            grader = Grader()
+            grader.ok_all(["INSPECT a", *setup])
+            assert grader.ask_promptly(line)[1].startswith("OK "), line
+            check_piece(seats_of(grader.ok("SHOW")), 10, 2, {}, rejected | {*also_rejected})
+        shutil.rmtree("trial")
+
+    for at, next_to in (first, first - 1), (second, second - 1), (between + 1, between):
+        a, b = seats[at].id, seats[next_to].id
+        for setup in [], [f"PIN {a}"]:
+            check_search(setup, f"REJECT {a} {b}", [frozenset((a, b))])
+
+    check_search([], f"PIN {seats[first - 1].id} {seats[first - 3].place}")
+    check_search(["DISCARD"], f"STRAND b length=450 taper=0 {settings}")
+
+
 test_many_graders()
 test_largest_sizes()
 test_one_pearl_rejected_beside_every_loose_one()
+test_searches_beside_much_rejected_pearls()
