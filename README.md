@@ -101,7 +101,7 @@ A repair parts all of a draft's rejected neighbors, or moves nothing. Only two t
 - **Millimeters** have one decimal place. A diameter is 4 to 25, a length 100 to 1500, and a tolerance 0 to 1.
 - **Names** have up to 24 letters, digits, `-` or `_`. A data folder holds 100,000 pearls and 100,000 rejections.
 
-The search isn't exhaustive, so `ERR nomatch` means that it found nothing, and not that nothing exists. A necklace from 5,000 pearls takes about 20 ms, and a search at the limits takes up to about 3 s. If one pearl has been rejected beside thousands of others, a repair next to it can take from several seconds to minutes. Other graders' changes wait during a search.
+The search isn't exhaustive, so `ERR nomatch` means that it found nothing, and not that nothing exists. A necklace from 5,000 pearls takes about 20 ms, and a search at the limits takes up to about 3 s, even next to a pearl that has been rejected beside thousands of others. Other graders' changes wait during a search.
 
 ## How sure it is
 The proofs begin with a command that has been parsed, and end with what's saved. They take the store's own code on trust. They don't say that a command is accepted, so that's tested.
@@ -133,4 +133,5 @@ The first two are proved from an empty data folder onward, and follow the pearls
 - That the search finds a strand when there is one, against brute force on five places, and on longer strands that are planted in a harvest.
 - That a PIN or a REJECT is repaired when it can be, and changes the fewest pearls, against brute force on pairs and on strands of five and seven, with one rejection to part or several. On necklaces, just two things are tested: that pins which a strand could have are accepted when there's plenty of every size, and that a repair changes one pearl for each rejection when one spare would do. Beyond that, the search can miss a repair, or the smallest one.
 - That a valid command is accepted, and that a refused one gets the right code and saves nothing, against a plain model with two graders and eight like pearls.
+- That searches next to much-rejected pearls take under 3 s, on necklaces of 45.
 - That saved changes survive crashes, and several graders at once.

@@ -4,6 +4,7 @@
 // arrangement that exists, since it keeps only some of the partial strands at each rank.
 import ./design { Design, leeway }
 import ./pearl { Mm, Pearl }
+import ./shortlist { Shortlists, Side }
 import ./stock { Hold, Match, PearlIndex, SeatShelf, ShelfIndex, Stock }
 
 // About how many partial strands are kept at each rank. The wider beam is tried if the narrow one
@@ -32,7 +33,14 @@ data Partial { pearls: List<PearlIndex> = [], length: Mm = 0, cost: Int = 0 }
 
 // The matches that a rank could take from two shelves, what their sizes would cost there, and what
 // the ranks beyond them could add.
-data Offer { left: Mm, right: Mm, matches: Frozen<List<Match>>, cost: Int, beyond: Reach }
+data Offer {
+  shelves: (ShelfIndex, ShelfIndex),
+  left: Mm,
+  right: Mm,
+  matches: Frozen<List<Match>>,
+  cost: Int,
+  beyond: Reach,
+}
 
 // The least and the most length that some ranks could add.
 data Reach { least: Mm, most: Mm }
@@ -72,14 +80,14 @@ fn fill(edit stock: Stock, design: Design, width: Int, edit effort: Int) -> Arra
   claim stock.pearls == old stock.pearls
 
   offers_by_rank = try all_offers(edit stock, design, edit effort)
-  var beam = centers(stock, design, width)
+  var beam = centers(stock, design, width), shortlists = Shortlists()
   for rank in 1..design.ranks + 1 {
     // No strand in the beam ever has rejected neighbors, so the one that's chosen has none.
     invariant every partial in beam { partial.is_sound(stock, design, rank - 1) }
 
     if beam.is_empty() { return none }
     effort += beam.size
-    beam = extend(stock, design, rank, beam, offers_by_rank[rank], width)
+    beam = extend(stock, design, rank, beam, offers_by_rank[rank], width, edit shortlists)
   }
 
   best = try beam.min_by(partial => partial.cost)
@@ -132,12 +140,15 @@ fn centers(stock: Stock, design: Design, width: Int) -> List<Partial> {
   var found = List<Partial>()
   shelves = shelves_for(stock, design, design.left_place(0))
   pins = pinned_at(stock, design.left_place(1)) + pinned_at(stock, design.right_place(1))
+  var side = Side(pins)
   for (index, cost) in shelves {
     shelf = stock.shelves[index]
     goal = found.size + width / shelves.size
     for lot in shelf.lots.sorted_by(lot => stock.lots[lot].cost) {
       if found.size >= goal { break }
-      for center in stock.lots[lot].choices(
+      for center in side.choices(
+        stock,
+        lot,
         goal - found.size,
         pearl => stock.may_touch(pearl, pins),
       ) {
@@ -178,7 +189,14 @@ fn offers_for(edit stock: Stock, design: Design, rank: Int, next: List<Offer>?) 
       if matches.is_empty() { continue }
       (left, right) = (stock.shelves[left_shelf].diameter, stock.shelves[right_shelf].diameter)
       beyond = reach_beyond(left, right, next) else continue
-      offers.push(Offer { left, right, matches, cost: left_cost + right_cost, beyond })
+      offers.push(Offer {
+        shelves: (left_shelf, right_shelf),
+        left,
+        right,
+        matches,
+        cost: left_cost + right_cost,
+        beyond,
+      })
     }
   }
 
@@ -194,6 +212,7 @@ fn extend(
   beam: [Partial],
   offers: [Offer],
   width: Int,
+  edit shortlists: Shortlists,
 ) -> List<Partial> {
   proved require 1 <= rank <= design.ranks
   proved require every partial in beam { partial.is_sound(stock, design, rank - 1) }
@@ -220,7 +239,8 @@ fn extend(
       drift = drift_cost(design, length + ideal_beyond)
       spent = partial.count_up_to(stock, max(offer.left, offer.right))
 
-      for (left, right, match_cost) in draw_sparing(stock, offer, is_used, around, outer, tries) {
+      drawn = draw_sparing(stock, offer, is_used, around, outer, tries, edit shortlists)
+      for (left, right, match_cost) in drawn {
         cost = partial.cost + offer.cost + match_cost
         steps_by_offer[at].push(Step {
           parent,
@@ -302,10 +322,11 @@ fn draw_sparing(
   around: Surroundings,
   outer: OuterSeats,
   limit: Int,
+  edit shortlists: Shortlists,
 ) -> List<(PearlIndex, PearlIndex, Int)> {
   claim every (left, right, _) in result { around.allow(stock, left, right) }
 
-  drawn = draw(stock, offer, is_used, around, limit)
+  drawn = draw(stock, offer, is_used, around, limit, edit shortlists)
   if drawn.all(((left, right, _)) => outer.count_ousted(stock, left, right) == 0) { return drawn }
   wider = Surroundings {
     ..around,
@@ -313,7 +334,7 @@ fn draw_sparing(
     right: around.right + outer.right,
   }
 
-  drawn + draw(stock, offer, is_used, wider, limit)
+  drawn + draw(stock, offer, is_used, wider, limit, edit shortlists)
 }
 
 // Returns up to `limit` ways to take two unused pearls from an offer, best first, each with its
@@ -324,17 +345,22 @@ fn draw(
   is_used: [Bool],
   around: Surroundings,
   limit: Int,
+  edit shortlists: Shortlists,
 ) -> List<(PearlIndex, PearlIndex, Int)> {
   claim every (left, right, _) in result { around.allow(stock, left, right) }
 
   var drawn = List<(PearlIndex, PearlIndex, Int)>()
-  for lots in offer.matches {
-    lefts = stock.lots[lots.left].choices(
+  edit shortlist = shortlists.beside(stock, around.left, around.right)
+  for n in 0..offer.matches.size {
+    lots = shortlist.nth_match(stock, offer.shelves, offer.matches, n) else break
+    lefts = shortlist.left.choices(
+      stock,
+      lots.left,
       limit,
       left => not is_used[left] and stock.may_touch(left, around.left),
     )
     for left in lefts {
-      rights = stock.lots[lots.right].choices(limit - drawn.size, right => {
+      rights = shortlist.right.choices(stock, lots.right, limit - drawn.size, right => {
         if is_used[right] or right == left { return false }
         if around.is_pair {
           stock.may_touch(right, [left])

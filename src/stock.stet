@@ -63,7 +63,8 @@ pub type Stock {
   pub readonly pearls: List<Pearl>,
   pub readonly lots: List<Lot> = [],
   pub readonly shelves: List<Shelf> = [],
-  pub readonly seats: List<SeatShelf> = [],  // One for each place, or none for a new piece.
+  pub readonly seats: List<SeatShelf> = [],       // One for each place, or none for a new piece.
+  pub readonly rejection_counts: List<Int> = [],  // One for each pearl.
   shelf_by_diameter: Map<Mm, ShelfIndex> = Map(),
   rejected: Set<(PearlIndex, PearlIndex)> = Set(),  // Has each rejection both ways round.
   known_matches: Map<(ShelfIndex, ShelfIndex), Frozen<List<Match>>> = Map(),
@@ -122,7 +123,7 @@ fn Stock.add_rejections(edit self, rejected: [Neighbors]) {
     every pair in rejected { @rejects(pair.0, pair.1) }
   }
 
-  var index_of = Map<Name, PearlIndex>(), is_plain = List.filled(@pearls.size, true)
+  var index_of = Map<Name, PearlIndex>(), counts = List.filled(@pearls.size, 0)
   for index, pearl in @pearls {
     invariant if has_no_repeats(@pearls) {
       every i in 0..index { index_of.get(@pearls[i].id) == i }
@@ -138,28 +139,16 @@ fn Stock.add_rejections(edit self, rejected: [Neighbors]) {
 
     (some(a), some(b)) = (index_of.get(first), index_of.get(second)) else continue
     @rejected.extend([(a, b), (b, a)])
-    is_plain[a] = false
-    is_plain[b] = false
+    counts[a] += 1
+    counts[b] += 1
   }
 
   for edit lot in @lots {
-    lot.members.sort_by(member => not is_plain[member])
-    lot.plain_count = lot.members.count(member => is_plain[member])
-  }
-}
-
-// Returns up to `limit` usable members that differ in a way that matters.
-pub fn Lot.choices(self, limit: Int, is_usable: fn(PearlIndex) -> Bool) -> List<PearlIndex> {
-  claim every member in result { is_usable(member) }
-
-  var found = List<PearlIndex>()
-  if @members[..@plain_count].first_where(is_usable) is some(plain) { found.push(plain) }
-  for member in @members[@plain_count..] {
-    if found.size >= limit { break }
-    if is_usable(member) { found.push(member) }
+    lot.members.sort_by(member => counts[member] > 0)
+    lot.plain_count = lot.members.count(member => counts[member] == 0)
   }
 
-  found
+  @rejection_counts = counts
 }
 
 pub fn Stock.may_touch(self, pearl: PearlIndex, others: [PearlIndex]) -> Bool {
