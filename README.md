@@ -7,6 +7,8 @@ A TCP server that composes necklaces and earring pairs from a pearl harvest. A g
 
 Connect with any line-based client, such as nc or telnet. There's no sign-in or encryption, so listen only where everyone who can connect is trusted.
 
+A data folder is for one harvest, so give each harvest its own. Confirmed pearls and rejections count toward its quotas for good, and a new pearl with a removed one's name gets that one's rejections.
+
 ## A session
 The lines that begin with `>` are the grader's.
 
@@ -101,7 +103,7 @@ A repair parts all of a draft's rejected neighbors, or moves nothing. Only two t
 - **Millimeters** have one decimal place. A diameter is 4 to 25, a length 100 to 1500, and a tolerance 0 to 1.
 - **Names** have up to 24 letters, digits, `-` or `_`. A data folder holds 100,000 pearls and 100,000 rejections.
 
-The search isn't exhaustive, so `ERR nomatch` means that it found nothing, and not that nothing exists. A necklace from 5,000 pearls takes about 20 ms, and a search at the limits takes up to about 3 s, even next to a pearl that has been rejected beside thousands of others. Other graders' changes wait during a search.
+The search isn't exhaustive, so `ERR nomatch` means that it found nothing, and not that nothing exists. With hardly a pearl to spare, it can miss a strand or a repair, or change more places than it has to. A necklace from 5,000 pearls takes about 20 ms, and a search at the limits takes up to about 3 s, even next to a pearl that has been rejected beside thousands of others. Other graders' changes wait during a search.
 
 ## How sure it is
 The proofs begin with a command that has been parsed, and end with what's saved. They take the store's own code on trust. They don't say that a command is accepted, so that's tested.
