@@ -61,6 +61,18 @@ pub fn reject(edit state: State, edit session: Session, a: Name, b: Name) -> Rep
     }
   }
 
+  claim every name: Name {
+    state.saved_piece(name)?.status == (old state).saved_piece(name)?.status
+  }
+
+  claim every name: Name {
+    if succeeds and (old state).saved_piece(name) is some(was) {
+      state.saved_piece(name) is some(piece) and every place in was.pinned {
+        piece.pinned.has(place) and piece.pearls.get(place) == was.pearls.get(place)
+      }
+    }
+  }
+
   for id in [a, b] { _ = state.pearl(id) }
   state.add_rejection(neighbors(a, b))
   name = state.piece_joining(neighbors(a, b))
