@@ -12,16 +12,21 @@ There are none.
 6. I confirm the piece that I was shown, and its picking list has each of its pearls once, under the right tray.
 7. What the server has answered with OK survives a crash, and what it has refused changes nothing that's saved.
 8. Once my STRAND, PAIR or INSPECT has been refused, I can't confirm or discard anything until I've been shown a piece again.
+9. While a strand has a blend, no two neighbors in it are further apart in color than that, as a draft or confirmed.
+10. A strand's blend changes only by a BLEND that's accepted.
+11. The center that I named is at C until I unpin it.
 
 ## Other rules
 - The tolerance covers diameter, color and luster, each with its own limit. Mirrored pearls always have the same shape.
 - Each pearl is within 0.5 mm of an even taper, which is worked out to the nearest 0.1 mm, and a strand's length is within the center pearl's diameter of the target. Length is the sum of the diameters, without knots or clasp.
 - A strand always has a center pearl, so its count is odd. A strand with no taper is graduated too, with its largest pearls in the middle.
-- The two ends of a strand aren't neighbors, since the clasp is between them. The two pearls of a pair are.
-- A repair keeps the piece's size and number of places. To change those, discard it and open another.
+- The two ends of a strand aren't neighbors, for a rejection or a blend, since the clasp is between them. The two pearls of a pair are.
+- A repair keeps the piece's size and number of places, even if a named center is unpinned and replaced. To change those, discard it and open another.
 - A repair changes as few places as the search can find. That may be most of the strand, if a pin is far from its place's size, and there's no undo. If it changes no more of them, a pearl that's pinned to another place swaps with the one that was there.
-- A pinned pearl has to meet the same rules as any other in its place.
-- A REJECT that moves nothing doesn't count as a change to the draft, so another grader's CONFIRM gets `ERR rejected` and not `ERR changed`.
+- A pinned pearl has to meet the same rules as any other in its place. A PIN that would break the blend gets `ERR nomatch`, even if it's beside another pin.
+- A blend sets a limit and no more. Within it, the search prefers luster, and doesn't try to keep the colors closer.
+- A strand that's plentiful in duller colors isn't missed because the most lustrous ones run out on the way to the ends.
+- A REJECT that moves nothing doesn't count as a change to the draft, so another grader's CONFIRM gets `ERR rejected` and not `ERR changed`. A different blend does count, even if no pearl moves, and the same blend again doesn't.
 - A rejection is for good and for every piece, and can't be taken back. It goes by the pearls' names, so it still holds if one is removed and entered again.
 - Any grader may change any draft. If another has changed it since you were shown it, your verdict gets `ERR changed` until you SHOW it again.
 - A draft outlives its connection, and holds its pearls until it's confirmed or discarded. So two drafts can't be compared if they need the same pearl.
