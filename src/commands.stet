@@ -1,7 +1,8 @@
 // Carries out requests. A command edits copies of the State and the Session, which are discarded
 // if it's refused.
 import ./compose
-import ./pearl { Name }
+import ./design { Brief, leeway }
+import ./pearl { Diameter, Name, Pearl }
 import ./protocol { Command, Query }
 import ./refusal { Refusal }
 import ./replies { Reply }
@@ -73,12 +74,19 @@ pub fn run(edit state: State, edit session: Session, command: Command) -> Reply 
 
   // With no piece under inspection, no verdict is accepted, and only STRAND or PAIR begins one.
   claim if succeeds and (old session).has_no_piece() {
-    command is not :judge(_) and (session.has_no_piece() or command is :open(_, _, _))
+    command is not :judge(_) and (session.has_no_piece() or command is :open(_, _, _, _))
   }
 
   // **The brief.** What STRAND or PAIR saves is what was asked for.
-  claim if succeeds and command is :open(name, brief, size) {
-    state.saved_piece(name) is some(piece) and piece.is_proposal_for(brief, size)
+  claim if succeeds and command is :open(name, brief, size, none) {
+    state.saved_piece(name) is some(piece) and piece.is_proposal_for(brief, size, none)
+  }
+
+  // **The center.** A pearl that's named for it is pinned there, and so stays as any pin does.
+  claim if succeeds and (old state).is_valid() and command is :open(name, brief, size, some(id)) {
+    state.saved_piece(name) is some(piece)
+      and (old state).saved_pearl(id) is some(center)
+      and piece.is_proposal_for(brief, size, center)
   }
 
   // **Rejections.** A REJECT that's accepted is remembered, and nothing else is rejected.
@@ -156,9 +164,10 @@ pub fn run(edit state: State, edit session: Session, command: Command) -> Reply 
       state.remove_pearl(id)
       Reply { summary: "removed {id}" }
     }
-    :open(name, brief, size) => {
+    :open(name, brief, size, center_id) => {
       if state.has_piece(name) { fail Refusal(:exists, "there is already a piece {name}") }
-      piece = compose.propose(brief, size, state.pool())
+      center: Pearl? = if center_id is some(id) { center_for(state, brief, size, id) } else { none }
+      piece = compose.propose(brief, size, state.pool(), center)
         else fail Refusal(:nomatch, "found no match among the loose pearls")
       state.save_piece(name, piece)
       show(state, edit session, name)
@@ -166,4 +175,20 @@ pub fn run(edit state: State, edit session: Session, command: Command) -> Reply 
     :reject(a, b) => verdicts.reject(edit state, edit session, a, b)
     :judge(verdict) => verdicts.apply(edit state, edit session, verdict)
   }
+}
+
+fn center_for(state: State, brief: Brief, size: Diameter?, id: Name) -> Pearl {
+  pearl = state.loose_pearl(id)
+  if not brief.selection.has(pearl) {
+    fail Refusal(:unfit, "{id} isn't of a shape, color and luster that this piece takes")
+  }
+
+  if size is some(ideal) and (pearl.diameter - ideal).abs() > leeway {
+    fail Refusal(
+      :unfit,
+      "{id} is {pearl.diameter} mm, and C takes {ideal - leeway} to {ideal + leeway}",
+    )
+  }
+
+  pearl
 }

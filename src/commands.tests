@@ -1,4 +1,4 @@
-import ./samples
+import ./samples { lagoon, lagoon_summary, open_lagoon }
 
 // A State with two graders at it, and no disk.
 type Bench { state: State = State.new(), sessions: [Session; 2] = [Session(), Session()] }
@@ -303,4 +303,46 @@ test "rejected neighbors can both be pinned, and CONFIRM's other refusals come f
   expect bench.send_as_other("CONFIRM").starts_with("ERR changed ")
   expect bench.send("REJECT x y").starts_with("ERR pinned ")
   expect bench.send("CONFIRM").starts_with("ERR rejected ")
+}
+
+test "a named center is pinned at C, and gives its size, until it's unpinned" {
+  var bench = bench_after(lagoon + ["ADD bright t1 20.5 round blue excellent"])
+  proposal = bench.send("{open_lagoon} center=c").lines()
+  expect proposal.filter(row => row.ends_with(" pinned"))
+    == ["  C c t1 20.0 round peacock good pinned"]
+  expect proposal.last() == "OK {lagoon_summary}"
+  expect bench.state.piece("s").design.size == 20
+
+  expect bench.send("PIN bright C") == "ERR pinned c is pinned at C"
+  expect bench.send("UNPIN c") == "  C c t1 20.0 round peacock good\nOK {lagoon_summary}"
+  expect bench.send("PIN bright C").contains(" pinned replaces c\n")
+}
+
+test "a center has to be loose, and to suit the line" {
+  var bench = bench_after(lagoon + ["PAIR e tolerance=0 shape=round color=gold"])
+  for (options, refusal) in [
+    ("center=zz", "missing there is no pearl zz"),
+    ("center=o1 color=blue size=4", "held o1 is in e"),
+    ("center=c color=green,pistachio", "unfit c isn't of a shape, color and luster"),
+    ("center=c luster=excellent", "unfit c isn't of a shape, color and luster"),
+    ("center=c size=19.4", "unfit c is 20.0 mm, and C takes 18.9 to 19.9"),
+    ("center=c size=20.6", "unfit c is 20.0 mm, and C takes 20.1 to 21.1"),
+    ("center=p1", "nomatch "),
+  ] {
+    expect bench.send("{open_lagoon} {options}").starts_with("ERR {refusal}")
+  }
+
+  expect bench.send("STRAND e length=100 taper=2 tolerance=0 shape=round center=zz")
+    .starts_with("ERR exists ")
+  size = each(19.5, 20.5)
+  expect bench.send("{open_lagoon} center=c size={size}")
+    .contains("  C c t1 20.0 round peacock good pinned\n")
+  expect "{bench.state.piece("s").design.size}" == "{size}"
+}
+
+test "a named center isn't put beside a pearl that it was rejected with" {
+  var bench = bench_after(lagoon + ["REJECT c g1"])
+  expect bench.send("{open_lagoon} center=c").count(" gold ") == 2
+  for line in ["DISCARD", "REJECT o2 c"] { expect bench.send(line).starts_with("OK ") }
+  expect bench.send("{open_lagoon} center=c").starts_with("ERR nomatch ")
 }

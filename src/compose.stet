@@ -8,18 +8,33 @@ import ./stock { Pool, Seat, Stock }
 // A pearl this near to a place's ideal diameter counts toward that place's supply.
 const close_fit: Mm = 0.2
 
-// With no size, a strand is made where the harvest is richest, and a pair where it matches best.
+// A strand's `center` is a loose pearl, which is pinned there. With no size, a strand takes that
+// pearl's, or else is made where the harvest is richest, and a pair is made where it matches best.
 // Returns none if nothing was found.
-pub fn propose(brief: Brief, size: Diameter?, pool: Pool) -> Piece? {
-  claim if result is some(piece) { piece.is_proposal_for(brief, size) }
+pub fn propose(brief: Brief, size: Diameter?, take pool: Pool, center: Pearl? = none) -> Piece? {
+  claim if result is some(piece) { piece.is_proposal_for(brief, size, center) }
   claim if result is some(piece) {
-    every pearl in piece.pearls { pool.loose.has(pearl) }
+    every pearl in piece.pearls { center == pearl or (old pool).loose.has(pearl) }
   }
 
-  claim if result is some(piece) and has_no_repeats(pool.loose) { pool.keeps_apart(piece.pearls) }
+  claim if result is some(piece) and has_no_repeats((old pool).loose) {
+    (old pool).keeps_apart(piece.pearls)
+  }
 
-  var stock = Stock(brief, pool)
-  sizes: List<Diameter> = if size is some(chosen) { [chosen] } else { all_sizes_largest_first() }
+  var seats = List<Seat>()
+  if center is some(pearl) {
+    pool.loose.retain(other => other.id != pearl.id)
+    seats.push(Seat { pearl, hold: :pinned })
+  }
+
+  var stock = Stock(brief, pool, seats)
+  chosen_size = size else center?.diameter
+  sizes: List<Diameter> = if chosen_size is some(chosen) {
+    [chosen]
+  } else {
+    all_sizes_largest_first()
+  }
+
   found = try match brief.form {
     :pair => closest_pair(edit stock, brief, sizes)
     :strand(length, taper) => {
@@ -28,7 +43,15 @@ pub fn propose(brief: Brief, size: Diameter?, pool: Pool) -> Piece? {
     }
   }
 
-  Piece.of(found.design, found.pearls) else panic("the search broke a rule of the design")
+  var piece =
+    Piece.of(found.design, found.pearls) else panic("the search broke a rule of the design")
+  if center is some(pearl) {
+    middle = piece.design.left_place(0)
+    if piece.pearls[middle] != pearl { panic("the search moved the center") }
+    piece.pin(middle)
+  }
+
+  piece
 }
 
 fn closest_pair(edit stock: Stock, brief: Brief, sizes: [Diameter]) -> search.Arrangement? {

@@ -127,6 +127,16 @@ test "a long uniform strand goes on to duller pearls when the bright ones run ou
   expect propose(brief, none, Pool { loose }) is not none
 }
 
+test "any pearl of a rich harvest can be the center, whatever its luster" {
+  pool = Pool { loose: samples.harvest(1, 3_000) }
+  fitting = pool.loose.filter(pearl => 11.5 <= pearl.diameter <= 12.5 and pearl.luster is not :dull)
+  center = fitting[each(0..6)]
+  piece = propose(samples.brief(:strand(450, each(0, 3))), none, pool, center)
+    else panic("no strand was found")
+  expect piece.pearls[piece.design.ranks] == center and piece.design.size == center.diameter
+  expect piece.pinned.keys() == [piece.design.ranks]
+}
+
 test "a pair is the closest match, and the largest of equally close ones" {
   pool = Pool { loose: samples.pearls([90, 90, 110, 110, 130, 132]) }
   expect ids(propose(samples.brief(:pair), none, pool)) == ["p2", "p3"]

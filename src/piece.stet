@@ -45,13 +45,22 @@ pub fn Piece.of(design: Design, take pearls: List<Pearl>) -> Piece? {
   Piece { design, pearls }
 }
 
-// It's a new draft that meets the brief, at the size that was chosen, if one was.
-pub spec fn Piece.is_proposal_for(self, brief: Brief, size: Diameter?) -> Bool {
+// It's a new draft that meets the brief, at the size that was chosen, if one was. A pearl that was
+// chosen for the center is its only pin, and otherwise gives the size.
+pub spec fn Piece.is_proposal_for(self, brief: Brief, size: Diameter?, center: Pearl?) -> Bool {
+  has_center = if center is some(pearl) {
+    @pearls.get(@pearls.size / 2) == pearl
+      and (size is not none or pearl.diameter == @design.size)
+      and every place: Int { @pinned.has(place) == (place == @pearls.size / 2) }
+  } else {
+    @pinned.is_empty()
+  }
+
   @design.brief == brief
     and (size is none or size == @design.size)
     and @design.is_met_by(@pearls)
     and @status is :draft
-    and @pinned.is_empty()
+    and has_center
 }
 
 pub fn meets(design: Design, pearls: [Pearl]) -> Bool {

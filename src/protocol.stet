@@ -20,7 +20,7 @@ pub type Query =
 pub type Command =
   | add(Pearl)
   | remove(id: Name)
-  | open(name: Name, brief: Brief, size: Diameter?)
+  | open(name: Name, brief: Brief, size: Diameter?, center: Name?)
   | reject(a: Name, b: Name)
   | judge(Verdict)
 
@@ -53,9 +53,16 @@ fn Verb.usage(self) -> Text { "{@name.upper_ascii()} {@arguments}".trim_end() }
 const option_choices =
   "size=mm color=color,... luster=lowest color-tolerance=0..2 luster-tolerance=0..3"
 
+const strand_option_choices = "center=pearl"
+
 pub fn help() -> List<Text> {
-  Verb.all.map(verb => verb.usage())
-    + ["option is one of: {option_choices}", shape_choices(), color_choices(), luster_choices()]
+  Verb.all.map(verb => verb.usage()) + [
+    "option is one of: {option_choices}",
+    "for a strand, it may also be: {strand_option_choices}",
+    shape_choices(),
+    color_choices(),
+    luster_choices(),
+  ]
 }
 
 // Case is ignored everywhere, so that P7 and p7 can't be entered as two pearls.
@@ -139,8 +146,14 @@ fn parse_open(verb: Verb, name: Name, words: [Str]) -> Command {
     none
   }
 
-  if not settings.values.is_empty() { fail Refusal(:bad, "option is one of: {option_choices}") }
-  :open(name, brief, size)
+  var center: Name? = none, choices: Text = option_choices
+  if verb is :strand {
+    if settings.optional("center") is some(word) { center = parse_name(word) }
+    choices.add(" {strand_option_choices}")
+  }
+
+  if not settings.values.is_empty() { fail Refusal(:bad, "option is one of: {choices}") }
+  :open(name, brief, size, center)
 }
 
 fn read_strand(edit settings: Settings) -> Form {

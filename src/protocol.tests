@@ -41,6 +41,12 @@ test "a brief's settings are checked as they come in" {
     ("PAIR p {rest} shape=drop", "bad a setting is given twice"),
     ("PAIR p {rest} 10", "bad write each setting as key=value"),
     ("PAIR p {rest} length=450", "bad option is one of: {option_choices}"),
+    ("PAIR p {rest} center=g1", "bad option is one of: {option_choices}"),
+    ("STRAND s taper=0 length=100 {rest} center=", "bad a name is 1 to 24 letters, digits, - or _"),
+    (
+      "STRAND s taper=0 length=100 {rest} centre=c",
+      "bad option is one of: {option_choices} {strand_option_choices}",
+    ),
     ("PAIR p {rest},", "bad {shape_choices()}"),
   ] {
     expect refusal_of(line) == refusal
@@ -66,14 +72,20 @@ test "every setting is read as it was typed, in any order, or else has its defau
   colors: SomeColors?,
   luster: Luster?,
   size: Diameter?,
+  has_center: Bool,
   seed: u64,
 ) {
   var words: List<Text> = [
     "tolerance={typed(tolerance)}",
     "shape={shapes.map(shape => shape.name).join(",")}",
   ]
+  var center: Name? = none
   if form is :strand(length, taper) {
     words.append(["length={typed(length)}", "taper={typed(taper)}"])
+    if has_center {
+      words.push("center=P-1")
+      center = "p-1"
+    }
   }
 
   if size is some(mm) { words.push("size={typed(mm)}") }
@@ -103,7 +115,7 @@ test "every setting is read as it was typed, in any order, or else has its defau
 
   line = "{if form is :pair { "PAIR" } else { "STRAND" }} Moana {words.join(" ")}"
   for spelling in [line, line.upper_ascii()] {
-    expect parse(spelling) == :command(:open("moana", brief, size))
+    expect parse(spelling) == :command(:open("moana", brief, size, center))
   }
 }
 

@@ -70,3 +70,21 @@ pub const ears: List<Text> = [
 ]
 
 pub const open_ears = "PAIR ears tolerance=0 shape=drop"
+
+// Eleven pearls for a strand of five. Only the greens and pistachios blend by single steps from c.
+pub const lagoon: List<Text> = [
+  "ADD c t1 20.0 round peacock good",
+  "ADD g1 t1 19.0 round green good",
+  "ADD g2 t1 19.0 round green good",
+  "ADD o1 t1 19.0 round gold good",
+  "ADD o2 t1 19.0 round gold good",
+  "ADD p1 t1 18.0 round pistachio good",
+  "ADD p2 t1 18.0 round pistachio good",
+  "ADD b1 t1 18.0 round blue good",
+  "ADD b2 t1 18.0 round blue good",
+  "ADD y1 t1 18.0 round gray good",
+  "ADD y2 t1 18.0 round gray good",
+]
+
+pub const open_lagoon = "STRAND s length=100 taper=2 tolerance=0 shape=round"
+pub const lagoon_summary = "s draft strand: 5 pearls, 18.0 to 20.0 mm, 94.0 mm long"

@@ -114,7 +114,7 @@ fn in_stringing_order(stock: Stock, design: Design, partial: Partial) -> List<Pe
 fn shelves_for(stock: Stock, design: Design, place: Int) -> List<(ShelfIndex, Int)> {
   ideal = design.ideal_diameter(place)
   var shelves = stock.shelves_between(ideal - leeway, ideal + leeway)
-  seat = stock.seats.get(place)
+  seat = stock.seat_at(design, place)
   if seat is some(own) {
     if own.hold is :pinned { shelves.clear() }
     if design.admits(stock.pearls[own.pearl], place) { shelves.push(own.shelf) }
@@ -139,7 +139,8 @@ fn centers(stock: Stock, design: Design, width: Int) -> List<Partial> {
 
   var found = List<Partial>()
   shelves = shelves_for(stock, design, design.left_place(0))
-  pins = pinned_at(stock, design.left_place(1)) + pinned_at(stock, design.right_place(1))
+  pins =
+    pinned_at(stock, design, design.left_place(1)) + pinned_at(stock, design, design.right_place(1))
   var side = Side(pins)
   for (index, cost) in shelves {
     shelf = stock.shelves[index]
@@ -277,8 +278,8 @@ spec fn are_sound(steps_by_offer: [List<Step>], stock: Stock, beam: [Partial]) -
 data Surroundings { left: List<PearlIndex>, right: List<PearlIndex>, is_pair: Bool }
 
 fn Surroundings.new(stock: Stock, design: Design, rank: Int, partial: Partial) -> Surroundings {
-  var left = pinned_at(stock, design.left_place(rank + 1))
-  var right = pinned_at(stock, design.right_place(rank + 1))
+  var left = pinned_at(stock, design, design.left_place(rank + 1))
+  var right = pinned_at(stock, design, design.right_place(rank + 1))
   if partial.ends() is some((inner_left, inner_right)) {
     left.push(inner_left)
     right.push(inner_right)
@@ -292,10 +293,12 @@ spec fn Surroundings.allow(self, stock: Stock, left: PearlIndex, right: PearlInd
     and if @is_pair { not stock.forbids(right, left) } else { stock.may_touch(right, @right) }
 }
 
-fn pinned_at(stock: Stock, place: Int) -> List<PearlIndex> { held_at(stock, place, :pinned) }
+fn pinned_at(stock: Stock, design: Design, place: Int) -> List<PearlIndex> {
+  held_at(stock, design, place, :pinned)
+}
 
-fn held_at(stock: Stock, place: Int, hold: Hold) -> List<PearlIndex> {
-  if stock.seats.get(place) is some(seat) and seat.hold == hold { [seat.pearl] } else { [] }
+fn held_at(stock: Stock, design: Design, place: Int, hold: Hold) -> List<PearlIndex> {
+  if stock.seat_at(design, place) is some(seat) and seat.hold == hold { [seat.pearl] } else { [] }
 }
 
 // The unpinned pearls that are just outside a rank's two places. A repair may replace them, but
@@ -304,8 +307,8 @@ data OuterSeats { left: List<PearlIndex>, right: List<PearlIndex> }
 
 fn OuterSeats.new(stock: Stock, design: Design, rank: Int) -> OuterSeats {
   OuterSeats {
-    left: held_at(stock, design.left_place(rank + 1), :unpinned),
-    right: held_at(stock, design.right_place(rank + 1), :unpinned),
+    left: held_at(stock, design, design.left_place(rank + 1), :unpinned),
+    right: held_at(stock, design, design.right_place(rank + 1), :unpinned),
   }
 }
 

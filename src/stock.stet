@@ -2,7 +2,7 @@
 //
 // Pearls with the same grades are interchangeable, and form a lot. Lots with the same diameter
 // share a shelf. Matching lots and not pearls keeps the work small however large the harvest is.
-import ./design { Brief, Tolerance }
+import ./design { Brief, Design, Tolerance }
 import ./pearl { Color, Luster, Mm, Name, Neighbors, Pearl, Shape, has_no_repeats }
 
 // These say what looks best. Each is a cost, in the same units as search.stet's.
@@ -63,7 +63,7 @@ pub type Stock {
   pub readonly pearls: List<Pearl>,
   pub readonly lots: List<Lot> = [],
   pub readonly shelves: List<Shelf> = [],
-  pub readonly seats: List<SeatShelf> = [],       // One for each place, or none for a new piece.
+  pub readonly seats: List<SeatShelf> = [],       // For the middle places. A repair has them all.
   pub readonly rejection_counts: List<Int> = [],  // One for each pearl.
   shelf_by_diameter: Map<Mm, ShelfIndex> = Map(),
   rejected: Set<(PearlIndex, PearlIndex)> = Set(),  // Has each rejection both ways round.
@@ -155,6 +155,11 @@ pub fn Stock.may_touch(self, pearl: PearlIndex, others: [PearlIndex]) -> Bool {
   claim result == every other in others { not @forbids(pearl, other) }
 
   not others.any(other => @rejected.has((pearl, other)))
+}
+
+// A new piece has no seats, or just one for its center.
+pub fn Stock.seat_at(self, design: Design, place: Int) -> SeatShelf? {
+  @seats.get(place - (design.place_count() - @seats.size) / 2)
 }
 
 fn Stock.add_seat(edit self, seat: Seat) {
