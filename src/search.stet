@@ -3,6 +3,7 @@
 // This is a beam search. It only proposes, and piece.stet checks what it finds. It may miss an
 // arrangement that exists, since it keeps only some of the partial strands at each rank.
 import ./design { Design, leeway }
+import ./outlook { Outlook, Reach }
 import ./pearl { Mm, Pearl }
 import ./shortlist { Shortlists, Side }
 import ./stock { Hold, Match, PearlIndex, SeatShelf, ShelfIndex, Stock }
@@ -41,9 +42,6 @@ data Offer {
   cost: Int,
   beyond: Reach,
 }
-
-// The least and the most length that some ranks could add.
-data Reach { least: Mm, most: Mm }
 
 // One way to add a rank to a partial strand.
 data Step {
@@ -168,19 +166,32 @@ fn centers(stock: Stock, design: Design, width: Int) -> List<Partial> {
 // Returns each rank's offers, or none if a rank has none. It works inward from the ends, so that
 // each offer knows what can follow it, given the pins and the sizes that there are.
 fn all_offers(edit stock: Stock, design: Design, edit effort: Int) -> List<List<Offer>>? {
-  var by_rank = List.filled(design.ranks + 1, List<Offer>())
+  var by_rank = List.filled(design.ranks + 1, List<Offer>()), next: Outlook? = none
   for rank in reverse 1..=design.ranks {
-    offers = offers_for(edit stock, design, rank, by_rank.get(rank + 1))
+    offers = offers_for(edit stock, design, rank, next)
     if offers.is_empty() { return none }
     effort += offers.size
+    next = outlook_of(offers, design.ideal_diameter(design.left_place(rank)))
     by_rank[rank] = offers
   }
 
   by_rank
 }
 
-// `next` has the offers of the next rank out, unless this is the last.
-fn offers_for(edit stock: Stock, design: Design, rank: Int, next: List<Offer>?) -> List<Offer> {
+fn outlook_of(offers: [Offer], ideal: Mm) -> Outlook {
+  var outlook = Outlook(ideal)
+  for offer in offers {
+    length = offer.left + offer.right
+    reach = Reach { least: length + offer.beyond.least, most: length + offer.beyond.most }
+    outlook.add(offer.left, offer.right, reach)
+  }
+
+  outlook.finish()
+  outlook
+}
+
+// `next` is the outlook of the next rank out, unless this is the last.
+fn offers_for(edit stock: Stock, design: Design, rank: Int, next: Outlook?) -> List<Offer> {
   var offers = List<Offer>()
   left_shelves = shelves_for(stock, design, design.left_place(rank))
   right_shelves = shelves_for(stock, design, design.right_place(rank))
@@ -236,7 +247,7 @@ fn extend(
     for at, offer in offers {
       if not partial.can_take(stock, offer) { continue }
       length = partial.length + offer.left + offer.right
-      if not offer.beyond.can_finish(design, length, slack) { continue }
+      if not can_finish(design, length, offer.beyond, slack) { continue }
       drift = drift_cost(design, length + ideal_beyond)
       spent = partial.count_up_to(stock, max(offer.left, offer.right))
 
@@ -466,25 +477,14 @@ fn scramble(index: PearlIndex) -> u64 {
 // ## Length
 
 // Returns none if nothing can follow pearls of these sizes.
-fn reach_beyond(left: Mm, right: Mm, next: List<Offer>?) -> Reach? {
-  offers = next else return Reach { least: 0, most: 0 }
-  var reach: Reach? = none
-  for offer in offers {
-    if offer.left > left or offer.right > right { continue }
-    least = offer.left + offer.right + offer.beyond.least
-    most = offer.left + offer.right + offer.beyond.most
-    reach = Reach {
-      least: min(least, reach?.least else least),
-      most: max(most, reach?.most else most),
-    }
-  }
-
-  reach
+fn reach_beyond(left: Mm, right: Mm, next: Outlook?) -> Reach? {
+  outlook = next else return Reach { least: 0, most: 0 }
+  outlook.beyond(left, right)
 }
 
 // Returns whether a strand whose middle has this length can still come near enough its target.
-fn Reach.can_finish(self, design: Design, length: Mm, slack: Mm) -> Bool {
-  design.excess(length + @least) <= slack and design.excess(length + @most) >= -slack
+fn can_finish(design: Design, length: Mm, beyond: Reach, slack: Mm) -> Bool {
+  design.excess(length + beyond.least) <= slack and design.excess(length + beyond.most) >= -slack
 }
 
 // Returns the length of the places beyond a rank, if each has its ideal size.

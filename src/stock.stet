@@ -207,9 +207,14 @@ pub fn Stock.matches(edit self, left: ShelfIndex, right: ShelfIndex) -> Frozen<L
 fn Stock.find_matches(self, left_shelf: Shelf, right_shelf: Shelf) -> List<Match> {
   var found = List<Match>()
   if (left_shelf.diameter - right_shelf.diameter).abs() > @tolerance.size { return found }
+  var by_shape = List.filled(Shape.all.size, List<LotIndex>())
+  for lot in right_shelf.lots {
+    by_shape[Int(@pearls[@lots[lot].members[0]].shape)].push(lot)
+  }
+
   for left in left_shelf.lots {
     a = @pearls[@lots[left].members[0]]
-    for right in right_shelf.lots {
+    for right in by_shape[Int(a.shape)] {
       b = @pearls[@lots[right].members[0]]
       if not @tolerance.allows(a, b) { continue }
       if left == right and @lots[left].members.size < 2 { continue }
