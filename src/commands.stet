@@ -74,19 +74,26 @@ pub fn run(edit state: State, edit session: Session, command: Command) -> Reply 
 
   // With no piece under inspection, no verdict is accepted, and only STRAND or PAIR begins one.
   claim if succeeds and (old session).has_no_piece() {
-    command is not :judge(_) and (session.has_no_piece() or command is :open(_, _, _, _))
+    command is not :judge(_) and (session.has_no_piece() or command is :open(_, _, _, _, _))
   }
 
   // **The brief.** What STRAND or PAIR saves is what was asked for.
-  claim if succeeds and command is :open(name, brief, size, none) {
+  claim if succeeds and command is :open(name, brief, size, none, _) {
     state.saved_piece(name) is some(piece) and piece.is_proposal_for(brief, size, none)
   }
 
   // **The center.** A pearl that's named for it is pinned there, and so stays as any pin does.
-  claim if succeeds and (old state).is_valid() and command is :open(name, brief, size, some(id)) {
+  claim if succeeds
+      and (old state).is_valid()
+      and command is :open(name, brief, size, some(id), _) {
     state.saved_piece(name) is some(piece)
       and (old state).saved_pearl(id) is some(center)
       and piece.is_proposal_for(brief, size, center)
+  }
+
+  // **The blend.** A strand begins with the one that was asked for.
+  claim if succeeds and command is :open(name, _, _, _, blend) {
+    state.saved_piece(name) is some(piece) and piece.blend == blend
   }
 
   // **Rejections.** A REJECT that's accepted is remembered, and nothing else is rejected.
@@ -164,10 +171,10 @@ pub fn run(edit state: State, edit session: Session, command: Command) -> Reply 
       state.remove_pearl(id)
       Reply { summary: "removed {id}" }
     }
-    :open(name, brief, size, center_id) => {
+    :open(name, brief, size, center_id, blend) => {
       if state.has_piece(name) { fail Refusal(:exists, "there is already a piece {name}") }
       center: Pearl? = if center_id is some(id) { center_for(state, brief, size, id) } else { none }
-      piece = compose.propose(brief, size, state.pool(), center)
+      piece = compose.propose(brief, size, state.pool(), center, blend)
         else fail Refusal(:nomatch, "found no match among the loose pearls")
       state.save_piece(name, piece)
       show(state, edit session, name)

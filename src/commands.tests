@@ -1,4 +1,4 @@
-import ./samples { lagoon, lagoon_summary, open_lagoon }
+import ./samples { blended, lagoon, lagoon_summary, open_lagoon }
 
 // A State with two graders at it, and no disk.
 type Bench { state: State = State.new(), sessions: [Session; 2] = [Session(), Session()] }
@@ -345,4 +345,42 @@ test "a named center isn't put beside a pearl that it was rejected with" {
   expect bench.send("{open_lagoon} center=c").count(" gold ") == 2
   for line in ["DISCARD", "REJECT o2 c"] { expect bench.send(line).starts_with("OK ") }
   expect bench.send("{open_lagoon} center=c").starts_with("ERR nomatch ")
+}
+
+// The pearls of the piece under inspection. Twins may lie either way round, so they lose their
+// numbers.
+fn Bench.kinds(edit self) -> Text {
+  rows = @send("SHOW").lines().filter(row => row.starts_with("  ")).map(row => Text(row))
+  rows.map(row => Text(row.words().list()[1][..1])).join(" ")
+}
+
+test "a blended strand steps from color to color, and every summary has its blend" {
+  var bench = bench_after(lagoon)
+  expect bench.send("{open_lagoon} center=c blend=0").starts_with("ERR nomatch ")
+  expect bench.send("PEARL c").ends_with(" loose")
+
+  proposal = bench.send("{open_lagoon} center=c blend=1 {each("", "size=19.5")}")
+  expect proposal.contains("  C c t1 20.0 round peacock good pinned\n")
+  expect proposal.ends_with("\nOK {lagoon_summary}, blend 1")
+  expect bench.kinds() == "p g c g p"
+
+  summary = "{lagoon_summary.replace("draft", "confirmed")}, blend 1"
+  for line in ["CONFIRM", "PICK s", "INSPECT s"] {
+    expect bench.send(line).ends_with("\nOK {summary}")
+  }
+
+  expect bench.send("PIECES") == "  {summary}\nOK 1 piece"
+}
+
+test "a PIN keeps the blend, or is refused" {
+  var bench = bench_after(blended)
+  expect bench.send("PIN b1 L2").starts_with("ERR nomatch ")
+  for id in ["k1", "k2"] { _ = bench.send("ADD {id} t1 19.0 round blue good") }
+  expect bench.send("PIN b1 L2").count(" replaces ") == 4
+  expect bench.kinds() == "b k c k b" and bench.send("SHOW").starts_with("  L2 b1 ")
+}
+
+test "a REJECT with no blended repair is saved, with the two still to part" {
+  var bench = bench_after(blended + ["PIN g1 L1", "UNPIN g1"])
+  expect bench.send("REJECT c g1") == "OK {lagoon_summary}, blend 1; still to part: g1 c"
 }

@@ -1,5 +1,5 @@
 // Proposes and repairs pieces, by setting up a search and checking what it finds.
-import ./design { Brief, Design, Length, Taper, leeway }
+import ./design { Blend, Brief, Design, Length, Taper, leeway }
 import ./pearl { Diameter, Mm, Pearl, has_no_repeats, max_diameter, min_diameter }
 import ./piece { Piece }
 import ./search
@@ -11,8 +11,17 @@ const close_fit: Mm = 0.2
 // A strand's `center` is a loose pearl, which is pinned there. With no size, a strand takes that
 // pearl's, or else is made where the harvest is richest, and a pair is made where it matches best.
 // Returns none if nothing was found.
-pub fn propose(brief: Brief, size: Diameter?, take pool: Pool, center: Pearl? = none) -> Piece? {
-  claim if result is some(piece) { piece.is_proposal_for(brief, size, center) }
+pub fn propose(
+  brief: Brief,
+  size: Diameter?,
+  take pool: Pool,
+  center: Pearl? = none,
+  blend: Blend = none,
+) -> Piece? {
+  claim if result is some(piece) {
+    piece.is_proposal_for(brief, size, center) and piece.blend == blend
+  }
+
   claim if result is some(piece) {
     every pearl in piece.pearls { center == pearl or (old pool).loose.has(pearl) }
   }
@@ -27,7 +36,7 @@ pub fn propose(brief: Brief, size: Diameter?, take pool: Pool, center: Pearl? = 
     seats.push(Seat { pearl, hold: :pinned })
   }
 
-  var stock = Stock(brief, pool, seats)
+  var stock = Stock(brief, pool, seats, blend)
   chosen_size = size else center?.diameter
   sizes: List<Diameter> = if chosen_size is some(chosen) {
     [chosen]
@@ -45,6 +54,7 @@ pub fn propose(brief: Brief, size: Diameter?, take pool: Pool, center: Pearl? = 
 
   var piece =
     Piece.of(found.design, found.pearls) else panic("the search broke a rule of the design")
+  if not piece.set_blend(blend) { panic("the search broke the blend") }
   if center is some(pearl) {
     middle = piece.design.left_place(0)
     if piece.pearls[middle] != pearl { panic("the search moved the center") }
@@ -100,7 +110,7 @@ pub fn seat_and_pin(edit piece: Piece, pearl: Pearl, place: Int, take pool: Pool
     pool.is_distinct_from(seats.map(seat => seat.pearl))
   }
 
-  if not repair(edit piece, Stock(piece.design.brief, pool, seats)) { return false }
+  if not repair(edit piece, Stock(piece.design.brief, pool, seats, piece.blend)) { return false }
   if piece.pearls[place] != pearl { panic("the search moved the new pin") }
   piece.pin(place)
   true
@@ -114,7 +124,7 @@ pub fn separate_rejected(edit piece: Piece, pool: Pool) -> Bool {
   claim if result and pool.is_distinct_from(old piece.pearls) { pool.keeps_apart(piece.pearls) }
   claim result or piece.pearls == old piece.pearls
 
-  stock = Stock(piece.design.brief, pool, seats_of(piece))
+  stock = Stock(piece.design.brief, pool, seats_of(piece), piece.blend)
   repair(edit piece, stock)
 }
 

@@ -1,4 +1,5 @@
 import random
+import ./design { ColorSteps }
 import ./pearl { Color, Luster, Neighbors, Shape, neighbors }
 import ./samples
 
@@ -135,6 +136,34 @@ test "any pearl of a rich harvest can be the center, whatever its luster" {
     else panic("no strand was found")
   expect piece.pearls[piece.design.ranks] == center and piece.design.size == center.diameter
   expect piece.pinned.keys() == [piece.design.ranks]
+}
+
+// Has `count` pearls of each diameter from `smallest` to `largest`.
+fn plenty_of(color: Color, luster: Luster, smallest: Mm, largest: Mm, count: Size) -> List<Pearl> {
+  plenty(smallest, largest, count)
+    .map(pearl => Pearl { ..pearl, id: samples.name("{color.name}-{pearl.id}"), color, luster })
+}
+
+// The colors from the left end to the right, as in "green gold green".
+fn color_runs(piece: Piece?) -> Text {
+  found = piece else return "none"
+  var colors = found.pearls.map(pearl => pearl.color.name)
+  colors.dedup()
+  colors.join(" ")
+}
+
+test "a blend goes by duller colors, if the lustrous ones don't come small enough for the ends" {
+  golds = plenty_of(:gold, :excellent, 10, 12, 60)
+  var loose = golds + plenty_of(:gray, :excellent, 8, 10, 60) + plenty_of(:green, :fair, 8, 12, 60)
+  brief = samples.brief(:strand(450, 3))
+  expect color_runs(propose(brief, some(11.5), Pool { loose }, blend: 1)) == "green"
+
+  center = golds.first_where(pearl => pearl.diameter == 11.5) else panic("there are 60")
+  expect propose(brief, some(11.5), Pool { loose }, center, 1) is none
+
+  loose.append(plenty_of(:pistachio, :fair, 10.5, 10.5, 2))
+  bridged = propose(brief, some(11.5), Pool { loose }, center, 1)
+  expect color_runs(bridged) == "green pistachio gold pistachio green"
 }
 
 test "a pair is the closest match, and the largest of equally close ones" {
@@ -349,6 +378,7 @@ data Puzzle {
   fits: List<List<Pearl>>,  // For each place, the pearls of the harvest that it admits.
   rejected: List<Neighbors>,
   pins: Map<Int, Pearl>,
+  blend: Blend,
 }
 
 fn Puzzle.new(piece: Piece, harvest: [Pearl], rejected: [Neighbors]) -> Puzzle {
@@ -361,15 +391,17 @@ fn Puzzle.new(piece: Piece, harvest: [Pearl], rejected: [Neighbors]) -> Puzzle {
     ),
     rejected,
     pins: Map.of(piece.pinned.keys(), place => (place, piece.pearls[place])),
+    blend: piece.blend,
   }
 }
 
 fn Puzzle.pool(self) -> Pool { Pool { loose: @loose, rejected: @rejected } }
 
 // Tries every way to fill the places after `chosen`, and returns the fewest pearls that a valid one
-// changes. It judges by `admits` and `meets`, which are proved to follow the brief.
+// changes. It judges by `admits`, `meets` and `meets_blend`, which are proved to follow the brief.
 fn Puzzle.fewest_changes(self, take chosen: List<Pearl> = []) -> Int? {
   place = chosen.size
+  if not design.meets_blend(chosen, @blend) { return none }
   if place == @piece.pearls.size {
     if not piece.meets(@piece.design, chosen) { return none }
     return List.filled_by(place, i => chosen[i] != @piece.pearls[i]).count(differs => differs)
@@ -420,9 +452,10 @@ test "in a small harvest, a repair is found whenever there is one, and changes t
 }
 
 // Returns a pair, or a strand of five or seven with a taper of up to 3 mm, and a harvest that has a
-// few pearls to spare for it.
-fn small_piece_and_harvest(edit rng: random.Rng) -> (Piece, List<Pearl>)? {
+// few pearls to spare for it. One that's `colorful` is a strand with any blend, from more colors.
+fn small_piece_and_harvest(edit rng: random.Rng, colorful: Bool = false) -> (Piece, List<Pearl>)? {
   (ranks, taper) = (1 + rng.below(3), [0, 4, 10, 30][rng.below(4)])
+  if colorful and ranks == 1 { return none }
   length = 210 * (2 * ranks + 1) - taper * (ranks + 1)
   form: design.Form = if ranks == 1 {
     :pair
@@ -430,7 +463,13 @@ fn small_piece_and_harvest(edit rng: random.Rng) -> (Piece, List<Pearl>)? {
     :strand(Mm.units(max(length, 1000)), Mm.units(taper))
   }
 
-  outline = Design { brief: samples.brief(form), size: 21, ranks }
+  var brief = samples.brief(form), blend: Blend = none
+  if colorful {
+    brief.tolerance.color = 1 + rng.below(2)
+    blend = ColorSteps.of(rng.below(4))
+  }
+
+  outline = Design { brief, size: 21, ranks }
   places = outline.place_count()
   tenths = List.filled_by(places + 4, i => {
     outline.ideal_diameter(if i < places { i } else { rng.below(places) }).units - 2 + rng.below(5)
@@ -438,11 +477,11 @@ fn small_piece_and_harvest(edit rng: random.Rng) -> (Piece, List<Pearl>)? {
 
   harvest = samples.pearls(tenths).map(pearl => Pearl {
     ..pearl,
-    color: Color.all[rng.below(6) / 5],
+    color: Color.all[if colorful { [0, 1, 1, 1, 2, 3][rng.below(6)] } else { rng.below(6) / 5 }],
     luster: Luster.all[1 + rng.below(3)],
   })
 
-  (try propose(outline.brief, outline.size, Pool { loose: harvest }), harvest)
+  (try propose(outline.brief, outline.size, Pool { loose: harvest }, blend: blend), harvest)
 }
 
 // Expects a repair to have done as well as brute force, and returns how many pearls it changed.
@@ -452,7 +491,7 @@ fn Puzzle.expect_solved(self, was_repaired: Bool, after: Piece) -> Int {
   expect changed_places(@piece, after).size == (fewest else 0)
   if was_repaired {
     expect @pins.all((place, pearl) => after.pearls[place] == pearl)
-    expect after.pinned == Set.of(@pins.keys())
+    expect after.pinned == Set.of(@pins.keys()) and after.blend == @blend
     expect not after.all_neighbors().any(pair => @rejected.has(pair))
   } else {
     expect after == @piece
@@ -461,12 +500,13 @@ fn Puzzle.expect_solved(self, was_repaired: Bool, after: Piece) -> Int {
   fewest else 0
 }
 
-test "whatever the taper, PINs and REJECTs are repaired as well as by brute force" {
+test "whatever the taper and the blend, PINs and REJECTs are repaired as well as by brute force" {
   set_time_limit(120s)
+  colorful = each(false, true)
   var pins_by_changes = Map<Int, Int>(), rejections_by_changes = Map<Int, Int>()
   for seed in 0..200 {
     var rng = random.new(u64(seed)), rejected = List<Neighbors>()
-    var (piece, harvest) = small_piece_and_harvest(edit rng) else continue
+    var (piece, harvest) = small_piece_and_harvest(edit rng, colorful) else continue
     for _ in 0..8 {
       var puzzle = Puzzle(piece, harvest, rejected)
       place = rng.below(piece.pearls.size)

@@ -12,6 +12,30 @@ pub type SizeTolerance = Mm where 0 <= it <= 1
 pub type ColorSteps = Int where 0 <= it <= 2
 pub type LusterSteps = Int where 0 <= it <= 3
 
+// How many color steps may be between two neighbors in a strand, or none for no limit.
+pub type Blend = ColorSteps?
+
+// A strand's two ends aren't neighbors.
+pub spec fn is_blended(pearls: [Pearl], blend: Blend) -> Bool {
+  steps = blend else return true
+  every i in 1..pearls.size {
+    are_within_steps(pearls[i - 1].color, pearls[i].color, steps)
+  }
+}
+
+pub fn meets_blend(pearls: [Pearl], blend: Blend) -> Bool {
+  claim result == is_blended(pearls, blend)
+
+  steps = blend else return true
+  for place in 1..pearls.size {
+    invariant is_blended(pearls[..place], blend)
+
+    if not pearls[place - 1].color.is_near(pearls[place].color, steps) { return false }
+  }
+
+  true
+}
+
 // A rank is the two places that are the same distance from the center, which is rank 0.
 pub type RankCount = Int where 1 <= it <= 200
 

@@ -71,6 +71,12 @@ pub fn Color.steps_to(self, other: Color) -> Int? {
   if @is_hue { min(steps, hue_count - steps) } else { steps }
 }
 
+pub fn Color.is_near(self, other: Color, limit: Int) -> Bool {
+  claim if 0 <= limit < hue_count { result == are_within_steps(self, other, limit) }
+
+  @steps_to(other) is some(steps) and steps <= limit
+}
+
 pub table Luster | level: u8 {
   dull           | 0
   fair           | 1

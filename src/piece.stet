@@ -1,7 +1,7 @@
 // A strand or a pair of earrings. Other modules can't write its fields, so whatever the search
 // proposes has to pass the checks here.
 import server/store
-import ./design { Brief, Design }
+import ./design { Blend, Brief, Design, is_blended, meets_blend }
 import ./pearl { Diameter, Mm, Name, Neighbors, Pearl, neighbors }
 
 pub type Status = draft | confirmed
@@ -12,6 +12,7 @@ pub type Piece {
   pub readonly pearls: List<Pearl>,
   pub readonly pinned: Set<Int> = Set(),  // The places whose pearls have to stay.
   pub readonly status: Status = :draft,
+  pub readonly blend: Blend = none,
 }
   claim @pearls.size == @design.place_count()
 
@@ -26,6 +27,11 @@ pub type Piece {
   // **Mirroring.** Mirrored pearls meet the chosen tolerance.
   claim every i in 0..@pearls.size {
     @design.brief.tolerance.allows(@pearls[i], @pearls[@pearls.size - 1 - i])
+  }
+
+  // **Blending.** No two neighbors are further apart in color than the blend.
+  claim every i in 1..@pearls.size {
+    if @blend is some(steps) { @pearls[i - 1].color.is_near(@pearls[i].color, steps) }
   }
 
   // No pearl is in two places.
@@ -124,14 +130,25 @@ pub fn Piece.rearrange(edit self, pearls: List<Pearl>) -> Bool {
     if (old @pinned).has(place) { pearls.get(place) == (old @pearls)[place] }
   }
 
-  claim result == ((old @design).is_met_by(pearls) and keeps_pins)
+  claim result == ((old @design).is_met_by(pearls) and is_blended(pearls, @blend) and keeps_pins)
 
   checked = Piece.of(@design, pearls) else return false
+  if not meets_blend(checked.pearls, @blend) { return false }
   for place, pearl in @pearls {
     if @pinned.has(place) and pearls[place] != pearl { return false }
   }
 
   @pearls = checked.pearls
+  true
+}
+
+// Returns false, and changes nothing, if the pearls don't meet the new blend where they are.
+pub fn Piece.set_blend(edit self, blend: Blend) -> Bool {
+  claim result == is_blended(old @pearls, blend)
+  claim @blend == if result { blend } else { old @blend }
+
+  if not meets_blend(@pearls, blend) { return false }
+  @blend = blend
   true
 }
 

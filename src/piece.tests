@@ -53,3 +53,16 @@ test "a new arrangement has to meet the design, and keep the pinned pearls" {
   piece.unpin(0)
   expect piece.rearrange([b, a])
 }
+
+test "a blend is only set if every two neighbors meet it, and then every arrangement has to" {
+  var pearls = samples.pearls([190, 200, 210, 200, 190])
+  for place in [0, 4] { pearls[place].color = :blue }
+  var piece = Piece.of(samples.five_places(), pearls) else panic("they meet the design")
+  expect not piece.set_blend(1) and piece.blend is none
+  expect piece.set_blend(2) and piece.blend == 2
+
+  too_far = each(pearl.Color.aubergine, :gray)
+  for place in [0, 4] { pearls[place].color = too_far }
+  expect not piece.rearrange(pearls)
+  expect piece.set_blend(none) and piece.rearrange(pearls)
+}

@@ -1,6 +1,6 @@
 // Parses a line into a request. README.md lists the commands.
 import ./design {
-  Brief, ColorSteps, Form, Length, LusterSteps, Selection, SizeTolerance, Taper, Tolerance,
+  Blend, Brief, ColorSteps, Form, Length, LusterSteps, Selection, SizeTolerance, Taper, Tolerance,
 }
 import ./pearl { Color, Diameter, Luster, Mm, Name, Pearl, Shape }
 import ./refusal { Refusal }
@@ -20,7 +20,7 @@ pub type Query =
 pub type Command =
   | add(Pearl)
   | remove(id: Name)
-  | open(name: Name, brief: Brief, size: Diameter?, center: Name?)
+  | open(name: Name, brief: Brief, size: Diameter?, center: Name?, blend: Blend)
   | reject(a: Name, b: Name)
   | judge(Verdict)
 
@@ -53,7 +53,7 @@ fn Verb.usage(self) -> Text { "{@name.upper_ascii()} {@arguments}".trim_end() }
 const option_choices =
   "size=mm color=color,... luster=lowest color-tolerance=0..2 luster-tolerance=0..3"
 
-const strand_option_choices = "center=pearl"
+const strand_option_choices = "blend=0..2 center=pearl"
 
 pub fn help() -> List<Text> {
   Verb.all.map(verb => verb.usage()) + [
@@ -146,14 +146,18 @@ fn parse_open(verb: Verb, name: Name, words: [Str]) -> Command {
     none
   }
 
-  var center: Name? = none, choices: Text = option_choices
+  var center: Name? = none, blend: Blend = none, choices: Text = option_choices
   if verb is :strand {
     if settings.optional("center") is some(word) { center = parse_name(word) }
+    if settings.optional("blend") is some(word) {
+      blend = blend_steps(word) else fail Refusal(:bad, "blend is 0 to 2")
+    }
+
     choices.add(" {strand_option_choices}")
   }
 
   if not settings.values.is_empty() { fail Refusal(:bad, "option is one of: {choices}") }
-  :open(name, brief, size, center)
+  :open(name, brief, size, center, blend)
 }
 
 fn read_strand(edit settings: Settings) -> Form {
@@ -192,6 +196,13 @@ fn read_selection(edit settings: Settings) -> Selection {
 
 fn parse_steps(word: Str) -> Int {
   word.parse_digits(10) else fail Refusal(:bad, "write a number of steps in digits")
+}
+
+table blend_steps(word: Str) -> ColorSteps? {
+  "0"  => 0
+  "1"  => 1
+  "2"  => 2
+  else => none
 }
 
 fn parse_name(word: Str) -> Name {

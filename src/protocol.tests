@@ -41,6 +41,9 @@ test "a brief's settings are checked as they come in" {
     ("PAIR p {rest} shape=drop", "bad a setting is given twice"),
     ("PAIR p {rest} 10", "bad write each setting as key=value"),
     ("PAIR p {rest} length=450", "bad option is one of: {option_choices}"),
+    ("STRAND s taper=0 length=100 {rest} blend=3", "bad blend is 0 to 2"),
+    ("STRAND s taper=0 length=100 {rest} blend=off", "bad blend is 0 to 2"),
+    ("PAIR p {rest} blend=1", "bad option is one of: {option_choices}"),
     ("PAIR p {rest} center=g1", "bad option is one of: {option_choices}"),
     ("STRAND s taper=0 length=100 {rest} center=", "bad a name is 1 to 24 letters, digits, - or _"),
     (
@@ -73,15 +76,18 @@ test "every setting is read as it was typed, in any order, or else has its defau
   luster: Luster?,
   size: Diameter?,
   has_center: Bool,
+  blend_if_strand: Blend,
   seed: u64,
 ) {
   var words: List<Text> = [
     "tolerance={typed(tolerance)}",
     "shape={shapes.map(shape => shape.name).join(",")}",
   ]
-  var center: Name? = none
+  var center: Name? = none, blend: Blend = none
   if form is :strand(length, taper) {
     words.append(["length={typed(length)}", "taper={typed(taper)}"])
+    blend = blend_if_strand
+    if blend is some(steps) { words.push("blend={steps}") }
     if has_center {
       words.push("center=P-1")
       center = "p-1"
@@ -115,7 +121,7 @@ test "every setting is read as it was typed, in any order, or else has its defau
 
   line = "{if form is :pair { "PAIR" } else { "STRAND" }} Moana {words.join(" ")}"
   for spelling in [line, line.upper_ascii()] {
-    expect parse(spelling) == :command(:open("moana", brief, size, center))
+    expect parse(spelling) == :command(:open("moana", brief, size, center, blend))
   }
 }
 

@@ -28,7 +28,8 @@ fn measurements(piece: Piece) -> Text {
 
   center = piece.pearls[piece.design.left_place(0)].diameter
   sizes = "{min(end, other_end)} to {center} mm"
-  "strand: {piece.pearls.size} pearls, {sizes}, {piece.length()} mm long"
+  blend: Text = if piece.blend is some(steps) { ", blend {steps}" } else { "" }
+  "strand: {piece.pearls.size} pearls, {sizes}, {piece.length()} mm long{blend}"
 }
 
 // Has a row for each place, in stringing order.

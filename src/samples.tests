@@ -88,3 +88,4 @@ pub const lagoon: List<Text> = [
 
 pub const open_lagoon = "STRAND s length=100 taper=2 tolerance=0 shape=round"
 pub const lagoon_summary = "s draft strand: 5 pearls, 18.0 to 20.0 mm, 94.0 mm long"
+pub const blended: List<Text> = lagoon + ["{open_lagoon} center=c blend=1"]

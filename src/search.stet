@@ -4,9 +4,10 @@
 // arrangement that exists, since it keeps only some of the partial strands at each rank.
 import ./design { Design, leeway }
 import ./outlook { Outlook, Reach }
+import ./palette { Coloring }
 import ./pearl { Mm, Pearl }
 import ./shortlist { Shortlists, Side }
-import ./stock { Hold, Match, PearlIndex, SeatShelf, ShelfIndex, Stock }
+import ./stock { Hold, Matches, PearlIndex, SeatShelf, ShelfIndex, Stock }
 
 // About how many partial strands are kept at each rank. The wider beam is tried if the narrow one
 // finds nothing, which can happen when there's hardly a pearl to spare.
@@ -32,16 +33,9 @@ pub data Arrangement { design: Design, pearls: List<Pearl>, cost: Int }
 // The middle of a strand. Its pearls are in the order C, L1, R1, L2, R2 and so on.
 data Partial { pearls: List<PearlIndex> = [], length: Mm = 0, cost: Int = 0 }
 
-// The matches that a rank could take from two shelves, what their sizes would cost there, and what
-// the ranks beyond them could add.
-data Offer {
-  shelves: (ShelfIndex, ShelfIndex),
-  left: Mm,
-  right: Mm,
-  matches: Frozen<List<Match>>,
-  cost: Int,
-  beyond: Reach,
-}
+// The matches of one coloring that a rank could take from two shelves, what their sizes would cost
+// there, and what the ranks beyond them could add.
+data Offer { left: Mm, right: Mm, matches: Frozen<Matches>, cost: Int, beyond: Reach }
 
 // One way to add a rank to a partial strand.
 data Step {
@@ -142,20 +136,25 @@ fn centers(stock: Stock, design: Design, width: Int) -> List<Partial> {
   var side = Side(pins)
   for (index, cost) in shelves {
     shelf = stock.shelves[index]
-    goal = found.size + width / shelves.size
-    for lot in shelf.lots.sorted_by(lot => stock.lots[lot].cost) {
-      if found.size >= goal { break }
-      for center in side.choices(
-        stock,
-        lot,
-        goal - found.size,
-        pearl => stock.may_touch(pearl, pins),
-      ) {
-        found.push(Partial {
-          pearls: [center],
-          length: shelf.diameter,
-          cost: cost + stock.lots[lot].cost,
-        })
+
+    // Each color gets a share, since the most lustrous may have nothing to blend with.
+    by_color = shelf.lots.group_by(lot => stock.coloring(lot, lot))
+    for _, lots in by_color {
+      goal = found.size + max(width / (shelves.size * by_color.size), 1)
+      for lot in lots.sorted_by(lot => stock.lots[lot].cost) {
+        if found.size >= goal { break }
+        for center in side.choices(
+          stock,
+          lot,
+          goal - found.size,
+          pearl => stock.may_touch(pearl, pins),
+        ) {
+          found.push(Partial {
+            pearls: [center],
+            length: shelf.diameter,
+            cost: cost + stock.lots[lot].cost,
+          })
+        }
       }
     }
   }
@@ -164,26 +163,26 @@ fn centers(stock: Stock, design: Design, width: Int) -> List<Partial> {
 }
 
 // Returns each rank's offers, or none if a rank has none. It works inward from the ends, so that
-// each offer knows what can follow it, given the pins and the sizes that there are.
+// each offer knows what can follow it, given the pins and the sizes and colors that there are.
 fn all_offers(edit stock: Stock, design: Design, edit effort: Int) -> List<List<Offer>>? {
   var by_rank = List.filled(design.ranks + 1, List<Offer>()), next: Outlook? = none
   for rank in reverse 1..=design.ranks {
     offers = offers_for(edit stock, design, rank, next)
     if offers.is_empty() { return none }
     effort += offers.size
-    next = outlook_of(offers, design.ideal_diameter(design.left_place(rank)))
+    next = outlook_of(stock, offers, design.ideal_diameter(design.left_place(rank)))
     by_rank[rank] = offers
   }
 
   by_rank
 }
 
-fn outlook_of(offers: [Offer], ideal: Mm) -> Outlook {
-  var outlook = Outlook(ideal)
+fn outlook_of(stock: Stock, offers: [Offer], ideal: Mm) -> Outlook {
+  var outlook = Outlook(ideal, stock.palette.size())
   for offer in offers {
     length = offer.left + offer.right
     reach = Reach { least: length + offer.beyond.least, most: length + offer.beyond.most }
-    outlook.add(offer.left, offer.right, reach)
+    outlook.add(offer.left, offer.right, offer.matches.coloring, reach)
   }
 
   outlook.finish()
@@ -197,18 +196,13 @@ fn offers_for(edit stock: Stock, design: Design, rank: Int, next: Outlook?) -> L
   right_shelves = shelves_for(stock, design, design.right_place(rank))
   for (left_shelf, left_cost) in left_shelves {
     for (right_shelf, right_cost) in right_shelves {
-      matches = stock.matches(left_shelf, right_shelf)
-      if matches.is_empty() { continue }
       (left, right) = (stock.shelves[left_shelf].diameter, stock.shelves[right_shelf].diameter)
-      beyond = reach_beyond(left, right, next) else continue
-      offers.push(Offer {
-        shelves: (left_shelf, right_shelf),
-        left,
-        right,
-        matches,
-        cost: left_cost + right_cost,
-        beyond,
-      })
+      groups = stock.matches(left_shelf, right_shelf)
+      for matches in groups {
+        beyond =
+          reach_beyond(left, right, stock.palette.beside(matches.coloring), next) else continue
+        offers.push(Offer { left, right, matches, cost: left_cost + right_cost, beyond })
+      }
     }
   }
 
@@ -236,6 +230,7 @@ fn extend(
   var is_used = List.filled(stock.pearls.size, false)
   ideal_beyond = ideal_length_beyond(design, rank)
   outer = OuterSeats(stock, design, rank)
+  followers = offers_after_each_coloring(stock, beam, offers)
 
   for parent, partial in beam {
     invariant are_sound(steps_by_offer, stock, beam)
@@ -244,7 +239,8 @@ fn extend(
     signature = partial.signature()
     around = Surroundings(stock, design, rank, partial)
     slack = partial.length_slack(stock)
-    for at, offer in offers {
+    for at in followers[partial.coloring(stock)] {
+      offer = offers[at]
       if not partial.can_take(stock, offer) { continue }
       length = partial.length + offer.left + offer.right
       if not can_finish(design, length, offer.beyond, slack) { continue }
@@ -275,6 +271,25 @@ fn extend(
     length: step.length,
     cost: step.cost,
   })
+}
+
+// For each coloring that the beam ends in, returns the positions of the offers that blend with it.
+fn offers_after_each_coloring(
+  stock: Stock,
+  beam: [Partial],
+  offers: [Offer],
+) -> Map<Coloring, List<Size>> {
+  var by_coloring = List.filled(stock.palette.size(), List<Size>())
+  for at, offer in offers { by_coloring[offer.matches.coloring].push(at) }
+
+  var followers = Map<Coloring, List<Size>>()
+  for partial in beam {
+    coloring = partial.coloring(stock)
+    if followers.has(coloring) { continue }
+    followers[coloring] = stock.palette.beside(coloring).flat_map(next => by_coloring[next])
+  }
+
+  followers
 }
 
 spec fn are_sound(steps_by_offer: [List<Step>], stock: Stock, beam: [Partial]) -> Bool {
@@ -365,8 +380,8 @@ fn draw(
 
   var drawn = List<(PearlIndex, PearlIndex, Int)>()
   edit shortlist = shortlists.beside(stock, around.left, around.right)
-  for n in 0..offer.matches.size {
-    lots = shortlist.nth_match(stock, offer.shelves, offer.matches, n) else break
+  for n in 0..offer.matches.best_first.size {
+    lots = shortlist.nth_match(stock, offer.matches, n) else break
     lefts = shortlist.left.choices(
       stock,
       lots.left,
@@ -449,6 +464,12 @@ fn Partial.ends(self) -> (PearlIndex, PearlIndex)? {
   (@pearls[max(@pearls.size - 2, 0)], right)
 }
 
+// That of its ends. A pair has none yet, and no blend either.
+fn Partial.coloring(self, stock: Stock) -> Coloring {
+  (left, right) = @ends() else return 0
+  stock.palette.coloring(stock.pearls[left].color, stock.pearls[right].color)
+}
+
 fn Partial.can_take(self, stock: Stock, offer: Offer) -> Bool {
   (left, right) = @ends() else return true
   offer.left <= stock.pearls[left].diameter and offer.right <= stock.pearls[right].diameter
@@ -476,10 +497,10 @@ fn scramble(index: PearlIndex) -> u64 {
 
 // ## Length
 
-// Returns none if nothing can follow pearls of these sizes.
-fn reach_beyond(left: Mm, right: Mm, next: Outlook?) -> Reach? {
+// Returns none if nothing can follow pearls of these sizes, and have one of these colorings.
+fn reach_beyond(left: Mm, right: Mm, colorings: [Coloring], next: Outlook?) -> Reach? {
   outlook = next else return Reach { least: 0, most: 0 }
-  outlook.beyond(left, right)
+  outlook.beyond(left, right, colorings)
 }
 
 // Returns whether a strand whose middle has this length can still come near enough its target.

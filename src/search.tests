@@ -1,14 +1,14 @@
 import random
-import ./design { Brief, Tolerance }
+import ./design { Blend, Brief, Tolerance, meets_blend }
 import ./pearl { Color, Luster }
 import ./piece
 import ./samples
 import ./stock { Pool }
 
-fn diameters(design: Design, loose: [Pearl]) -> Text {
-  var stock = Stock(design.brief, Pool { loose })
+fn diameters(design: Design, loose: [Pearl], blend: Blend = none) -> Text {
+  var stock = Stock(design.brief, Pool { loose }, blend: blend)
   found = arrange(edit stock, [design]) else return "none"
-  expect piece.meets(design, found.pearls)
+  expect piece.meets(design, found.pearls) and meets_blend(found.pearls, blend)
   found.pearls.map(pearl => "{pearl.diameter}").join(" ")
 }
 
@@ -39,12 +39,18 @@ fn random_pearl(edit rng: random.Rng, id: Str, tenths: Int) -> Pearl {
 }
 
 // Tries every order of every choice of pearls.
-fn has_arrangement(design: Design, edit chosen: List<Pearl>, loose: [Pearl]) -> Bool {
+fn has_arrangement(
+  design: Design,
+  edit chosen: List<Pearl>,
+  loose: [Pearl],
+  blend: Blend = none,
+) -> Bool {
+  if not meets_blend(chosen, blend) { return false }
   if chosen.size == design.place_count() { return piece.meets(design, chosen) }
   for pearl in loose {
     if chosen.has(pearl) or not design.admits(pearl, chosen.size) { continue }
     chosen.push(pearl)
-    if has_arrangement(design, edit chosen, loose) { return true }
+    if has_arrangement(design, edit chosen, loose, blend) { return true }
     _ = chosen.pop()
   }
 
@@ -72,6 +78,31 @@ test "in a small harvest, a strand is found whenever there is one" {
   }
 
   expect 75 < possible < 225
+}
+
+test "in a small harvest, a blended strand is found whenever there is one" {
+  var possible = 0, spoiled_by_the_blend = 0
+  for seed in 0..300 {
+    var rng = random.new(u64(seed))
+    tolerance = Tolerance { size: Mm.units(2 + rng.below(5)), color: rng.below(3), luster: 2 }
+    brief = Brief { ..samples.brief(:strand(Mm.units(1000 + rng.below(200)), 0.4)), tolerance }
+    (design, blend) = (Design { brief, size: 20.2, ranks: 2 }, rng.below(3))
+    loose = List.filled_by(9, i => Pearl {
+      ..random_pearl(edit rng, "p{i}", 196 + rng.below(9)),
+      color: [Color.blue, :peacock, :peacock, :peacock, :green, :pistachio, :silver][rng.below(7)],
+    })
+
+    var chosen = List<Pearl>()
+    is_possible = has_arrangement(design, edit chosen, loose, blend)
+    expect (seed, diameters(design, loose, blend) != "none") == (seed, is_possible)
+    if is_possible {
+      possible += 1
+    } else if diameters(design, loose) != "none" {
+      spoiled_by_the_blend += 1
+    }
+  }
+
+  expect possible > 75 and spoiled_by_the_blend > 50
 }
 
 test "a harvest with just the pearls for one long strand gives that strand" {

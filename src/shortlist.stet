@@ -3,7 +3,8 @@
 // Thousands of partial strands may end in the same such pearl, and each would otherwise go through
 // all the pearls that it can't touch. A shortlist only skips what the search would have turned
 // down, and keeps the order of the rest, so it doesn't change what's found.
-import ./stock { LotIndex, Match, PearlIndex, ShelfIndex, Stock }
+import ./palette { Coloring }
+import ./stock { LotIndex, Match, Matches, PearlIndex, ShelfIndex, Stock }
 
 // A pearl with fewer rejections isn't worth a shortlist. Leaving it out lets more partial strands
 // share one.
@@ -41,20 +42,17 @@ fn much_rejected(stock: Stock, pearls: [PearlIndex]) -> List<PearlIndex> {
 pub type Shortlist {
   pub left: Side,
   pub right: Side,
-  by_shelves: Map<(ShelfIndex, ShelfIndex), Sieve> = Map(),
+  by_matches: Map<((ShelfIndex, ShelfIndex), Coloring), Sieve> = Map(),
 }
 
-// Returns the nth of two shelves' matches in which each lot has a pearl for its side.
-pub fn Shortlist.nth_match(
-  edit self,
-  stock: Stock,
-  shelves: (ShelfIndex, ShelfIndex),
-  matches: [Match],
-  n: Size,
-) -> Match? {
-  if @left.neighbors.is_empty() and @right.neighbors.is_empty() { return matches.get(n) }
-  @by_shelves.get_or_insert(shelves, Sieve {})
-    .nth(matches, n, lots => @left.has_any(stock, lots.left) and @right.has_any(stock, lots.right))
+// Returns the nth of the matches in which each lot has a pearl for its side.
+pub fn Shortlist.nth_match(edit self, stock: Stock, matches: Matches, n: Size) -> Match? {
+  if @left.neighbors.is_empty() and @right.neighbors.is_empty() { return matches.best_first.get(n) }
+  @by_matches.get_or_insert((matches.shelves, matches.coloring), Sieve {}).nth(
+    matches.best_first,
+    n,
+    lots => @left.has_any(stock, lots.left) and @right.has_any(stock, lots.right),
+  )
 }
 
 // The members of each lot that may touch some neighbors.

@@ -23,21 +23,23 @@ test "shortlists skip just what can't lie beside their pearls, in whatever order
     }
   }
 
-  var stock = Stock(samples.brief(:pair), Pool { loose, rejected }), shortlists = Shortlists()
+  var stock = Stock(samples.brief(:pair), Pool { loose, rejected }, blend: each(none, some(1)))
+  var shortlists = Shortlists()
   [shelf] = stock.shelves_between(10, 10) else panic("there's one diameter")
-  matches = stock.matches(shelf, shelf)
-  for _ in 0..50 {
+  groups = stock.matches(shelf, shelf)
+  for turn in 0..50 {
+    matches = groups[turn % groups.size]
     left: List<PearlIndex> = List.filled_by(rng.below(3), _ => rng.below(4))
     right: List<PearlIndex> = List.filled_by(rng.below(3), _ => rng.below(4))
     edit shortlist = shortlists.beside(stock, left, right)
 
-    usable = matches.filter(lots => {
+    usable = matches.best_first.filter(lots => {
       not plain_choices(stock, lots.left, left).is_empty()
         and not plain_choices(stock, lots.right, right).is_empty()
     })
 
-    n = rng.below(matches.size + 1)
-    expect shortlist.nth_match(stock, (shelf, shelf), matches, n) == usable.get(n)
+    n = rng.below(matches.best_first.size + 1)
+    expect shortlist.nth_match(stock, matches, n) == usable.get(n)
 
     (lot, limit) = (rng.below(stock.lots.size), 1 + rng.below(40))
     expect shortlist.left.choices(stock, lot, limit, _ => true)

@@ -2,7 +2,8 @@
 //
 // Pearls with the same grades are interchangeable, and form a lot. Lots with the same diameter
 // share a shelf. Matching lots and not pearls keeps the work small however large the harvest is.
-import ./design { Brief, Design, Tolerance }
+import ./design { Blend, Brief, Design, Tolerance }
+import ./palette { Coloring, Palette }
 import ./pearl { Color, Luster, Mm, Name, Neighbors, Pearl, Shape, has_no_repeats }
 
 // These say what looks best. Each is a cost, in the same units as search.stet's.
@@ -29,6 +30,9 @@ pub data Shelf { diameter: Mm, lots: List<LotIndex> }
 
 // Two lots whose pearls may mirror each other.
 pub data Match { left: LotIndex, right: LotIndex, cost: Int }
+
+// The best matches between two shelves that have one coloring.
+pub data Matches { shelves: (ShelfIndex, ShelfIndex), coloring: Coloring, best_first: List<Match> }
 
 // What the harvest has to offer.
 pub data Pool { loose: List<Pearl>, rejected: List<Neighbors> = [] }
@@ -60,6 +64,7 @@ pub data SeatShelf { shelf: ShelfIndex, pearl: PearlIndex, hold: Hold }
 
 pub type Stock {
   tolerance: Tolerance,
+  pub readonly palette: Palette,
   pub readonly pearls: List<Pearl>,
   pub readonly lots: List<Lot> = [],
   pub readonly shelves: List<Shelf> = [],
@@ -67,7 +72,7 @@ pub type Stock {
   pub readonly rejection_counts: List<Int> = [],  // One for each pearl.
   shelf_by_diameter: Map<Mm, ShelfIndex> = Map(),
   rejected: Set<(PearlIndex, PearlIndex)> = Set(),  // Has each rejection both ways round.
-  known_matches: Map<(ShelfIndex, ShelfIndex), Frozen<List<Match>>> = Map(),
+  known_matches: Map<(ShelfIndex, ShelfIndex), Frozen<List<Frozen<Matches>>>> = Map(),
 }
 
 pub spec fn Stock.supplies(self, pearls: [Pearl]) -> Bool {
@@ -89,7 +94,7 @@ pub spec fn Stock.keeps_apart(self, pearls: [Pearl]) -> Bool {
   every i in 1..pearls.size { not @rejects(pearls[i - 1].id, pearls[i].id) }
 }
 
-pub fn Stock.new(brief: Brief, pool: Pool, seats: [Seat] = []) -> Stock {
+pub fn Stock.new(brief: Brief, pool: Pool, seats: [Seat] = [], blend: Blend = none) -> Stock {
   claim result.pearls
     == pool.loose.filter(pearl => brief.selection.has(pearl)) + seats.map(seat => seat.pearl)
   claim if pool.is_distinct_from(seats.map(seat => seat.pearl))
@@ -107,7 +112,7 @@ pub fn Stock.new(brief: Brief, pool: Pool, seats: [Seat] = []) -> Stock {
     alike.get_or_insert((pearl.diameter, pearl.shape, pearl.color, pearl.luster), []).push(index)
   }
 
-  var stock = Stock { tolerance: brief.tolerance, pearls }
+  var stock = Stock { tolerance: brief.tolerance, palette: Palette(blend), pearls }
   for grades, members in alike {
     shelf = stock.shelf_for(grades.0)
     stock.add_lot(shelf, members)
@@ -196,35 +201,55 @@ pub fn Stock.shelves_between(self, smallest: Mm, largest: Mm) -> List<ShelfIndex
   found
 }
 
-// Returns the best matches between two shelves, best first.
-pub fn Stock.matches(edit self, left: ShelfIndex, right: ShelfIndex) -> Frozen<List<Match>> {
-  if @known_matches.get((left, right)) is some(known) { return known }
-  found = Frozen.of(@find_matches(@shelves[left], @shelves[right]))
-  @known_matches[(left, right)] = found
-  found
+// Any member will do to tell a lot's grades.
+fn Stock.sample(self, lot: LotIndex) -> read Pearl { @pearls[@lots[lot].members[0]] }
+
+pub fn Stock.coloring(self, left: LotIndex, right: LotIndex) -> Coloring {
+  @palette.coloring(@sample(left).color, @sample(right).color)
 }
 
-fn Stock.find_matches(self, left_shelf: Shelf, right_shelf: Shelf) -> List<Match> {
-  var found = List<Match>()
-  if (left_shelf.diameter - right_shelf.diameter).abs() > @tolerance.size { return found }
-  var by_shape = List.filled(Shape.all.size, List<LotIndex>())
-  for lot in right_shelf.lots {
-    by_shape[Int(@pearls[@lots[lot].members[0]].shape)].push(lot)
+// Returns the best matches between two shelves, for each coloring that has any.
+pub fn Stock.matches(
+  edit self,
+  left: ShelfIndex,
+  right: ShelfIndex,
+) -> Frozen<List<Frozen<Matches>>> {
+  if @known_matches.get((left, right)) is some(known) { return known }
+  var groups = List<Frozen<Matches>>()
+  for coloring, found in @find_matches(@shelves[left], @shelves[right]) {
+    if found.is_empty() { continue }
+    groups.push(Frozen.of(Matches {
+      shelves: (left, right),
+      coloring,
+      best_first: best_of_each_lot(found),
+    }))
   }
 
+  shared_groups = Frozen.of(groups)
+  @known_matches[(left, right)] = shared_groups
+  shared_groups
+}
+
+// Returns a list for each coloring, best first, or no lists if the sizes are too far apart.
+fn Stock.find_matches(self, left_shelf: Shelf, right_shelf: Shelf) -> List<List<Match>> {
+  if (left_shelf.diameter - right_shelf.diameter).abs() > @tolerance.size { return [] }
+  var by_shape = List.filled(Shape.all.size, List<LotIndex>())
+  for lot in right_shelf.lots { by_shape[Int(@sample(lot).shape)].push(lot) }
+
+  var by_coloring = List.filled(@palette.size(), List<Match>())
   for left in left_shelf.lots {
-    a = @pearls[@lots[left].members[0]]
+    a = @sample(left)
     for right in by_shape[Int(a.shape)] {
-      b = @pearls[@lots[right].members[0]]
+      b = @sample(right)
       if not @tolerance.allows(a, b) { continue }
       if left == right and @lots[left].members.size < 2 { continue }
       cost = @lots[left].cost + @lots[right].cost + mismatch_cost(a, b)
-      found.push(Match { left, right, cost })
+      by_coloring[@palette.coloring(a.color, b.color)].push(Match { left, right, cost })
     }
   }
 
-  found.sort_by_int(candidate => candidate.cost)
-  best_of_each_lot(found)
+  for edit found in by_coloring { found.sort_by_int(candidate => candidate.cost) }
+  by_coloring
 }
 
 // Every lot keeps some matches, however dull it is, since a long strand may need most of a shelf.

@@ -19,9 +19,9 @@ test "pearls with the same grades share a lot, and the best matches come first" 
   [ten, near, far] = stock.shelves_between(10, 10.3) else panic("there are three diameters")
   expect stock.pearls.size == 6
 
-  same_size = stock.matches(ten, ten)
-  expect same_size.map(found => "{stock.ids(found.left)} {stock.ids(found.right)}")
+  [same_size] = stock.matches(ten, ten)[..] else panic("with no blend, there's one coloring")
+  expect same_size.best_first.map(found => "{stock.ids(found.left)} {stock.ids(found.right)}")
     == ["a+b a+b", "a+b bright", "bright a+b"]
-  expect stock.matches(ten, near).size == 2
+  expect stock.matches(ten, near).map(matches => matches.best_first.size) == [2]
   expect stock.matches(ten, far).is_empty()
 }
