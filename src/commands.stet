@@ -96,6 +96,19 @@ pub fn run(edit state: State, edit session: Session, command: Command) -> Reply 
     state.saved_piece(name) is some(piece) and piece.blend == blend
   }
 
+  // Only a BLEND changes it, in the piece under inspection, and then to the one that was asked for.
+  claim every name: Name {
+    if succeeds
+        and (old state).saved_piece(name) is some(was)
+        and state.saved_piece(name) is some(piece) {
+      if command is :judge(:blend(blend)) and (old session).last_seen(name) is not none {
+        piece.blend == blend
+      } else {
+        piece.blend == was.blend
+      }
+    }
+  }
+
   // **Rejections.** A REJECT that's accepted is remembered, and nothing else is rejected.
   claim if succeeds and command is :reject(a, b) { state.rejects(a, b) }
   claim every a: Name {

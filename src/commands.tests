@@ -370,6 +370,7 @@ test "a blended strand steps from color to color, and every summary has its blen
   }
 
   expect bench.send("PIECES") == "  {summary}\nOK 1 piece"
+  expect bench.send("BLEND 2").starts_with("ERR final ")
 }
 
 test "a PIN keeps the blend, or is refused" {
@@ -383,4 +384,71 @@ test "a PIN keeps the blend, or is refused" {
 test "a REJECT with no blended repair is saved, with the two still to part" {
   var bench = bench_after(blended + ["PIN g1 L1", "UNPIN g1"])
   expect bench.send("REJECT c g1") == "OK {lagoon_summary}, blend 1; still to part: g1 c"
+
+  // A BLEND that the draft meets tries for no repair.
+  expect bench.send("BLEND off") == "OK {lagoon_summary}; still to part: g1 c"
+  expect bench.send("REJECT c g1").count(" replaces ") == 2 and bench.kinds() == "p o c o p"
+  expect bench.send("BLEND 2").starts_with("ERR nomatch ")
+}
+
+test "a blend is eased without moving a pearl, and tightened by a repair or not at all" {
+  var bench = bench_after(blended)
+  expect bench.send("BLEND 2") == "OK {lagoon_summary}, blend 2"
+  expect bench.send("PIN b1 L2").count(" replaces ") == 2 and bench.kinds() == "b g c g b"
+
+  shown = bench.send("SHOW")
+  expect bench.send("BLEND 1").starts_with("ERR nomatch ")
+  expect bench.send("SHOW") == shown and shown.ends_with(", blend 2")
+
+  _ = bench.send("UNPIN b1")
+  expect bench.send("BLEND 1") == """
+      L2 p1 t1 18.0 round pistachio good replaces b1
+      R2 p2 t1 18.0 round pistachio good replaces b2
+    OK {lagoon_summary}, blend 1
+    """
+}
+
+test "a BLEND names the first two pinned neighbors that are too far apart" {
+  var bench = bench_after(lagoon)
+  expect bench.send("{open_lagoon} center=c").ends_with("\nOK {lagoon_summary}")
+  for line in ["PIN g1 L1", "PIN y1 L2"] { expect not bench.send(line).starts_with("ERR") }
+  expect bench.send("BLEND 2") == "ERR pinned y1 and g1 are both pinned"
+  expect bench.send("BLEND 0") == "ERR pinned y1 and g1 are both pinned"
+
+  _ = bench.send("UNPIN g1")
+  expect bench.send("BLEND 2").starts_with("ERR nomatch ")
+  _ = bench.send("UNPIN y1")
+  expect bench.send("BLEND 1").count(" replaces ") == 2 and bench.kinds() == "p g c g p"
+
+  _ = bench.send("PIN g2")
+  expect bench.send("BLEND 0") == "ERR pinned c and g2 are both pinned"
+}
+
+test "a BLEND that moves pearls also parts those that were still to part" {
+  var bench = bench_after(lagoon + ["{open_lagoon} center=c blend=2", "PIN g1 L1", "PIN b1 L2"])
+  for line in ["UNPIN g1", "UNPIN b1"] { _ = bench.send(line) }
+  expect bench.send("REJECT c g1").ends_with(", blend 2; still to part: g1 c")
+  expect bench.send("BLEND 1").starts_with("ERR nomatch ")
+
+  _ = bench.send("ADD g3 t1 19.0 round green good")
+  expect bench.send("BLEND 2") == "OK {lagoon_summary}, blend 2; still to part: g1 c"
+  reply = bench.send("BLEND 1")
+  expect reply.count(" replaces ") == 3 and reply.ends_with("\nOK {lagoon_summary}, blend 1")
+}
+
+test "BLEND is only for a strand under inspection, as it was last shown" {
+  var bench = bench_after(lagoon)
+  for line in ["BLEND 3", "BLEND", "BLEND 01", "BLEND on", "BLEND 1 2"] {
+    expect bench.send(line) == "ERR bad usage: BLEND 0|1|2|off"
+  }
+
+  line = each("BLEND 1", "blend OFF")
+  expect bench.send(line).starts_with("ERR mode ")
+  _ = bench.send("PAIR e tolerance=0 shape=round color=gold")
+  expect bench.send(line) == "ERR unfit a pair of earrings has no blend"
+
+  for other_line in ["INSPECT e", "PIN o1"] { _ = bench.send_as_other(other_line) }
+  expect bench.send(line).starts_with("ERR changed ")
+  _ = bench.send_as_other("DISCARD")
+  expect bench.send(line).starts_with("ERR missing ")
 }

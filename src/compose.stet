@@ -128,6 +128,20 @@ pub fn separate_rejected(edit piece: Piece, pool: Pool) -> Bool {
   repair(edit piece, stock)
 }
 
+// Repairs a strand to a blend that's tighter than its own, changing as few pearls as it can.
+// Returns false, and changes nothing, if no repair was found.
+pub fn tighten_blend(edit piece: Piece, blend: Blend, pool: Pool) -> Bool {
+  claim piece.is_revision_of(old piece) and identical(piece.pinned, old piece.pinned)
+  claim every used in piece.pearls { (old piece).pearls.has(used) or pool.loose.has(used) }
+  claim if result and pool.is_distinct_from(old piece.pearls) { pool.keeps_apart(piece.pearls) }
+  claim piece.blend == if result { blend } else { old piece.blend }
+
+  stock = Stock(piece.design.brief, pool, seats_of(piece), blend)
+  if not repair(edit piece, stock) { return false }
+  if not piece.set_blend(blend) { panic("the search broke the blend") }
+  true
+}
+
 fn seats_of(piece: Piece) -> List<Seat> {
   claim result.map(seat => seat.pearl) == piece.pearls
 

@@ -559,3 +559,22 @@ test "in a rich harvest, rejections all along a necklace are parted with one spa
   expect separate_rejected(edit piece, pool)
   expect changed_places(original, piece).size == pool.rejected.size
 }
+
+test "a blend is tightened as well as by brute force, with any pins and rejections" {
+  set_time_limit(120s)
+  var outcomes = Set<(Bool, Int)>()
+  for seed in 0..400 {
+    var rng = random.new(u64(seed))
+    var (piece, harvest) = small_piece_and_harvest(edit rng, colorful: true) else continue
+    blend = rng.below(3)
+    if design.meets_blend(piece.pearls, blend) { continue }
+    if rng.below(2) == 0 { piece.pin(rng.below(piece.pearls.size)) }
+    var puzzle = Puzzle(piece, harvest, piece.all_neighbors().filter(_ => rng.below(6) == 0))
+    puzzle.blend = blend
+    was_repaired = tighten_blend(edit piece, blend, puzzle.pool())
+    outcomes.add((was_repaired, puzzle.expect_solved(was_repaired, piece)))
+  }
+
+  expect outcomes.has((false, 0))
+  for changes in 1..=4 { expect outcomes.has((true, changes)) }
+}

@@ -46,7 +46,9 @@ test "a first line that isn't a command closes the connection, and a later one d
 
 test "HELP lists the commands, and QUIT ends the connection" {
   with_server(() => {
-    expect send("grader", "HELP").starts_with("  ADD pearl tray mm shape color luster\n")
+    help = send("grader", "HELP")
+    expect help.starts_with("  ADD pearl tray mm shape color luster\n")
+    expect help.contains("\n  BLEND 0|1|2|off\n") and help.contains(" blend=0..2 center=pearl\n")
     reply = write_bytes("grader", "QUIT\n", 1s)
     expect reply.bytes() == "BYE\n" and reply.is_closed()
   })
@@ -308,6 +310,57 @@ test "a rejection with no repair stops every grader's CONFIRM, and survives a po
     expect send("after", "PIECES") == "  {summary}\nOK 1 piece"
     send_all("after", ["INSPECT ears"])
     expect send("after", "CONFIRM") == refusal
+  })
+}
+
+test "only a different blend is a change for other graders, and it survives a power failure" {
+  with_server(() => {
+    send_all("first", samples.blended)
+    send_all("second", ["INSPECT s"])
+    send_all("first", ["BLEND 1"])
+    send_all("second", ["PIN c"])
+    send_all("first", ["BLEND 2"])
+    expect send("second", "CONFIRM").starts_with("ERR changed ")
+
+    power_loss()
+    start([])
+    shown = send("after", "INSPECT s")
+    expect shown.contains("  C c t1 20.0 round peacock good pinned\n")
+    expect shown.ends_with("\nOK {samples.lagoon_summary}, blend 2")
+    expect send("after", "PIN y1 L2").starts_with("ERR nomatch ")
+  })
+}
+
+test "when one grader tightens a blend as another pins a pearl outside it, only one succeeds" {
+  with_server(() => {
+    send_all("first", samples.blended + ["BLEND 2"])
+    send_all("second", ["INSPECT s"])
+    (tightened, pinned) = simulate(only: [], () => {
+      tasks.all(() => send("first", "BLEND 1"), () => send("second", "PIN b1 L2"))
+    })
+
+    shown = send("reader", "INSPECT s")
+    if tightened.starts_with("OK ") {
+      expect pinned.starts_with("ERR changed ")
+      expect shown.ends_with(", blend 1") and not shown.contains(" blue ")
+    } else {
+      expect tightened.starts_with("ERR changed ")
+      expect shown.ends_with(", blend 2") and shown.starts_with("  L2 b1 ")
+    }
+  })
+}
+
+test "when two graders name the same center at once, only one gets it" {
+  with_server(() => {
+    send_all("owner", samples.lagoon)
+    replies = simulate(only: [], () => {
+      tasks.map_index(2, i => {
+        send("grader-{i}", "STRAND s{i} length=100 taper=2 tolerance=0 shape=round center=c")
+      })
+    })
+
+    expect replies.count(reply => reply.contains("  C c ")) == 1
+    expect replies.count(reply => reply.starts_with("ERR held c is in ")) == 1
   })
 }
 

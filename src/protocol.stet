@@ -25,7 +25,7 @@ pub type Command =
   | judge(Verdict)
 
 // What a grader can do to the draft that they're inspecting.
-pub type Verdict = pin(id: Name, place: Text?) | unpin(id: Name) | confirm | discard
+pub type Verdict = pin(id: Name, place: Text?) | unpin(id: Name) | blend(Blend) | confirm | discard
 
 table Verb | arguments: Str {
   add      | "pearl tray mm shape color luster"
@@ -40,6 +40,7 @@ table Verb | arguments: Str {
   pin      | "pearl [place]"
   unpin    | "pearl"
   reject   | "pearl other-pearl"
+  blend    | "0|1|2|off"
   confirm  | ""
   discard  | ""
   leave    | ""
@@ -98,6 +99,8 @@ pub fn parse(line: [u8]) -> Request {
     (:pin, [id, place]) => :command(:judge(:pin(parse_name(id), place.upper_ascii())))
     (:unpin, [id]) => :command(:judge(:unpin(parse_name(id))))
     (:reject, [a, b]) if a != b => :command(:reject(parse_name(a), parse_name(b)))
+    (:blend, ["off"]) => :command(:judge(:blend(none)))
+    (:blend, [word]) if blend_steps(word) is some(steps) => :command(:judge(:blend(steps)))
     (:confirm, []) => :command(:judge(:confirm))
     (:discard, []) => :command(:judge(:discard))
     (:leave, []) => :query(:leave)

@@ -13,7 +13,7 @@ pub type Code =
   | draft     // The piece isn't confirmed, so it has no picking list.
   | pinned    // A pinned pearl would have to move.
   | rejected  // The draft still has rejected neighbors side by side.
-  | unfit     // The pearl doesn't suit the place.
+  | unfit     // The pearl doesn't suit the place, or a BLEND is for a pair of earrings.
   | full      // One of the server's quotas is used up.
 
 pub data Refusal { code: Code, message: Text }

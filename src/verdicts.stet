@@ -1,6 +1,6 @@
 // The commands that change the draft under inspection.
 import ./compose
-import ./design { leeway }
+import ./design { Blend, leeway, meets_blend }
 import ./pearl { Name, neighbors }
 import ./piece { Piece }
 import ./protocol { Verdict }
@@ -28,6 +28,7 @@ pub fn apply(edit state: State, edit session: Session, verdict: Verdict) -> Repl
     :pin(id, none) => piece.pin(place_in(piece, id))
     :pin(id, some(label)) => pin_at(state, edit piece, id, label)
     :unpin(id) => piece.unpin(place_in(piece, id))
+    :blend(blend) => reblend(state, edit piece, blend)
     :confirm => {
       if state.still_to_part(piece).first() is some((left, right)) {
         fail Refusal(:rejected, "{left} and {right} are still side by side")
@@ -157,5 +158,33 @@ fn pin_at(state: State, edit piece: Piece, id: Name, label: Str) {
 
   if not compose.seat_and_pin(edit piece, pearl, place, state.pool()) {
     fail Refusal(:nomatch, "found no repair with {id} at {label}, so nothing has changed")
+  }
+}
+
+// No pearl moves if the draft already meets the blend, even if some are still to part.
+fn reblend(state: State, edit piece: Piece, blend: Blend) {
+  claim piece.is_revision_of(old piece) and identical(piece.pinned, old piece.pinned)
+  claim if succeeds { piece.blend == blend }
+  claim every name: Name {
+    if succeeds
+        and state.is_valid()
+        and state.saved_piece(name) == old piece
+        and piece.status is :draft {
+      state.could_save(name, piece)
+    }
+  }
+
+  if not piece.design.has_center() { fail Refusal(:unfit, "a pair of earrings has no blend") }
+  if piece.set_blend(blend) { return }
+
+  for place in 1..piece.pearls.size {
+    two = piece.pearls[place - 1..=place]
+    if piece.pinned.has(place - 1) and piece.pinned.has(place) and not meets_blend(two, blend) {
+      fail Refusal(:pinned, "{two[0].id} and {two[1].id} are both pinned")
+    }
+  }
+
+  if not compose.tighten_blend(edit piece, blend, state.pool()) {
+    fail Refusal(:nomatch, "found no repair with that blend, so nothing has changed")
   }
 }
