@@ -1,6 +1,6 @@
 // Proposes and repairs pieces, by setting up a search and checking what it finds.
 import ./design { Blend, Brief, Design, Length, Taper, leeway }
-import ./pearl { Diameter, Mm, Pearl, has_no_repeats, max_diameter, min_diameter }
+import ./pearl { Color, Diameter, Mm, Pearl, has_no_repeats, max_diameter, min_diameter }
 import ./piece { Piece }
 import ./search
 import ./stock { Pool, Seat, Stock }
@@ -32,7 +32,7 @@ pub fn propose(
 
   var seats = List<Seat>()
   if center is some(pearl) {
-    pool.loose.retain(other => other.id != pearl.id)
+    pool.loose.retain(other => other.id != pearl.id and other.diameter <= pearl.diameter)
     seats.push(Seat { pearl, hold: :pinned })
   }
 
@@ -47,7 +47,7 @@ pub fn propose(
   found = try match brief.form {
     :pair => closest_pair(edit stock, brief, sizes)
     :strand(length, taper) => {
-      designs = designs_to_try(Supply(stock.pearls), brief, length, taper, sizes)
+      designs = designs_to_try(supplies_of(stock, center), brief, length, taper, sizes)
       search.arrange(edit stock, designs)
     }
   }
@@ -172,9 +172,9 @@ fn all_sizes_largest_first() -> List<Diameter> {
   sizes
 }
 
-// Returns the strands that the supply could fill, with the most promising first.
+// Returns the strands that one of the supplies could fill, with the most promising first.
 fn designs_to_try(
-  supply: Supply,
+  supplies: [Supply],
   brief: Brief,
   length: Length,
   taper: Taper,
@@ -182,10 +182,20 @@ fn designs_to_try(
 ) -> List<Design> {
   claim every design in result { design.brief == brief and sizes.has(design.size) }
 
-  sizes
-    .flat_map(center => strand_designs(brief, length, taper, center))
-    .filter(design => supply.could_fill(design))
-    .sorted_by(design => (distance_from_length(design), supply.scarcity(design)))
+  var scored = List<(Design, F64)>()
+  for design in sizes.flat_map(center => strand_designs(brief, length, taper, center)) {
+    scarcities = supplies.filter_map(supply => if supply.could_fill(design) {
+      supply.scarcity(design)
+    } else {
+      none
+    })
+
+    if scarcities.min_by(scarcity => scarcity) is some(least) { scored.push((design, least)) }
+  }
+
+  scored
+    .sorted_by(((design, scarcity)) => (distance_from_length(design), scarcity))
+    .map(entry => entry.0)
 }
 
 // Returns a design for each number of ranks that could come near enough to the length. Pearls that
@@ -219,10 +229,21 @@ fn distance_from_length(design: Design) -> Int {
 // How many pearls there are of each diameter, in tenths of a millimeter.
 data Supply { counts: Map<Int, Int> }
 
-fn Supply.new(pearls: [Pearl]) -> Supply {
+fn Supply.new(pearls: [Pearl], colors: [Color]) -> Supply {
   var counts = Map<Int, Int>()
-  for pearl in pearls { counts.increment(pearl.diameter.units) }
+  for pearl in pearls {
+    if colors.has(pearl.color) { counts.increment(pearl.diameter.units) }
+  }
+
   Supply { counts }
+}
+
+// Returns one for each family of colors that a strand could keep to. With no blend, that's all.
+fn supplies_of(stock: Stock, center: Pearl?) -> List<Supply> {
+  colors = Color.all.filter(color => stock.pearls.any(pearl => pearl.color == color))
+  stock.palette.families(colors)
+    .filter(family => center is none or family.any(color => color == center?.color))
+    .map(family => Supply(stock.pearls, family))
 }
 
 fn Supply.count_between(self, smallest: Mm, largest: Mm) -> Int {

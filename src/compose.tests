@@ -166,6 +166,67 @@ test "a blend goes by duller colors, if the lustrous ones don't come small enoug
   expect color_runs(bridged) == "green pistachio gold pistachio green"
 }
 
+test "a blend goes by duller colors, if there are too few of the lustrous ones" {
+  golds = plenty_of(:gold, :excellent, 9.5, 10.5, 3)
+  loose =
+    golds + plenty_of(:pistachio, :excellent, 10, 10, 2) + plenty_of(:green, :fair, 9.5, 10.5, 9)
+  brief = samples.brief(:strand(450, 0))
+  expect color_runs(propose(brief, some(10.0), Pool { loose }, blend: 0)) == "green"
+  expect color_runs(propose(brief, some(10.0), Pool { loose }, golds.last(), 1))
+    == "green pistachio gold pistachio green"
+}
+
+test "a blended strand is made where one family of colors is rich, and not the whole harvest" {
+  var loose = plenty_of(:green, :fair, 14, 15, 12)
+  for color in Color.all { loose.append(plenty_of(color, :excellent, 5, 12, 2)) }
+  expect color_runs(propose(samples.brief(:strand(450, 0)), none, Pool { loose }, blend: 0))
+    == "green"
+}
+
+// Returns a strand whose colors wander from its center, in fair pearls.
+fn wandering_strand(edit rng: random.Rng, design: Design, blend: Int) -> List<Pearl> {
+  var colors: List<Color> = [Color.all[rng.below(Color.all.size)]]
+  for rank in 0..design.ranks {
+    near = Color.all.filter(color => color.is_near(colors[rank], blend))
+    colors.push(if rng.below(4) == 0 { near[rng.below(near.size)] } else { colors[rank] })
+  }
+
+  List.filled_by(design.place_count(), place => Pearl {
+    ..samples.pearl("p{place}", design.ideal_diameter(place)),
+    color: colors[design.rank_of(place)],
+    luster: :fair,
+  })
+}
+
+test "a blended strand that's planted twice over is found, among any lustrous decoys" {
+  set_time_limit(120s)
+  for seed in 0..40 {
+    var rng = random.new(u64(seed))
+    (blend, taper) = (rng.below(3), [0, 10, 30][rng.below(3)])
+    var brief = samples.brief(:strand(Mm.units(120 * 25 - taper * 13), Mm.units(taper)))
+    brief.tolerance = design.Tolerance {
+      size: Mm.units(rng.below(11)),
+      color: rng.below(3),
+      luster: 1,
+    }
+
+    planted = wandering_strand(edit rng, Design { brief, size: 12, ranks: 12 }, blend)
+
+    var loose =
+      planted + planted.map(pearl => Pearl { ..pearl, id: samples.name("twin-{pearl.id}") })
+    for color in Color.all {
+      if rng.below(2) == 0 { continue }
+      smallest = Mm.units(115 - taper + rng.below(taper + 11))
+      largest = smallest + Mm.units(rng.below(12))
+      loose.append(plenty_of(color, :excellent, smallest, largest, 1 + rng.below(4)))
+    }
+
+    center: Pearl? = if rng.below(2) == 0 { planted[12] } else { none }
+    found = propose(brief, some(12.0), Pool { loose }, center, blend)
+    expect (seed, found is not none) == (seed, true)
+  }
+}
+
 test "a pair is the closest match, and the largest of equally close ones" {
   pool = Pool { loose: samples.pearls([90, 90, 110, 110, 130, 132]) }
   expect ids(propose(samples.brief(:pair), none, pool)) == ["p2", "p3"]
@@ -577,4 +638,28 @@ test "a blend is tightened as well as by brute force, with any pins and rejectio
 
   expect outcomes.has((false, 0))
   for changes in 1..=4 { expect outcomes.has((true, changes)) }
+}
+
+// With such loose tolerances, each rank has thousands of offers.
+test "in a crowded search, a repair still changes no more than it has to" {
+  set_time_limit(120s)
+  var brief = samples.brief(:strand(150, 1))
+  brief.tolerance = design.Tolerance { size: 1, color: 2, luster: 1 }
+  harvest = samples.harvest(3, 4_000)
+  original =
+    propose(brief, some(11.5), Pool { loose: harvest }, blend: 1) else panic("no strand was found")
+  pool = Pool { loose: harvest.filter(pearl => original.place_of(pearl.id) is none) }
+
+  place = each(0, 4, 9)
+  var piece = copy original
+  rejected = [neighbors(piece.pearls[place].id, piece.pearls[place + 1].id)]
+  expect separate_rejected(edit piece, Pool { ..pool, rejected })
+  expect changed_places(original, piece).size == 1
+
+  // Just the pearls that aren't of the pinned one's color have to go.
+  piece = copy original
+  piece.pin(place)
+  expect tighten_blend(edit piece, 0, pool)
+  expect changed_places(original, piece).size
+    == original.pearls.count(pearl => pearl.color != original.pearls[place].color)
 }

@@ -6,16 +6,16 @@ import ./design { leeway }
 import ./palette { Coloring }
 import ./pearl { Mm }
 
-// The least and the most length that some ranks could add.
-pub data Reach { least: Mm, most: Mm }
+// The least and the most length that some ranks could add, and the least that they could cost.
+pub data Reach { least: Mm, most: Mm, cost: Int }
 
 fn Reach.widened(self, other: Reach?) -> Reach {
   more = other else return self
-  Reach { least: min(@least, more.least), most: max(@most, more.most) }
+  Reach { least: min(@least, more.least), most: max(@most, more.most), cost: min(@cost, more.cost) }
 }
 
 // How many diameters one place can take.
-const size_count = 2 * leeway.units + 1
+pub const size_count = 2 * leeway.units + 1
 
 // What one rank, and those beyond it, could add outside two pearls.
 pub type Outlook {

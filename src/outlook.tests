@@ -6,7 +6,12 @@ test "an outlook says what going through all of a rank's offers would" {
   var rng = random.new(u64(each(0..40))), outlook = Outlook(10, 3), offers = List<Added>()
   for _ in 0..rng.below(12) {
     (left, right) = (Mm.units(95 + rng.below(11)), Mm.units(95 + rng.below(11)))
-    reach = Reach { least: Mm.units(rng.below(100)), most: Mm.units(100 + rng.below(100)) }
+    reach = Reach {
+      least: Mm.units(rng.below(100)),
+      most: Mm.units(100 + rng.below(100)),
+      cost: rng.below(100),
+    }
+
     coloring = rng.below(3)
     outlook.add(left, right, coloring, reach)
     offers.push(Added { left, right, coloring, reach })
@@ -24,5 +29,6 @@ test "an outlook says what going through all of a rank's offers would" {
     found = outlook.beyond(left, right, colorings)
     expect found?.least == open.map(reach => reach.least).min()
     expect found?.most == open.map(reach => reach.most).max()
+    expect found?.cost == open.map(reach => reach.cost).min()
   }
 }

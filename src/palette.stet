@@ -37,3 +37,23 @@ pub fn Palette.coloring(self, left: Color, right: Color) -> Coloring {
 }
 
 pub fn Palette.beside(self, coloring: Coloring) -> [Coloring] { @neighbors[coloring] }
+
+// Splits the colors that there are into groups, so that a strand can only use one group's.
+pub fn Palette.families(self, colors: [Color]) -> List<List<Color>> {
+  steps = @blend else return [colors]
+  var families = List<List<Color>>()
+  for color in colors {
+    var joined: List<Color> = [color], apart = List<List<Color>>()
+    for family in families {
+      if family.any(other => color.is_near(other, steps)) {
+        joined.extend(family)
+      } else {
+        apart.push(family)
+      }
+    }
+
+    families = apart + [joined]
+  }
+
+  families
+}

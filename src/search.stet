@@ -3,9 +3,9 @@
 // This is a beam search. It only proposes, and piece.stet checks what it finds. It may miss an
 // arrangement that exists, since it keeps only some of the partial strands at each rank.
 import ./design { Design, leeway }
-import ./outlook { Outlook, Reach }
+import ./outlook { Outlook, Reach, size_count }
 import ./palette { Coloring }
-import ./pearl { Mm, Pearl }
+import ./pearl { Color, Mm, Pearl }
 import ./shortlist { Shortlists, Side }
 import ./stock { Hold, Matches, PearlIndex, SeatShelf, ShelfIndex, Stock }
 
@@ -79,7 +79,10 @@ fn fill(edit stock: Stock, design: Design, width: Int, edit effort: Int) -> Arra
 
     if beam.is_empty() { return none }
     effort += beam.size
-    beam = extend(stock, design, rank, beam, offers_by_rank[rank], width, edit shortlists)
+    offers = offers_by_rank[rank]
+    if is_crowded(offers) { beam.sort_by_int(partial => partial.cost) }
+    beam =
+      extend(stock, design, rank, beam, offers, width_for(design, offers, width), edit shortlists)
   }
 
   best = try beam.min_by(partial => partial.cost)
@@ -181,7 +184,12 @@ fn outlook_of(stock: Stock, offers: [Offer], ideal: Mm) -> Outlook {
   var outlook = Outlook(ideal, stock.palette.size())
   for offer in offers {
     length = offer.left + offer.right
-    reach = Reach { least: length + offer.beyond.least, most: length + offer.beyond.most }
+    reach = Reach {
+      least: length + offer.beyond.least,
+      most: length + offer.beyond.most,
+      cost: offer.cost + offer.matches.best_first[0].cost + offer.beyond.cost,
+    }
+
     outlook.add(offer.left, offer.right, offer.matches.coloring, reach)
   }
 
@@ -231,6 +239,8 @@ fn extend(
   ideal_beyond = ideal_length_beyond(design, rank)
   outer = OuterSeats(stock, design, rank)
   followers = offers_after_each_coloring(stock, beam, offers)
+  smallest = design.ideal_diameter(design.left_place(rank)) - leeway
+  var rations = List.filled(offers.size, Ration(offers, width))
 
   for parent, partial in beam {
     invariant are_sound(steps_by_offer, stock, beam)
@@ -239,16 +249,20 @@ fn extend(
     signature = partial.signature()
     around = Surroundings(stock, design, rank, partial)
     slack = partial.length_slack(stock)
+    spent_by_size = partial.spent_by_size(stock, smallest)
     for at in followers[partial.coloring(stock)] {
+      if rations[at].is_closed() { continue }
       offer = offers[at]
       if not partial.can_take(stock, offer) { continue }
+      spent = spent_by_size[(max(offer.left, offer.right) - smallest).units]
+      if not rations[at].admits(spent) { continue }
       length = partial.length + offer.left + offer.right
       if not can_finish(design, length, offer.beyond, slack) { continue }
       drift = drift_cost(design, length + ideal_beyond)
-      spent = partial.count_up_to(stock, max(offer.left, offer.right))
 
       drawn = draw_sparing(stock, offer, is_used, around, outer, tries, edit shortlists)
       for (left, right, match_cost) in drawn {
+        rations[at].spend(spent)
         cost = partial.cost + offer.cost + match_cost
         steps_by_offer[at].push(Step {
           parent,
@@ -266,6 +280,7 @@ fn extend(
     for index in partial.pearls { is_used[index] = false }
   }
 
+  if is_crowded(offers) { thin_out(stock, edit steps_by_offer, offers, width) }
   survivors(steps_by_offer, width).map(step => Partial {
     pearls: beam[step.parent].pearls + [step.left, step.right],
     length: step.length,
@@ -442,6 +457,62 @@ fn keep_first(
   }
 }
 
+// ## Crowded ranks
+// A blend can give a rank thousands of offers. That's too many to try after every partial strand,
+// or to keep steps from them all.
+
+const max_crowded_work = 100_000_000  // The beam's width, times the offers, times the ranks.
+const crowded_steps_per_partial = 16
+
+// With no blend there's one offer at most for each two shelves, counting the seats' own.
+fn is_crowded(offers: [Offer]) -> Bool { offers.size > (size_count + 1) * (size_count + 1) }
+
+// The wide beam is narrowed for a crowded rank of a long strand, which has plenty of choice anyway.
+fn width_for(design: Design, offers: [Offer], width: Int) -> Int {
+  if not is_crowded(offers) { return width }
+  (max_crowded_work / (design.ranks * offers.size)).clamp(beam_widths[0], width)
+}
+
+// An offer in a crowded rank follows the best-looking partial strands until it has its share of
+// steps, and then only one that has left more pearls for later than any of those.
+data Ration { steps_left: Int, least_spent: Int = Int.max_value() }
+
+fn Ration.new(offers: [Offer], width: Int) -> Ration {
+  if not is_crowded(offers) { return Ration { steps_left: Int.max_value() } }
+  Ration { steps_left: crowded_steps_per_partial * width / offers.size }
+}
+
+fn Ration.admits(self, spent: Int) -> Bool { @steps_left > 0 or spent < @least_spent }
+fn Ration.is_closed(self) -> Bool { not @admits(0) }
+
+fn Ration.spend(edit self, spent: Int) {
+  @steps_left -= 1
+  @least_spent = min(@least_spent, spent)
+}
+
+// Leaves steps only to the offers that promise the best whole strands, and to the best one for each
+// coloring and for each size of each color, since any color may run out.
+fn thin_out(stock: Stock, edit steps_by_offer: List<List<Step>>, offers: [Offer], width: Int) {
+  claim every steps in steps_by_offer { steps.is_empty() or (old steps_by_offer).has(steps) }
+
+  var promises = List<(Size, Int)>(), colorings = Set<Coloring>(), kinds = Set<(Mm, Color)>()
+  for at, steps in steps_by_offer {
+    best = steps.min_by(step => step.score) else continue
+    promises.push((at, best.score + offers[at].beyond.cost))
+  }
+
+  promises.sort_by_int(promise => promise.1)
+  for position, (at, _) in promises {
+    offer = offers[at]
+    color = stock.pearls[steps_by_offer[at][0].left].color
+    is_new_kind = kinds.add((min(offer.left, offer.right), color))
+    is_new_coloring = colorings.add(offer.matches.coloring)
+    if position >= width / 4 and not is_new_kind and not is_new_coloring {
+      steps_by_offer[at].clear()
+    }
+  }
+}
+
 // ## Partial strands
 
 // It has this many ranks, and no pearl is rejected beside the next one in. That was added two turns
@@ -480,8 +551,16 @@ fn Partial.length_slack(self, stock: Stock) -> Mm {
   if @pearls.first() is some(center) { stock.pearls[center].diameter } else { 0 }
 }
 
-fn Partial.count_up_to(self, stock: Stock, diameter: Mm) -> Int {
-  @pearls.count(index => stock.pearls[index].diameter <= diameter)
+// For each diameter from `smallest` up, returns how many of its pearls are no larger.
+fn Partial.spent_by_size(self, stock: Stock, smallest: Mm) -> List<Int> {
+  var spent = List.filled(size_count, 0)
+  for index in @pearls {
+    size = max((stock.pearls[index].diameter - smallest).units, 0)
+    if size < size_count { spent[size] += 1 }
+  }
+
+  for size in 1..size_count { spent[size] += spent[size - 1] }
+  spent
 }
 
 fn Partial.signature(self) -> u64 {
@@ -499,7 +578,7 @@ fn scramble(index: PearlIndex) -> u64 {
 
 // Returns none if nothing can follow pearls of these sizes, and have one of these colorings.
 fn reach_beyond(left: Mm, right: Mm, colorings: [Coloring], next: Outlook?) -> Reach? {
-  outlook = next else return Reach { least: 0, most: 0 }
+  outlook = next else return Reach { least: 0, most: 0, cost: 0 }
   outlook.beyond(left, right, colorings)
 }
 
