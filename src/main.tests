@@ -369,6 +369,7 @@ fn inspect(name: Str) -> ModelPiece? {
   reply = send("observer", "INSPECT {name}")
   if reply.starts_with("ERR missing ") { return none }
   var piece = ModelPiece { ids: [], is_confirmed: reply.contains("OK {name} confirmed ") }
+  if reply.cut_text(" mm long, blend ").1 is some(rest) { piece.blend = rest[..1].to_int() }
   for row in reply.lines().filter(line => line.starts_with("  ")) {
     id = row.words().list()[1]
     piece.ids.push(id)
@@ -411,7 +412,7 @@ fn expect_to_agree(table: Model) {
 
   rows = table.pearls.keys().sorted().map(id => {
     whereabouts: Text = if table.holder_of(id) is some(name) { "in {name}" } else { "loose" }
-    "  {id} t1 20.0 round green good {whereabouts}\n"
+    "  {id} t1 20.0 round {model.color_of(id)} good {whereabouts}\n"
   })
 
   expect send("observer", "PEARLS").cut_text("OK ").0 == rows.join("")
@@ -437,5 +438,34 @@ test "two graders get the answers that a plain model gives, between power failur
     }
 
     expect (outcomes.get("OK") else 0) >= 20
+  })
+}
+
+test "a grader who keeps working on one strand gets the model's answers to BLEND" {
+  set_time_limit(120s)
+  with_server(() => {
+    var table = Model {}, rng = random.new(0), outcomes = Set<Text>()
+    for id in model.ids { _ = act_on_both(edit table, "owner", :add(id)) }
+    expect act_on_both(edit table, "ana", :open("moana", 5, "f", none)) == "OK"
+    for _ in 0..1_600 {
+      before = copy table.pieces["moana"].ids
+      action: model.Action = if rng.below(4) == 0 {
+        :unpin(before[rng.below(5)])
+      } else {
+        table.draw_action("ana", edit rng)
+      }
+
+      // Rejections are for good, so many of them would soon leave no repairs.
+      is_rare_rejection = action is :reject(_, _) and rng.below(32) == 0
+      if action is not :pin(_, _) | :unpin(_) | :blend(_) and not is_rare_rejection { continue }
+      outcome = act_on_both(edit table, "ana", action)
+      if action is :blend(_) {
+        outcomes.add(if table.pieces["moana"].ids == before { outcome } else { "moved" })
+      }
+
+      expect_to_agree(table)
+    }
+
+    expect outcomes == Set.of(["OK", "moved", "pinned", "nomatch"].map(word => Text(word)))
   })
 }

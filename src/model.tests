@@ -1,12 +1,31 @@
 // A slow, plain model of the table, written from README.md and NOTES.md. It uses none of the
-// server's code. All its pearls are alike, so it can tell just which commands have to be accepted.
+// server's code. Its pearls differ only in color, and any two may mirror each other, so it can tell
+// just which commands have to be accepted.
 import random
 
 pub const ids: List<Text> = ["a", "b", "c", "d", "e", "f", "g", "h"]
 pub const piece_names: List<Text> = ["hina", "moana"]
 
+// These are one step after another on the wheel.
+const colors: List<Text> = ["green", "pistachio", "gold"]
+
+fn shade_of(id: Str) -> Int {
+  if id == "h" { 2 } else if id == "f" or id == "g" { 1 } else { 0 }
+}
+
+pub fn color_of(id: Str) -> Text { colors[shade_of(id)] }
+
+fn are_too_far_apart(a: Str, b: Str, blend: Int?) -> Bool {
+  blend is some(steps) and (shade_of(a) - shade_of(b)).abs() > steps
+}
+
 // A pair has two pearls, and a strand has five.
-pub data ModelPiece { ids: List<Text>, pins: Set<Text> = Set(), is_confirmed: Bool = false }
+pub data ModelPiece {
+  ids: List<Text>,
+  pins: Set<Text> = Set(),
+  is_confirmed: Bool = false,
+  blend: Int? = none,
+}
 
 fn labels(size: Int) -> List<Text> {
   if size == 2 { ["L1", "R1"] } else { ["L2", "L1", "C", "R1", "R2"] }
@@ -15,31 +34,47 @@ fn labels(size: Int) -> List<Text> {
 pub type Action =
   | add(id: Text)
   | remove(id: Text)
-  | open(name: Text, size: Int)
+  | open(name: Text, size: Int, center: Text?, blend: Int?)
   | inspect(name: Text)
   | pin(id: Text, label: Text)
   | unpin(id: Text)
   | reject(a: Text, b: Text)
+  | blend(steps: Int?)
   | confirm
   | discard
 
+const settings = "tolerance=0 color-tolerance=2 shape=round size=20"
+
 pub fn Action.line(self) -> Text {
   match self {
-    :add(id) => "ADD {id} t1 20 round green good"
+    :add(id) => "ADD {id} t1 20 round {color_of(id)} good"
     :remove(id) => "REMOVE {id}"
-    :open(name, 2) => "PAIR {name} tolerance=0 shape=round size=20"
-    :open(name, _) => "STRAND {name} length=100 taper=0 tolerance=0 shape=round size=20"
+    :open(name, 2, _, _) => "PAIR {name} {settings}"
+    :open(name, _, center, blend) => {
+      var line = "STRAND {name} length=100 taper=0 {settings}"
+      if center is some(id) { line.add(" center={id}") }
+      if blend is some(steps) { line.add(" blend={steps}") }
+      line
+    }
     :inspect(name) => "INSPECT {name}"
     :pin(id, label) => "PIN {id} {label}"
     :unpin(id) => "UNPIN {id}"
     :reject(a, b) => "REJECT {a} {b}"
+    :blend(some(steps)) => "BLEND {steps}"
+    :blend(none) => "BLEND off"
     :confirm => "CONFIRM"
     :discard => "DISCARD"
   }
 }
 
 // What a change calls for. The server may choose any `size` pearls that `allows` accepts.
-pub data Order { name: Text, size: Int, pins: Map<Int, Text>, rejected: Set<(Text, Text)> }
+pub data Order {
+  name: Text,
+  size: Int,
+  pins: Map<Int, Text>,
+  rejected: Set<(Text, Text)>,
+  blend: Int?,
+}
 
 pub data Model {
   pearls: Set<Text> = Set(),
@@ -54,7 +89,7 @@ pub data Refused { code: Text }
 pub fn Model.draw_action(self, grader: Str, edit rng: random.Rng) -> Action {
   name = piece_names[rng.below(piece_names.size)]
   if not @views.has(grader) and rng.below(3) > 0 {
-    return if @pieces.has(name) { :inspect(name) } else { :open(name, [2, 5][rng.below(2)]) }
+    return if @pieces.has(name) { :inspect(name) } else { draw_open(name, edit rng) }
   }
 
   if @views.get(grader) is some((_, piece)) and not @to_part(piece).is_empty() {
@@ -63,18 +98,30 @@ pub fn Model.draw_action(self, grader: Str, edit rng: random.Rng) -> Action {
 
   seen = if @views.get(grader) is some((_, piece)) { copy piece.ids } else { copy ids[..5] }
   (any_id, at) = (ids[rng.below(ids.size)], rng.below(seen.size - 1))
-  match rng.below(40) {
+  match rng.below(48) {
     0..=3 => :add(any_id)
     4..=5 => :remove(any_id)
-    6..=8 => :open(name, [2, 5][rng.below(2)])
+    6..=8 => draw_open(name, edit rng)
     9..=12 => :inspect(name)
     13..=22 => :pin(any_id, labels(seen.size)[rng.below(seen.size)])
     23..=26 => :unpin(seen[at])
     27..=34 => :reject(seen[at], seen[at + 1])
     35..=36 if any_id != seen[at] => :reject(any_id, seen[at])
     37 => :confirm
+    40..=47 => :blend(draw_blend(edit rng))
     else => :discard
   }
+}
+
+fn draw_open(name: Text, edit rng: random.Rng) -> Action {
+  if rng.below(2) == 0 { return :open(name, 2, none, none) }
+  center: Text? = if rng.below(2) == 0 { ids[rng.below(ids.size)] } else { none }
+  :open(name, 5, center, draw_blend(edit rng))
+}
+
+fn draw_blend(edit rng: random.Rng) -> Int? {
+  steps = rng.below(4)
+  if steps < 3 { steps } else { none }
 }
 
 pub fn Model.holder_of(self, id: Str) -> Text? {
@@ -96,7 +143,7 @@ pub fn Model.to_part(self, piece: ModelPiece) -> List<Text> {
 // the order, and `arrange` finishes the change.
 pub fn Model.act(edit self, grader: Str, action: Action) -> Order? {
   @carry_out(grader, action) catch refused {
-    if action is :open(_, _) | :inspect(_) { _ = @views.swap_remove(grader) }
+    if action is :open(_, _, _, _) | :inspect(_) { _ = @views.swap_remove(grader) }
     fail refused
   }
 }
@@ -108,9 +155,15 @@ fn Model.carry_out(edit self, grader: Str, action: Action) -> Order? {
       @expect_loose(id)
       @pearls.swap_remove(id)
     }
-    :open(name, size) => {
+    :open(name, size, center, blend) => {
       if @pieces.has(name) { refuse("exists") }
-      return @possible(Order { name, size, pins: Map(), rejected: @rejected })
+      var order = Order { name, size, pins: Map(), rejected: @rejected, blend }
+      if center is some(id) {
+        @expect_loose(id)
+        order.pins[2] = id
+      }
+
+      return @possible(order)
     }
     :inspect(name) => @views[grader] = (name, @pieces.get(name) else refuse("missing"))
     :pin(id, label) => {
@@ -132,6 +185,7 @@ fn Model.carry_out(edit self, grader: Str, action: Action) -> Order? {
       @views[grader] = (name, piece)
     }
     :reject(a, b) => return @reject(grader, a, b)
+    :blend(steps) => return @blend(grader, steps)
     :confirm | :discard => {
       (name, piece) = @draft(grader)
       if action is :confirm and not @to_part(piece).is_empty() { refuse("rejected") }
@@ -146,7 +200,7 @@ fn Model.carry_out(edit self, grader: Str, action: Action) -> Order? {
 
 pub fn Model.arrange(edit self, grader: Str, order: Order, chosen: List<Text>) {
   expect chosen.size == order.size and @allows(order, chosen)
-  piece = ModelPiece { ids: chosen, pins: Set.of(order.pins.values()) }
+  piece = ModelPiece { ids: chosen, pins: Set.of(order.pins.values()), blend: order.blend }
   @pieces[order.name] = piece
   @views[grader] = (order.name, piece)
   @rejected = order.rejected
@@ -174,7 +228,7 @@ fn Model.repair_order(self, grader: Str) -> Order {
     if piece.pins.has(id) { pins[place] = id }
   }
 
-  Order { name, size: piece.ids.size, pins, rejected: @rejected }
+  Order { name, size: piece.ids.size, pins, rejected: @rejected, blend: piece.blend }
 }
 
 fn Model.reject(edit self, grader: Str, a: Text, b: Text) -> Order? {
@@ -194,6 +248,25 @@ fn Model.reject(edit self, grader: Str, a: Text, b: Text) -> Order? {
   none
 }
 
+fn Model.blend(edit self, grader: Str, blend: Int?) -> Order? {
+  var (name, piece) = @draft(grader)
+  if piece.ids.size == 2 { refuse("unfit") }
+
+  var is_met = true
+  for place in 1..piece.ids.size {
+    (left, right) = (piece.ids[place - 1], piece.ids[place])
+    if not are_too_far_apart(left, right, blend) { continue }
+    if piece.pins.has(left) and piece.pins.has(right) { refuse("pinned") }
+    is_met = false
+  }
+
+  if not is_met { return @possible(Order { ..@repair_order(grader), blend }) }
+  piece.blend = blend
+  @pieces[name] = piece
+  @views[grader] = (name, piece)
+  none
+}
+
 // Returns whether these could be the first pearls of the piece.
 fn Model.allows(self, order: Order, chosen: [Text]) -> Bool {
   for place, id in chosen {
@@ -201,6 +274,7 @@ fn Model.allows(self, order: Order, chosen: [Text]) -> Bool {
     if chosen[..place].has(id) { return false }
     if order.pins.any((at, pinned) => (at == place) != (pinned == id)) { return false }
     if place > 0 and order.rejected.has((chosen[place - 1], id)) { return false }
+    if place > 0 and are_too_far_apart(chosen[place - 1], id, order.blend) { return false }
   }
 
   true
