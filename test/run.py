@@ -6,6 +6,7 @@ import shutil
 import socket
 import subprocess
 import time
+import zipfile
 from collections import namedtuple
 from concurrent.futures import ThreadPoolExecutor
 
@@ -121,6 +122,13 @@ def check_piece(seats, tolerance, color_steps, pins, rejected, to_part=()):
     assert still_to_part(seats, rejected) == list(to_part)
 
 
+def check_blend(seats, summary, blend):
+    ending = summary.partition(" mm long")[2].partition(";")[0]
+    assert ending == ("" if blend is None else f", blend {blend}"), summary
+    if blend is not None:
+        assert all(colors_match(a.color, b.color, blend) for a, b in zip(seats, seats[1:]))
+
+
 def check_outline(seats, length, taper):
     """Checks a strand against the length and taper that were typed, in millimeters."""
     ranks = len(seats) // 2
@@ -151,13 +159,20 @@ def work_on_pieces(number):
         form = f"PAIR {name}" if taper is None else f"STRAND {name} length=250 taper={taper}"
         settings = f"tolerance={tolerance / 10} color-tolerance={color_steps} shape=round,drop"
 
-        def check(seats, to_part=()):
+        blend = rng.choice([1, 2]) if turn == 3 else None
+        if blend is not None:
+            settings += f" blend={blend}"
+
+        def check(seats, summary, to_part=()):
+            check_blend(seats, summary, blend)
             check_piece(seats, tolerance, color_steps, pins, rejected, to_part)
             if taper is not None:
                 check_outline(seats, 250, taper)
 
-        seats = seats_of(grader.ok(f"{form} {settings}"))
-        check(seats)
+        rows, summary = grader.ask(f"{form} {settings}")
+        assert summary.startswith("OK "), summary
+        seats = seats_of(rows)
+        check(seats, summary)
 
         for _ in range(25):
             at = rng.randrange(len(seats) - 1)
@@ -169,6 +184,7 @@ def work_on_pieces(number):
                 ("PIN", a.id, b.place),
                 ("PIN", f"p{rng.randrange(3000)}", other.place),
                 ("UNPIN", other.id),
+                *[("BLEND", rng.choice(["0", "1", "2", "off"]))] * (turn == 3),
             ])
             last = grader.ask(" ".join(words))[1]
             rows, summary = grader.ask("SHOW")
@@ -183,9 +199,11 @@ def work_on_pieces(number):
                 rejected.add(frozenset(words[1:]))
             elif words[0] == "PIN":
                 assert pins.setdefault(words[1], words[2]) == words[2]
+            elif words[0] == "BLEND":
+                blend = None if words[1] == "off" else int(words[1])
             else:
                 pins.pop(words[1], None)
-            check(seats, to_part)
+            check(seats, summary, to_part)
 
         if to_part:
             assert grader.ask("CONFIRM")[1].startswith("ERR rejected ")
@@ -234,6 +252,17 @@ def test_largest_sizes():
             if taper is not None:
                 check_outline(seats, 1500, taper)
             check_picking_list(grader.ok("CONFIRM"), seats)
+
+        # Each blend is proposed or repaired to, on the longest strand and the most sizes.
+        for outline, taper, blends in [("taper=0 size=4.5", 0, [2, 0]), ("taper=10", 10, [2, 1])]:
+            line = f"STRAND d length=1500 {outline} {loosest} blend={blends[0]}"
+            for blend in blends:
+                grader.ok(line if blend == blends[0] else f"BLEND {blend}")
+                rows, summary = grader.ask("SHOW")
+                check_piece(seats_of(rows), 10, 2, {}, set())
+                check_outline(seats_of(rows), 1500, taper)
+                check_blend(seats_of(rows), summary, blend)
+            grader.ok("DISCARD")
 
         assert grader.ask("REJECT p0 p2")[1].startswith("ERR full ")
 
@@ -297,9 +326,26 @@ def test_searches_beside_much_rejected_pearls():
 
     check_search([], f"PIN {seats[first - 1].id} {seats[first - 3].place}")
     check_search(["DISCARD"], f"STRAND b length=450 taper=0 {settings}")
+    check_search([f"PIN {seats[second].id}"], "BLEND 1")
+    center = f"center={seats[second].id} blend=2"
+    check_search(["DISCARD"], f"STRAND b length=450 taper=0 {settings} {center}")
+
+
+def test_data_from_before_blends():
+    """The release before blends saved samples.lagoon, a strand s with size=20, and PIN c."""
+    zipfile.ZipFile(os.path.join(os.path.dirname(__file__), "before-blends.zip")).extractall("old")
+    with Server("old"):
+        grader = Grader()
+        rows, summary = grader.ask("INSPECT s")
+        assert [seat.color for seat in seats_of(rows)] == "blue green peacock green blue".split()
+        assert summary == "OK s draft strand: 5 pearls, 18.0 to 20.0 mm, 94.0 mm long"
+        assert rows[2][-1] == "pinned"
+        changed = [(seat.place, seat.color) for seat in seats_of(grader.ok("BLEND 1"))]
+        assert changed == [("L2", "pistachio"), ("R2", "pistachio")]
 
 
 test_many_graders()
 test_largest_sizes()
 test_one_pearl_rejected_beside_every_loose_one()
 test_searches_beside_much_rejected_pearls()
+test_data_from_before_blends()
