@@ -1,7 +1,7 @@
 // Carries out requests. A command edits copies of the State and the Session, which are discarded
 // if it's refused.
 import ./compose
-import ./design { Brief, leeway }
+import ./design { Brief, is_blended, leeway }
 import ./pearl { Diameter, Name, Pearl }
 import ./protocol { Command, Query }
 import ./refusal { Refusal }
@@ -106,6 +106,16 @@ pub fn run(edit state: State, edit session: Session, command: Command) -> Reply 
       } else {
         piece.blend == was.blend
       }
+    }
+  }
+
+  // If the draft already meets that blend, no pearl moves.
+  claim every name: Name {
+    if succeeds
+        and command is :judge(:blend(blend))
+        and (old state).saved_piece(name) is some(was)
+        and is_blended(was.pearls, blend) {
+      state.saved_piece(name)?.pearls == was.pearls
     }
   }
 

@@ -36,7 +36,13 @@ pub fn propose(
     seats.push(Seat { pearl, hold: :pinned })
   }
 
+  prove every pearl in pool.loose { (old pool).loose.has(pearl) }
+  prove has_no_repeats(seats.map(seat => seat.pearl))
+  prove if has_no_repeats((old pool).loose) { pool.is_distinct_from(seats.map(seat => seat.pearl)) }
+
   var stock = Stock(brief, pool, seats, blend)
+  prove every pearl in stock.pearls { center == pearl or (old pool).loose.has(pearl) }
+
   chosen_size = size else center?.diameter
   sizes: List<Diameter> = if chosen_size is some(chosen) {
     [chosen]
@@ -51,6 +57,9 @@ pub fn propose(
       search.arrange(edit stock, designs)
     }
   }
+
+  prove every pearl in found.pearls { center == pearl or (old pool).loose.has(pearl) }
+  prove if has_no_repeats((old pool).loose) { (old pool).keeps_apart(found.pearls) }
 
   var piece =
     Piece.of(found.design, found.pearls) else panic("the search broke a rule of the design")

@@ -28,8 +28,6 @@ pub fn meets_blend(pearls: [Pearl], blend: Blend) -> Bool {
 
   steps = blend else return true
   for place in 1..pearls.size {
-    invariant is_blended(pearls[..place], blend)
-
     if not pearls[place - 1].color.is_near(pearls[place].color, steps) { return false }
   }
 

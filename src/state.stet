@@ -334,6 +334,11 @@ pub fn State.still_to_part(self, piece: Piece) -> List<(Name, Name)> {
 
 pub fn State.add_rejection(edit self, pair: Neighbors) {
   claim if succeeds { @rejects(pair.0, pair.1) }
+  claim every a: Name {
+    every b: Name {
+      if pair != (a, b) and pair != (b, a) { @rejects(a, b) == (old self).rejects(a, b) }
+    }
+  }
 
   claim if (old self).is_valid() {
     @is_valid() or any name: Name {

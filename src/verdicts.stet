@@ -1,6 +1,6 @@
 // The commands that change the draft under inspection.
 import ./compose
-import ./design { Blend, leeway, meets_blend }
+import ./design { Blend, is_blended, leeway, meets_blend }
 import ./pearl { Name, neighbors }
 import ./piece { Piece }
 import ./protocol { Verdict }
@@ -74,6 +74,15 @@ pub fn reject(edit state: State, edit session: Session, a: Name, b: Name) -> Rep
     }
   }
 
+  claim every first: Name {
+    every second: Name {
+      is_named = (first == a and second == b) or (first == b and second == a)
+      if succeeds {
+        state.rejects(first, second) == (is_named or (old state).rejects(first, second))
+      }
+    }
+  }
+
   for id in [a, b] { _ = state.pearl(id) }
   state.add_rejection(neighbors(a, b))
   name = state.piece_joining(neighbors(a, b))
@@ -99,6 +108,10 @@ fn save_revision(edit state: State, edit session: Session, before: Piece, after:
       and (old state).is_valid()
       and (old state).could_save(name, after) {
     state.is_valid() and state.has_arranged_apart_since(old state)
+  }
+
+  claim every a: Name {
+    every b: Name { state.rejects(a, b) == (old state).rejects(a, b) }
   }
 
   name = session.piece_name()
@@ -165,6 +178,7 @@ fn pin_at(state: State, edit piece: Piece, id: Name, label: Str) {
 fn reblend(state: State, edit piece: Piece, blend: Blend) {
   claim piece.is_revision_of(old piece) and identical(piece.pinned, old piece.pinned)
   claim if succeeds { piece.blend == blend }
+  claim if is_blended(old piece.pearls, blend) { piece.pearls == old piece.pearls }
   claim every name: Name {
     if succeeds
         and state.is_valid()
