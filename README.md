@@ -1,6 +1,6 @@
 # Pearl Strand Matching Table
 
-A TCP server that composes necklaces and earring pairs from a pearl harvest. A grader enters pearls, and asks for a strand of some length and taper. The server proposes one, repairs it as the grader pins favorites and rejects neighbors, and issues a tray-by-tray picking list.
+A TCP server that composes necklaces and earring pairs from a pearl harvest. A grader enters pearls, and asks for a strand of some length and taper. The server proposes one, from a chosen center and with blended colors if asked, repairs it as the grader pins favorites and rejects neighbors, and issues a tray-by-tray picking list.
 
     stet build
     tmp/main --listen 127.0.0.1:7000 --data data
@@ -80,12 +80,13 @@ A refused line whose first word is STRAND, PAIR or INSPECT ends that connection'
 | `SHOW` | Lists the places in stringing order, as in L2 L1 C R1 R2. |
 | `PIN pearl [place]`, `UNPIN pearl` | Keeps a pearl where it is, or brings it to a place and repairs the rest. |
 | `REJECT pearl other-pearl` | Rejects two neighbors for good, and repairs the draft if it can. Two that aren't side by side can be rejected in any mode. |
+| `BLEND 0`, `BLEND 1`, `BLEND 2`, `BLEND off` | Tightens or eases a strand's blend, and repairs the draft if it has to. |
 | `CONFIRM` | Makes the piece final, and issues its picking list. |
 | `DISCARD`, `LEAVE` | Frees the draft's pearls, or keeps the draft for later. |
 
 If a REJECT finds no repair, it's still saved, and no pearl moves. That's the only way for rejected neighbors to be side by side. Until they're parted, the draft's summary ends as in `; still to part: b a, f g`, in stringing order, and any grader's CONFIRM gets `ERR rejected`, which names the first two. A REJECT of two pinned pearls gets `ERR pinned`, and isn't saved.
 
-A repair parts all of a draft's rejected neighbors, or moves nothing. Only two things try for one: a REJECT of two of its neighbors, new or repeated, and a PIN that brings a pearl to another place, which gets `ERR nomatch` if none is found. So after you enter a spare or unpin a pearl, send the REJECT again.
+A repair parts all of a draft's rejected neighbors, or moves nothing. Only three things try for one: a REJECT of two of its neighbors, new or repeated, a PIN that brings a pearl to another place, and a BLEND that the draft doesn't meet. The last two get `ERR nomatch` if none is found. So after you enter a spare or unpin a pearl, send the REJECT again.
 
 `tolerance` is how much mirrored pearls may differ in diameter. STRAND and PAIR also take these options:
 
@@ -96,14 +97,20 @@ A repair parts all of a draft's rejected neighbors, or moves nothing. Only two t
 | `luster=lowest` | dull | The lowest luster to use |
 | `color-tolerance=0..2` | 0 | How many steps of color may be between mirrored pearls |
 | `luster-tolerance=0..3` | 1 | The same for luster |
+| `blend=0..2`, for STRAND only | No blend | How many steps of color may be between any two neighbors |
+| `center=pearl`, for STRAND only | The search's choice | The pearl to pin at C. Its diameter is the size, unless `size=` is given |
 
 - **Shapes** are round, semi_round, oval, button, drop, circled and baroque.
-- **Colors** are the hues peacock, green, pistachio, gold, bronze, cherry, aubergine and blue, which form a wheel, and the neutrals silver, gray and black, which form a line. A hue never mirrors a neutral.
+- **Colors** are the hues peacock, green, pistachio, gold, bronze, cherry, aubergine and blue, which form a wheel, and the neutrals silver, gray and black, which form a line. A hue never mirrors a neutral, or lies beside one in a blend.
 - **Lusters** are dull, fair, good and excellent.
 - **Millimeters** have one decimal place. A diameter is 4 to 25, a length 100 to 1500, and a tolerance 0 to 1.
 - **Names** have up to 24 letters, digits, `-` or `_`. A data folder holds 100,000 pearls and 100,000 rejections.
 
-The search isn't exhaustive, so `ERR nomatch` means that it found nothing, and not that nothing exists. With hardly a pearl to spare, it can miss a strand or a repair, or change more places than it has to. A necklace from 5,000 pearls takes about 20 ms, and a search at the limits takes up to about 3 s, even next to a pearl that has been rejected beside thousands of others. Other graders' changes wait during a search.
+A named center is an ordinary pin, so UNPIN frees it. After `ERR bad` and `ERR exists`, it gets `ERR missing` if there's no such pearl, `ERR held` if it's in a piece, and `ERR unfit` if the line's shapes, colors or luster rule it out, or it's over 0.5 mm from `size=`.
+
+A blend is saved with the strand, and every repair keeps it. The summary gives it, as in `94.0 mm long, blend 1`, before any `; still to part`. If the draft already meets a BLEND, no pearl moves, even if some are still to part. Otherwise, the first two pinned neighbors that are too far apart get `ERR pinned`, and if there are none, the draft is repaired. A pair of earrings gets `ERR unfit`.
+
+The search isn't exhaustive, so `ERR nomatch` means that it found nothing, and not that nothing exists. With hardly a pearl to spare, it can miss a strand or a repair, or change more places than it has to. A necklace from 5,000 pearls takes about 20 ms, or up to 0.2 s with a blend and loose tolerances. A search at the limits takes up to about 3 s, even next to a pearl that has been rejected beside thousands of others. Other graders' changes wait during a search.
 
 ## How sure it is
 The proofs begin with a command that has been parsed, and end with what's saved. They take the store's own code on trust. They don't say that a command is accepted, so that's tested.
@@ -120,6 +127,8 @@ The first two are proved from an empty data folder onward, and follow the pearls
 - A draft is only changed from a connection that has it on record, as last shown, just as it is now. Only DISCARD removes it.
 - A REJECT that's accepted is saved, and nothing else is rejected. If the two are side by side, it came from a connection that has that piece on record, just as it is. That a REJECT with no repair is accepted, and that summaries name what's still to part, is only tested.
 - A PIN that's accepted pins that pearl, at the place that was named, and the pin stays until that pearl is unpinned or the draft is discarded.
+- A STRAND that's accepted has the blend that it asked for, and any center that it named is pinned at C, and stays as any pin does.
+- Only a BLEND that's accepted changes a blend, in the piece under inspection, to the one that it asked for. If the draft already meets that, no pearl moves. That summaries give the blend is only tested.
 - Only CONFIRM confirms a piece, and then its pearls are the ones that the connection has on record as last shown. That the replies did show them is only tested.
 - A refused STRAND, PAIR or INSPECT ends the inspection, and no other refusal does. No CONFIRM or DISCARD is then accepted until one of those three is. Telling them by a line's first word is only tested.
 - The picking list has each tray once, in order, with each of its own pearls under it once, and leaves no pearl out. Printing it is only tested.
@@ -128,12 +137,13 @@ The first two are proved from an empty data folder onward, and follow the pearls
 - Sizes never increase away from the center, and no pearl is in two places.
 - Mirrored pearls have the same shape, and are within the tolerances for size, color and luster, with colors counted along the wheel and the line above.
 - A piece has the length, taper, size, shapes, colors and luster that its STRAND or PAIR asked for, as nearly as NOTES.md says, both when it's proposed and after each repair.
-- A repair leaves the pinned pearls where they were.
+- While a strand has a blend, no two neighbors are further apart in color than that, as a draft or confirmed. A BLEND that moves nothing gets the same check.
+- A repair leaves the pinned pearls where they were, and a named center is at C.
 
 **Only tested:**
 - That commands are read as they were typed, with generated briefs and pearls, and the wording of replies.
-- That the search finds a strand when there is one, against brute force on five places, and on longer strands that are planted in a harvest.
-- That a PIN or a REJECT is repaired when it can be, and changes the fewest pearls, against brute force on pairs and on strands of five and seven, with one rejection to part or several. On necklaces, just two things are tested: that pins which a strand could have are accepted when there's plenty of every size, and that a repair changes one pearl for each rejection when one spare would do. Beyond that, the search can miss a repair, or the smallest one.
-- That a valid command is accepted, and that a refused one gets the right code and saves nothing, against a plain model with two graders and eight like pearls.
+- That the search finds a strand when there is one, against brute force on five places, and on longer strands that are planted in a harvest. Both are also tested with blends, the second among more lustrous colors that run out.
+- That a PIN, a REJECT or a BLEND is repaired when it can be, and changes the fewest pearls, against brute force on pairs and on strands of five and seven, with one rejection to part or several. On necklaces, just two things are tested, with no blend: that pins which a strand could have are accepted when there's plenty of every size, and that a repair changes one pearl for each rejection when one spare would do. On a blended strand of 13 in a rich harvest, a REJECT and a `BLEND 0` are tested to change the fewest. Beyond that, the search can miss a repair, or the smallest one.
+- That a valid command is accepted, and that a refused one gets the right code and saves nothing, against a plain model with two graders and eight pearls that differ only in color.
 - That searches next to much-rejected pearls take under 3 s, on necklaces of 45.
-- That saved changes survive crashes, and several graders at once.
+- That saved changes survive crashes, and several graders at once, and that a data folder from before blends opens. Once a piece has been saved with a blend, the earlier program won't open that folder.

@@ -30,6 +30,7 @@ pub fn propose(
     (old pool).keeps_apart(piece.pearls)
   }
 
+  // A larger pearl could have no place, and would only make the supply look richer than it is.
   var seats = List<Seat>()
   if center is some(pearl) {
     pool.loose.retain(other => other.id != pearl.id and other.diameter <= pearl.diameter)

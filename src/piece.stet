@@ -52,7 +52,7 @@ pub fn Piece.of(design: Design, take pearls: List<Pearl>) -> Piece? {
 }
 
 // It's a new draft that meets the brief, at the size that was chosen, if one was. A pearl that was
-// chosen for the center is its only pin, and otherwise gives the size.
+// chosen for the center is its only pin, and gives the size if none was chosen.
 pub spec fn Piece.is_proposal_for(self, brief: Brief, size: Diameter?, center: Pearl?) -> Bool {
   has_center = if center is some(pearl) {
     @pearls.get(@pearls.size / 2) == pearl
