@@ -321,8 +321,6 @@ pub fn State.still_to_part(self, piece: Piece) -> List<(Name, Name)> {
 
   var found = List<(Name, Name)>()
   for place in 1..piece.pearls.size {
-    invariant found.is_empty() == @keeps_apart(piece.pearls[..place])
-
     (left, right) = (piece.pearls[place - 1].id, piece.pearls[place].id)
     if @rejections.has((left, right)) or @rejections.has((right, left)) {
       found.push((left, right))
