@@ -7,7 +7,7 @@ A TCP server that composes necklaces and earring pairs from a pearl harvest. A g
 
 Connect with any line-based client, such as nc or telnet. There's no sign-in or encryption, so listen only where everyone who can connect is trusted.
 
-A data folder is for one harvest, so give each harvest its own. Confirmed pearls and rejections count toward its quotas for good, and a new pearl with a removed one's name gets that one's rejections.
+A data folder is for one harvest, so give each harvest its own. Confirmed pearls and rejections count toward its quotas for good, and a new pearl with a removed one's name gets that one's rejections. Once a blend has been saved in a folder, a release from before blends won't open it.
 
 ## A session
 The lines that begin with `>` are the grader's.
@@ -146,4 +146,4 @@ The first two are proved from an empty data folder onward, and follow the pearls
 - That a PIN, a REJECT or a BLEND is repaired when it can be, and changes the fewest pearls, against brute force on pairs and on strands of five and seven, with one rejection to part or several. On necklaces, just two things are tested, with no blend: that pins which a strand could have are accepted when there's plenty of every size, and that a repair changes one pearl for each rejection when one spare would do. On a blended strand of 13 in a rich harvest, a REJECT and a `BLEND 0` are tested to change the fewest. Beyond that, the search can miss a repair, or the smallest one.
 - That a valid command is accepted, and that a refused one gets the right code and saves nothing, against a plain model with two graders and eight pearls that differ only in color.
 - That searches next to much-rejected pearls take under 3 s, on necklaces of 45.
-- That saved changes survive crashes, and several graders at once, and that a data folder from before blends opens. Once a piece has been saved with a blend, the earlier program won't open that folder.
+- That saved changes survive crashes, and several graders at once, and that a data folder from before blends opens.
