@@ -1,4 +1,4 @@
-import ./samples { blended, lagoon, lagoon_summary, open_lagoon }
+import ./samples { bags, blended, lagoon, lagoon_summary, open_bags, open_lagoon }
 
 // A State with two graders at it, and no disk.
 type Bench { state: State = State.new(), sessions: [Session; 2] = [Session(), Session()] }
@@ -451,4 +451,90 @@ test "BLEND is only for a strand under inspection, as it was last shown" {
   expect bench.send(line).starts_with("ERR changed ")
   _ = bench.send_as_other("DISCARD")
   expect bench.send(line).starts_with("ERR missing ")
+}
+
+test "a renamed pearl is listed and addressed by its new name, and its old one is free" {
+  var bench = bench_after(bags)
+  expect bench.send("RENAME X A7") == "OK renamed x to a7"
+  expect bench.send("PEARL a7") == "OK a7 t1 10.0 drop gray fair loose"
+  expect bench.send("PEARL x").starts_with("ERR missing ")
+  expect bench.send("PEARLS t1") == """
+      c t1 20.0 round peacock good loose
+      a7 t1 10.0 drop gray fair loose
+      g1 t1 19.0 round green good loose
+      p1 t1 18.0 round pistachio good loose
+    OK 4 pearls
+    """
+  expect bench.send("ADD x t2 9.0 oval blue dull") == "OK added x"
+  expect bench.send("PEARL a7") == "OK a7 t1 10.0 drop gray fair loose"
+}
+
+test "a RENAME needs a pearl and an unused name, and a refusal leaves the inspection going" {
+  var bench = bench_after(bags + [open_bags])
+  listed = bench.send("PEARLS")
+  for (line, refusal) in [
+    ("RENAME x", "bad usage: RENAME pearl new-name"),
+    ("RENAME x y z", "bad usage: RENAME pearl new-name"),
+    ("RENAME zz a.b", "bad a name is 1 to 24 letters, digits, - or _"),
+    ("RENAME a.b c", "bad a name is 1 to 24 letters, digits, - or _"),
+    ("RENAME zz c", "missing there is no pearl zz"),
+    ("RENAME s t", "missing there is no pearl s"),
+    ("RENAME t1 t9", "missing there is no pearl t1"),
+    ("RENAME x c", "exists there is already a pearl c"),
+    ("RENAME x X", "exists there is already a pearl x"),
+  ] {
+    expect bench.send(line) == "ERR {refusal}"
+  }
+
+  expect bench.send("PEARLS") == listed
+  expect bench.send("CONFIRM").contains("\nOK s confirmed ")
+}
+
+fn add_drop(id: Str) -> Text { "ADD {id} t1 10.0 drop green good" }
+
+// Returns whether the loose drops make a pair, and leaves them loose.
+fn Bench.can_pair(edit self) -> Bool {
+  if @send(samples.open_ears).starts_with("ERR nomatch ") { return false }
+  expect @send("DISCARD") == "OK discarded ears"
+  true
+}
+
+test "a renamed pearl takes its rejections with it, and leaves none for its old name" {
+  (id, new_id) = (each("b", "y"), each("a", "m", "z"))
+  var bench = bench_after([add_drop("b"), add_drop("y"), "REJECT b y", "RENAME {id} {new_id}"])
+  expect not bench.can_pair()
+
+  for line in ["REMOVE {new_id}", add_drop(id)] { expect bench.send(line).starts_with("OK ") }
+  expect bench.can_pair()
+
+  for line in ["REMOVE {id}", add_drop(new_id)] { expect bench.send(line).starts_with("OK ") }
+  expect not bench.can_pair()
+}
+
+test "two pearls that swap names keep their own rejections" {
+  var bench = bench_after(["a", "b", "c"].map(id => add_drop(id)) + ["REJECT a c", "REJECT a b"])
+  for line in ["RENAME a spare", "RENAME b a", "RENAME spare b"] {
+    expect bench.send(line).starts_with("OK renamed ")
+  }
+
+  removed = each("a", "b", "c")
+  expect bench.send("REMOVE {removed}") == "OK removed {removed}"
+  expect bench.can_pair() == (removed == "b")
+}
+
+test "a rejection with a removed pearl holds if either is renamed before they meet again" {
+  var bench = bench_after([add_drop("a"), add_drop("b"), "REJECT a b", "REMOVE b"])
+  lines: List<Text> = each(
+    ["RENAME a c", add_drop("b")],
+    [add_drop("typo"), "RENAME typo b"],
+    ["RENAME a b", "RENAME b c", add_drop("b")],
+  )
+  for line in lines { expect bench.send(line).starts_with("OK ") }
+  expect not bench.can_pair()
+}
+
+test "a pearl can take the name of a removed one that it was rejected with" {
+  var bench = bench_after([add_drop("a"), add_drop("b"), "REJECT a b", "REMOVE b", "RENAME a b"])
+  expect bench.send(add_drop("a")) == "OK added a"
+  expect bench.can_pair()
 }

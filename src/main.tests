@@ -48,6 +48,7 @@ test "HELP lists the commands, and QUIT ends the connection" {
   with_server(() => {
     help = send("grader", "HELP")
     expect help.starts_with("  ADD pearl tray mm shape color luster\n")
+    expect help.contains("\n  RENAME pearl new-name\n")
     expect help.contains("\n  BLEND 0|1|2|off\n") and help.contains(" blend=0..2 center=pearl\n")
     reply = write_bytes("grader", "QUIT\n", 1s)
     expect reply.bytes() == "BYE\n" and reply.is_closed()

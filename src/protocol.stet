@@ -20,6 +20,7 @@ pub type Query =
 pub type Command =
   | add(Pearl)
   | remove(id: Name)
+  | rename(id: Name, new_id: Name)
   | open(name: Name, brief: Brief, size: Diameter?, center: Name?, blend: Blend)
   | reject(a: Name, b: Name)
   | judge(Verdict)
@@ -30,6 +31,7 @@ pub type Verdict = pin(id: Name, place: Text?) | unpin(id: Name) | blend(Blend) 
 table Verb | arguments: Str {
   add      | "pearl tray mm shape color luster"
   remove   | "pearl"
+  rename   | "pearl new-name"
   pearl    | "pearl"
   pearls   | "[tray]"
   strand   | "piece length=mm taper=mm tolerance=mm shape=shape,... [option ...]"
@@ -89,6 +91,7 @@ pub fn parse(line: [u8]) -> Request {
     }))
     (:pearl, [id]) => :query(:pearl(parse_name(id)))
     (:remove, [id]) => :command(:remove(parse_name(id)))
+    (:rename, [id, new_id]) => :command(:rename(parse_name(id), parse_name(new_id)))
     (:pearls, []) => :query(:pearls(none))
     (:pearls, [tray]) => :query(:pearls(parse_name(tray)))
     (:strand | :pair, [name, _, ..]) => :command(parse_open(verb, parse_name(name), words[2..]))

@@ -89,3 +89,15 @@ pub const lagoon: List<Text> = [
 pub const open_lagoon = "STRAND s length=100 taper=2 tolerance=0 shape=round"
 pub const lagoon_summary = "s draft strand: 5 pearls, 18.0 to 20.0 mm, 94.0 mm long"
 pub const blended: List<Text> = lagoon + ["{open_lagoon} center=c blend=1"]
+
+// Six pearls, of which `open_bags` strings all but x, with c pinned at C.
+pub const bags: List<Text> = [
+  "ADD c t1 20.0 round peacock good",
+  "ADD g1 t1 19.0 round green good",
+  "ADD g2 t2 19.0 round green good",
+  "ADD p1 t1 18.0 round pistachio good",
+  "ADD p2 t2 18.0 round pistachio good",
+  "ADD x t1 10.0 drop gray fair",
+]
+
+pub const open_bags = "{open_lagoon} center=c blend=1"

@@ -1,7 +1,7 @@
 // The stored data, and the rules that every change to it has to follow.
 import server/saved_state
 import server/store
-import ./pearl { Name, Neighbors, Pearl, are_side_by_side, has_no_repeats }
+import ./pearl { Name, Neighbors, Pearl, are_side_by_side, has_no_repeats, neighbors }
 import ./piece { Piece, meets }
 import ./refusal { Refusal }
 import ./stock { Pool }
@@ -88,7 +88,10 @@ pub State is saved_state.Stored {
       tx.keeps_rule("a piece meets the design that it was opened with", designs_are_met)
     proved require kept_designs
 
-    rejections_last = after.rejections.all_old_rows(before.rejections, _ => false)
+    rejections_last = after.rejections.all_changes(before.rejections, (pair, _, now) => {
+      now is not none or after.has_moved_rejection(before, pair)
+    })
+
     kept_rejections = tx.keeps_rule("a rejection is never forgotten", rejections_last)
     proved require kept_rejections
 
@@ -258,10 +261,14 @@ pub fn State.loose_pearl(self, id: Name) -> Pearl {
   @pearl(id)
 }
 
+pub fn State.check_unused(self, id: Name) {
+  if @pearls.has(id) { fail Refusal(:exists, "there is already a pearl {id}") }
+}
+
 pub fn State.add_pearl(edit self, pearl: Pearl) {
   claim if (old self).is_valid() { @is_valid() }
 
-  if @pearls.has(pearl.id) { fail Refusal(:exists, "there is already a pearl {pearl.id}") }
+  @check_unused(pearl.id)
   if @pearls.size() >= max_pearls { fail Refusal(:full, "the harvest has {max_pearls} pearls") }
   @pearls.insert(pearl.id, pearl)
 }
@@ -271,6 +278,43 @@ pub fn State.remove_pearl(edit self, id: Name) {
 
   _ = @loose_pearl(id)
   @pearls.remove(id)
+}
+
+// ## Renaming
+
+// The new name has to be unused. The pearl's rejections go with it.
+pub fn State.rename_pearl(edit self, id: Name, new_id: Name) {
+  pearl = @pearl(id)
+  @pearls.remove(id)
+  @pearls.insert(new_id, Pearl { ..pearl, id: new_id })
+  @move_rejections(id, new_id)
+}
+
+// Any that a removed pearl left under the new name are kept. One between the two names becomes the
+// new name with itself, which bars nothing until the pearl is renamed again.
+fn State.move_rejections(edit self, id: Name, new_id: Name) {
+  for pair in @rejections.all().keys() {
+    if pair.0 != id and pair.1 != id { continue }
+    other = if pair.0 == id { pair.1 } else { pair.0 }
+    @rejections.remove(pair)
+    @rejections.put(neighbors(new_id, other), Rejection {})
+  }
+}
+
+// A pearl has left one name for another that was unused, with the same tray and grades.
+fn State.has_renamed(self, before: State, id: Name, new_id: Name) -> Bool {
+  pearl = before.pearls.get(id) else return false
+  not @pearls.has(id)
+    and not before.pearls.has(new_id)
+    and @pearls.get(new_id) == Pearl { ..pearl, id: new_id }
+}
+
+// One of the two has been renamed, and they're rejected under its new name.
+fn State.has_moved_rejection(self, before: State, pair: Neighbors) -> Bool {
+  not @pearls.all_changes(before.pearls, (new_id, _, _) => {
+    not (@has_renamed(before, pair.0, new_id) and @rejections.has(neighbors(new_id, pair.1)))
+      and not (@has_renamed(before, pair.1, new_id) and @rejections.has(neighbors(new_id, pair.0)))
+  })
 }
 
 // ## Pieces

@@ -76,3 +76,35 @@ test "a draft with rejected neighbors can be unpinned, but not confirmed, or mov
   expect not is_allowed(state => state.save_piece("draft", pair_of("a", "e")), rejected)
   expect not is_allowed(state => state.save_piece("draft", confirmed), rejected)
 }
+
+test "a rejection only gives way to the same one under a pearl's new name" {
+  id: Name = each("f", "g")
+  expect is_allowed(state => state.rename_pearl(id, "z"))
+  expect not is_allowed(state => {
+    state.rename_pearl(id, "z")
+    for pair in state.rejections.all().keys() { state.rejections.remove(pair) }
+  })
+
+  // It can't be handed to another pearl, whether that's an old one, a new one or a renamed one.
+  expect not is_allowed(state => {
+    state.remove_pearl(id)
+    state.move_rejections(id, "e")
+  })
+
+  expect not is_allowed(state => {
+    state.add_pearl(samples.pearl("z", 10))
+    state.move_rejections(id, "z")
+  })
+
+  expect not is_allowed(state => {
+    state.rename_pearl("e", "z")
+    state.move_rejections(id, "z")
+  })
+
+  // Nor can it go to one with other grades that arrives as this one is removed.
+  expect not is_allowed(state => {
+    state.remove_pearl(id)
+    state.add_pearl(samples.pearl("z", 11))
+    state.move_rejections(id, "z")
+  })
+}

@@ -102,6 +102,14 @@ pub fn reject(edit state: State, edit session: Session, a: Name, b: Name) -> Rep
   save_revision(edit state, edit session, before, piece)
 }
 
+pub fn rename(edit state: State, id: Name, new_id: Name) -> Reply {
+  _ = state.pearl(id)
+  state.check_unused(new_id)
+  _ = state.loose_pearl(id)
+  state.rename_pearl(id, new_id)
+  Reply { summary: "renamed {id} to {new_id}" }
+}
+
 fn save_revision(edit state: State, edit session: Session, before: Piece, after: Piece) -> Reply {
   claim if succeeds
       and (old session).piece_name() returns name
