@@ -194,7 +194,7 @@ pub fn run(edit state: State, edit session: Session, command: Command) -> Reply 
       state.remove_pearl(id)
       Reply { summary: "removed {id}" }
     }
-    :rename(id, new_id) => verdicts.rename(edit state, id, new_id)
+    :rename(id, new_id) => verdicts.rename(edit state, edit session, id, new_id)
     :open(name, brief, size, center_id, blend) => {
       if state.has_piece(name) { fail Refusal(:exists, "there is already a piece {name}") }
       center: Pearl? = if center_id is some(id) { center_for(state, brief, size, id) } else { none }

@@ -538,3 +538,67 @@ test "a pearl can take the name of a removed one that it was rejected with" {
   expect bench.send(add_drop("a")) == "OK added a"
   expect bench.can_pair()
 }
+
+test "a draft's pearl keeps its place and its pin under its new name" {
+  var bench = bench_after(bags + [open_bags])
+  shown = bench.send("SHOW")
+  expect bench.send("RENAME c queen") == "OK renamed c to queen"
+  expect bench.send("SHOW") == shown.replace("  C c ", "  C queen ")
+  expect bench.send("SHOW").contains("\n  C queen t1 20.0 round peacock good pinned\n")
+  expect shown.ends_with("\nOK s draft strand: 5 pearls, 18.0 to 20.0 mm, 94.0 mm long, blend 1")
+
+  expect bench.send("UNPIN c").starts_with("ERR missing ")
+  expect bench.send("REMOVE queen").starts_with("ERR held ")
+  expect bench.send("UNPIN queen").starts_with("  C queen t1 20.0 round peacock good\nOK ")
+}
+
+test "a draft needn't be shown again after a RENAME, and once confirmed it keeps its names" {
+  var bench = bench_after(bags + [open_bags, "RENAME c queen"])
+  list = bench.send("CONFIRM")
+  expect list.lines().map(row => Text(row.words().list()[0]))
+    == ["tray", "g1", "p1", "queen", "tray", "g2", "p2", "OK"]
+  expect list.starts_with("  tray t1: 3 pearls\n")
+
+  expect bench.send("RENAME queen x").starts_with("ERR exists ")
+  expect bench.send("RENAME queen c") == "ERR final s is already confirmed"
+  expect bench.send("RENAME x c") == "OK renamed x to c"
+  expect bench.send("PICK s") == list
+}
+
+test "a draft's pearl is only renamed under inspection, which is a change for other graders" {
+  var bench = bench_after(bags + [open_bags])
+  shown = bench.send("SHOW")
+  expect bench.send_as_other("RENAME g1 g9") == "ERR mode g1 is in s, so INSPECT it first"
+  _ = bench.send_as_other("INSPECT s")
+  expect bench.send_as_other("RENAME g1 g9") == "OK renamed g1 to g9"
+
+  for line in ["RENAME p1 p9", "CONFIRM"] { expect bench.send(line).starts_with("ERR changed ") }
+  expect bench.send("RENAME p1 x").starts_with("ERR exists ")
+  expect bench.send("RENAME x y") == "OK renamed x to y"
+  expect bench.send("CONFIRM").starts_with("ERR changed ")
+  expect bench.send("SHOW") == shown.replace(" g1 ", " g9 ")
+  expect bench.send("RENAME p1 p9") == "OK renamed p1 to p9"
+}
+
+test "inspecting one draft doesn't allow a RENAME in another" {
+  var bench = bench_after(bags[..5] + [open_bags] + samples.ears)
+  expect bench.send("RENAME c queen").starts_with("ERR mode ")
+  expect bench.send("CONFIRM").contains("\nOK ears confirmed ")
+}
+
+test "neighbors that are still to part stay so under a new name, and no pearl moves" {
+  var bench = bench_after(samples.ears + ["REJECT x y", add_drop("spare")])
+  expect bench.send("RENAME x z") == "OK renamed x to z"
+  expect bench.send("CONFIRM") == "ERR rejected z and y are still side by side"
+  expect bench.send("SHOW").ends_with("; still to part: z y")
+  expect bench.send("REJECT z y").contains(" spare ")
+}
+
+test "a draft's pearl that takes over a rejection with its neighbor is still to part" {
+  var bench = bench_after([add_drop("x"), add_drop("y"), "REJECT x y", "REMOVE x", add_drop("xx")])
+  expect bench.can_pair()
+  _ = bench.send(samples.open_ears)
+  expect bench.send("RENAME xx x") == "OK renamed xx to x"
+  expect bench.send("CONFIRM").starts_with("ERR rejected ")
+  expect bench.send("SHOW").ends_with(ears_to_part)
+}

@@ -365,6 +365,24 @@ test "when two graders name the same center at once, only one gets it" {
   })
 }
 
+test "new names, and the pins and rejections under them, survive a power failure" {
+  with_server(() => {
+    send_all("before", samples.bags + [samples.open_bags, "RENAME c queen", "RENAME x c"])
+    power_loss()
+    start([])
+    expect send("after", "INSPECT s").contains("  C queen t1 20.0 round peacock good pinned\n")
+    expect send("after", "PEARL c") == "OK c t1 10.0 drop gray fair loose"
+    send_all("after", ["DISCARD"])
+    expect send("after", "PEARL queen") == "OK queen t1 20.0 round peacock good loose"
+    expect send("after", "PEARLS").ends_with("\nOK 6 pearls")
+
+    send_all("after", ["REJECT queen g1", "RENAME queen k"])
+    power_loss()
+    start([])
+    expect send("later", "{samples.open_lagoon} center=k").starts_with("ERR nomatch ")
+  })
+}
+
 // Returns a piece as a grader is shown it.
 fn inspect(name: Str) -> ModelPiece? {
   reply = send("observer", "INSPECT {name}")

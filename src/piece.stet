@@ -152,6 +152,14 @@ pub fn Piece.set_blend(edit self, blend: Blend) -> Bool {
   true
 }
 
+// Gives one of its pearls a name that none of them has.
+pub fn Piece.rename(edit self, id: Name, new_id: Name) {
+  require @place_of(new_id) is none
+
+  place = @place_of(id) else panic("the pearl is in this piece")
+  @pearls[place].id = new_id
+}
+
 pub spec fn Piece.holds(self, id: Name) -> Bool {
   any pearl in @pearls { pearl.id == id }
 }

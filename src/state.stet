@@ -68,7 +68,7 @@ pub State is saved_state.Stored {
 
     pins_stay = after.pieces.all_changes(before.pieces, (_, was, now) => {
       (some(old_piece), some(piece)) = (was, now) else return true
-      old_piece.pinned.all(place => piece.pearls.get(place) == old_piece.pearls.get(place))
+      old_piece.pinned.all(place => after.has_same_pearl(before, old_piece, piece, place))
     })
 
     kept_pins = tx.keeps_rule("a pinned pearl stays in its place", pins_stay)
@@ -78,7 +78,7 @@ pub State is saved_state.Stored {
       piece = now else return true
       if was is some(old_piece) {
         if piece.design != old_piece.design { return false }
-        if piece.pearls == old_piece.pearls { return true }
+        if after.has_same_pearls(before, old_piece, piece) { return true }
       }
 
       meets(piece.design, piece.pearls)
@@ -97,7 +97,12 @@ pub State is saved_state.Stored {
 
     pieces_keep_apart = after.pieces.all_changes(before.pieces, (_, was, now) => {
       piece = now else return true
-      if piece.status is :draft and was?.pearls == piece.pearls { return true }
+      if piece.status is :draft
+          and was is some(old_piece)
+          and after.has_same_pearls(before, old_piece, piece) {
+        return true
+      }
+
       not piece.all_neighbors().any(pair => after.rejections.has(pair))
     })
 
@@ -282,7 +287,8 @@ pub fn State.remove_pearl(edit self, id: Name) {
 
 // ## Renaming
 
-// The new name has to be unused. The pearl's rejections go with it.
+// The new name has to be unused. The pearl's rejections go with it, but a piece that has it has to
+// be saved too.
 pub fn State.rename_pearl(edit self, id: Name, new_id: Name) {
   pearl = @pearl(id)
   @pearls.remove(id)
@@ -307,6 +313,18 @@ fn State.has_renamed(self, before: State, id: Name, new_id: Name) -> Bool {
   not @pearls.has(id)
     and not before.pearls.has(new_id)
     and @pearls.get(new_id) == Pearl { ..pearl, id: new_id }
+}
+
+// Two versions of a piece have the same pearl in this place, though it may have been renamed.
+fn State.has_same_pearl(self, before: State, was: Piece, now: Piece, place: Int) -> Bool {
+  if now.pearls.get(place) == was.pearls.get(place) { return true }
+  (some(old_pearl), some(pearl)) = (was.pearls.get(place), now.pearls.get(place)) else return false
+  pearl == Pearl { ..old_pearl, id: pearl.id } and @has_renamed(before, old_pearl.id, pearl.id)
+}
+
+fn State.has_same_pearls(self, before: State, was: Piece, now: Piece) -> Bool {
+  now.pearls.size == was.pearls.size
+    and every place in 0..now.pearls.size { @has_same_pearl(before, was, now, place) }
 }
 
 // One of the two has been renamed, and they're rejected under its new name.

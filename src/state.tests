@@ -108,3 +108,27 @@ test "a rejection only gives way to the same one under a pearl's new name" {
     state.move_rejections(id, "z")
   })
 }
+
+// Renames a, which is pinned at the draft's first place.
+fn rename_a(edit state: State, pearls: (Str, Str)) {
+  state.rename_pearl("a", "z")
+  state.save_piece("draft", pair_of(pearls.0, pearls.1))
+}
+
+test "a renamed pearl stays in its draft and at its pin, even beside one that it's rejected with" {
+  rejected: List<Neighbors> = [("a", "b"), ("a", "e")]
+  expect is_allowed(state => rename_a(edit state, ("z", "b")), rejected)
+  expect not is_allowed(state => state.rename_pearl("a", "z"))
+  expect not is_allowed(state => rename_a(edit state, ("b", "z")))
+  expect not is_allowed(state => rename_a(edit state, ("e", "b")))
+  expect not is_allowed(state => rename_a(edit state, ("z", "e")), rejected)
+}
+
+test "a confirmed piece's pearl can't be renamed" {
+  expect not is_allowed(state => {
+    var sold = state.piece("sold")
+    sold.rename("c", "z")
+    state.save_piece("sold", sold)
+    state.rename_pearl("c", "z")
+  })
+}

@@ -102,10 +102,25 @@ pub fn reject(edit state: State, edit session: Session, a: Name, b: Name) -> Rep
   save_revision(edit state, edit session, before, piece)
 }
 
-pub fn rename(edit state: State, id: Name, new_id: Name) -> Reply {
+// Any loose pearl can be renamed. If it's in a piece, that has to be the draft under inspection.
+pub fn rename(edit state: State, edit session: Session, id: Name, new_id: Name) -> Reply {
   _ = state.pearl(id)
   state.check_unused(new_id)
-  _ = state.loose_pearl(id)
+  if state.holder_of(id) is some(name) {
+    if state.piece(name).status is :confirmed {
+      fail Refusal(:final, "{name} is already confirmed")
+    }
+
+    if not session.is_inspecting(name) {
+      fail Refusal(:mode, "{id} is in {name}, so INSPECT it first")
+    }
+
+    var piece = session.current_draft(state)
+    piece.rename(id, new_id)
+    state.save_piece(name, piece)
+    session.look_at(name, piece)
+  }
+
   state.rename_pearl(id, new_id)
   Reply { summary: "renamed {id} to {new_id}" }
 }
