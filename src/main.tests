@@ -383,6 +383,55 @@ test "new names, and the pins and rejections under them, survive a power failure
   })
 }
 
+test "when graders want the same name at once, only one gets it" {
+  with_server(() => {
+    send_all("grader-0", samples.bags + [samples.open_bags])
+    lines = ["RENAME c queen", "RENAME x queen", "ADD queen t3 9.0 oval blue dull"]
+    replies = simulate(only: [], () => tasks.map_index(3, i => send("grader-{i}", lines[i])))
+
+    expect replies.count(reply => reply.starts_with("ERR exists ")) == 2
+    winner = replies.find_where(reply => reply.starts_with("OK ")) else panic("one is accepted")
+    expect send("reader", "PEARL queen")
+      .starts_with(["OK queen t1 20.0", "OK queen t1 10.0", "OK queen t3"][winner])
+    expect send("reader", "PEARLS")
+      .ends_with(if winner == 2 { "OK 7 pearls" } else { "OK 6 pearls" })
+  })
+}
+
+test "when one grader confirms as another renames, the picking list has the names that were shown" {
+  with_server(() => {
+    open_a_pair("first")
+    send_all("second", ["INSPECT hina"])
+    (confirmed, renamed) = simulate(only: [], () => {
+      tasks.all(() => send("first", "CONFIRM"), () => send("second", "RENAME a z"))
+    })
+
+    if renamed.starts_with("ERR final ") {
+      expect confirmed.contains("    a L1 ") and send("first", "PICK hina") == confirmed
+    } else {
+      expect renamed == "OK renamed a to z" and confirmed.starts_with("ERR changed ")
+    }
+  })
+}
+
+test "whatever fails, a pearl, its place and its rejections are renamed together or not at all" {
+  with_server(() => {
+    send_all("grader", samples.ears + ["PIN x", "REJECT x y"])
+    reply = simulate(() => send("grader", "RENAME x z"))
+
+    // If the grader was cut off, the RENAME may still be on its way to the disk. This waits for it.
+    expect send("reader", "ADD later t3 20 oval gray dull") == "OK added later"
+    id = if send("reader", "PEARL x").starts_with("ERR missing ") { "z" } else { "x" }
+    if reply.contains("OK renamed ") { expect id == "z" }
+
+    expect send("reader", "PEARLS t1").ends_with("\nOK 2 pearls")
+    expect send("reader", "PEARL {id}") == "OK {id} t1 10.0 drop green good in ears"
+    shown = send("reader", "INSPECT ears")
+    expect shown.starts_with("  L1 {id} t1 10.0 drop green good pinned\n")
+    expect shown.ends_with("; still to part: {id} y")
+  })
+}
+
 // Returns a piece as a grader is shown it.
 fn inspect(name: Str) -> ModelPiece? {
   reply = send("observer", "INSPECT {name}")
@@ -431,7 +480,7 @@ fn expect_to_agree(table: Model) {
 
   rows = table.pearls.keys().sorted().map(id => {
     whereabouts: Text = if table.holder_of(id) is some(name) { "in {name}" } else { "loose" }
-    "  {id} t1 20.0 round {model.color_of(id)} good {whereabouts}\n"
+    "  {id} t1 20.0 round {table.color_of(id)} good {whereabouts}\n"
   })
 
   expect send("observer", "PEARLS").cut_text("OK ").0 == rows.join("")
@@ -458,6 +507,36 @@ test "two graders get the answers that a plain model gives, between power failur
 
     expect (outcomes.get("OK") else 0) >= 20
   })
+}
+
+test "two graders who often rename pearls get the model's answers" {
+  set_time_limit(120s)
+  var outcomes = Set<Text>()
+  for seed in 0..8 {
+    with_server(() => {
+      var table = Model {}, rng = random.new(u64(seed))
+      for id in model.ids { _ = act_on_both(edit table, "owner", :add(id)) }
+      for _ in 0..200 {
+        grader = ["ana", "teva"][rng.below(2)]
+        action = if rng.below(3) == 0 {
+          table.draw_renaming(edit rng)
+        } else {
+          table.draw_action(grader, edit rng)
+        }
+
+        outcome = act_on_both(edit table, grader, action)
+        if action is :rename(_, new_id) {
+          is_in_draft = outcome == "OK" and table.holder_of(new_id) is not none
+          outcomes.add(if is_in_draft { "draft" } else { outcome })
+        }
+
+        expect_to_agree(table)
+      }
+    })
+  }
+
+  expect outcomes.keys().sorted()
+    == ["OK", "changed", "draft", "exists", "final", "missing", "mode"]
 }
 
 test "a grader who keeps working on one strand gets the model's answers to BLEND" {

@@ -1,6 +1,7 @@
 // A slow, plain model of the table, written from README.md and NOTES.md. It uses none of the
 // server's code. Its pearls differ only in color, and any two may mirror each other, so it can tell
-// just which commands have to be accepted.
+// just which commands have to be accepted. It has only eight names, so that a RENAME often meets
+// what a removed pearl left behind.
 import random
 
 pub const ids: List<Text> = ["a", "b", "c", "d", "e", "f", "g", "h"]
@@ -9,14 +10,15 @@ pub const piece_names: List<Text> = ["hina", "moana"]
 // These are one step after another on the wheel.
 const colors: List<Text> = ["green", "pistachio", "gold"]
 
-fn shade_of(id: Str) -> Int {
+// The shade that a pearl has if it's entered under this name.
+fn first_shade(id: Str) -> Int {
   if id == "h" { 2 } else if id == "f" or id == "g" { 1 } else { 0 }
 }
 
-pub fn color_of(id: Str) -> Text { colors[shade_of(id)] }
+pub fn Model.color_of(self, id: Str) -> Text { colors[@pearls[id]] }
 
-fn are_too_far_apart(a: Str, b: Str, blend: Int?) -> Bool {
-  blend is some(steps) and (shade_of(a) - shade_of(b)).abs() > steps
+fn Model.are_too_far_apart(self, a: Str, b: Str, blend: Int?) -> Bool {
+  blend is some(steps) and (@pearls[a] - @pearls[b]).abs() > steps
 }
 
 // A pair has two pearls, and a strand has five.
@@ -34,6 +36,7 @@ fn labels(size: Int) -> List<Text> {
 pub type Action =
   | add(id: Text)
   | remove(id: Text)
+  | rename(id: Text, new_id: Text)
   | open(name: Text, size: Int, center: Text?, blend: Int?)
   | inspect(name: Text)
   | pin(id: Text, label: Text)
@@ -47,8 +50,9 @@ const settings = "tolerance=0 color-tolerance=2 shape=round size=20"
 
 pub fn Action.line(self) -> Text {
   match self {
-    :add(id) => "ADD {id} t1 20 round {color_of(id)} good"
+    :add(id) => "ADD {id} t1 20 round {colors[first_shade(id)]} good"
     :remove(id) => "REMOVE {id}"
+    :rename(id, new_id) => "RENAME {id} {new_id}"
     :open(name, 2, _, _) => "PAIR {name} {settings}"
     :open(name, _, center, blend) => {
       var line = "STRAND {name} length=100 taper=0 {settings}"
@@ -77,7 +81,7 @@ pub data Order {
 }
 
 pub data Model {
-  pearls: Set<Text> = Set(),
+  pearls: Map<Text, Int> = Map(),  // Each one's shade.
   pieces: Map<Text, ModelPiece> = Map(),
   rejected: Set<(Text, Text)> = Set(),           // Has each rejection both ways round.
   views: Map<Text, (Text, ModelPiece)> = Map(),  // What each grader was last shown.
@@ -111,6 +115,13 @@ pub fn Model.draw_action(self, grader: Str, edit rng: random.Rng) -> Action {
     40..=47 => :blend(draw_blend(edit rng))
     else => :discard
   }
+}
+
+// The new name is usually an unused one. If there's none, a pearl is removed to make one.
+pub fn Model.draw_renaming(self, edit rng: random.Rng) -> Action {
+  (id, unused) = (ids[rng.below(ids.size)], ids.filter(name => not @pearls.has(name)))
+  if rng.below(4) == 0 { return :rename(id, ids[rng.below(ids.size)]) }
+  if unused.is_empty() { :remove(id) } else { :rename(id, unused[rng.below(unused.size)]) }
 }
 
 fn draw_open(name: Text, edit rng: random.Rng) -> Action {
@@ -150,11 +161,15 @@ pub fn Model.act(edit self, grader: Str, action: Action) -> Order? {
 
 fn Model.carry_out(edit self, grader: Str, action: Action) -> Order? {
   match action {
-    :add(id) => if not @pearls.add(id) { refuse("exists") }
+    :add(id) => {
+      if @pearls.has(id) { refuse("exists") }
+      @pearls[id] = first_shade(id)
+    }
     :remove(id) => {
       @expect_loose(id)
-      @pearls.swap_remove(id)
+      _ = @pearls.swap_remove(id)
     }
+    :rename(id, new_id) => @rename(grader, id, new_id)
     :open(name, size, center, blend) => {
       if @pieces.has(name) { refuse("exists") }
       var order = Order { name, size, pins: Map(), rejected: @rejected, blend }
@@ -248,6 +263,26 @@ fn Model.reject(edit self, grader: Str, a: Text, b: Text) -> Order? {
   none
 }
 
+fn Model.rename(edit self, grader: Str, id: Text, new_id: Text) {
+  if not @pearls.has(id) { refuse("missing") }
+  if @pearls.has(new_id) { refuse("exists") }
+  if @holder_of(id) is some(name) {
+    if @pieces[name].is_confirmed { refuse("final") }
+    if @views.get(grader)?.0 != name { refuse("mode") }
+    var (_, piece) = @draft(grader)
+    piece.ids = piece.ids.map(other => if other == id { new_id } else { other })
+    if piece.pins.swap_remove(id) { piece.pins.add(new_id) }
+    @pieces[name] = piece
+    @views[grader] = (name, piece)
+  }
+
+  @pearls[new_id] = @pearls[id]
+  _ = @pearls.swap_remove(id)
+  partners = ids.filter(other => @rejected.has((id, other)))
+  @rejected.retain(((a, b)) => a != id and b != id)
+  for other in partners { @rejected.extend([(new_id, other), (other, new_id)]) }
+}
+
 fn Model.blend(edit self, grader: Str, blend: Int?) -> Order? {
   var (name, piece) = @draft(grader)
   if piece.ids.size == 2 { refuse("unfit") }
@@ -255,7 +290,7 @@ fn Model.blend(edit self, grader: Str, blend: Int?) -> Order? {
   var is_met = true
   for place in 1..piece.ids.size {
     (left, right) = (piece.ids[place - 1], piece.ids[place])
-    if not are_too_far_apart(left, right, blend) { continue }
+    if not @are_too_far_apart(left, right, blend) { continue }
     if piece.pins.has(left) and piece.pins.has(right) { refuse("pinned") }
     is_met = false
   }
@@ -274,7 +309,7 @@ fn Model.allows(self, order: Order, chosen: [Text]) -> Bool {
     if chosen[..place].has(id) { return false }
     if order.pins.any((at, pinned) => (at == place) != (pinned == id)) { return false }
     if place > 0 and order.rejected.has((chosen[place - 1], id)) { return false }
-    if place > 0 and are_too_far_apart(chosen[place - 1], id, order.blend) { return false }
+    if place > 0 and @are_too_far_apart(chosen[place - 1], id, order.blend) { return false }
   }
 
   true
