@@ -107,6 +107,9 @@ pub State is saved_state.Stored {
     })
 
     rejected_are_apart = after.rejections.all_changes(before.rejections, (pair, _, _) => {
+      // A RENAME can move all the rejections there are, so most are settled without reading a
+      // piece.
+      if not after.are_in_one_piece(pair) { return true }
       name = after.piece_joining(pair) else return true
       after.pieces.get(name)?.status == :draft
     })
@@ -365,6 +368,11 @@ pub fn State.remove_piece(edit self, name: Name) {
 
 pub spec fn State.joins(self, name: Name, pair: Neighbors) -> Bool {
   @pieces.row(name) is some(piece) and are_side_by_side(piece.pearls, pair.0, pair.1)
+}
+
+fn State.are_in_one_piece(self, pair: Neighbors) -> Bool {
+  holders = @pieces.all_with_key(it => it.pearl, pair.0).keys()
+  @pieces.all_with_key(it => it.pearl, pair.1).keys().any(name => holders.has(name))
 }
 
 // Returns the name of the piece in which these two are side by side.

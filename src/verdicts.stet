@@ -116,7 +116,7 @@ pub fn rename(edit state: State, edit session: Session, id: Name, new_id: Name) 
     }
 
     var piece = session.current_draft(state)
-    piece.rename(id, new_id)
+    piece.rename(id, new_id)  // allow(slow-guard): a design has 401 places at most.
     state.save_piece(name, piece)
     session.look_at(name, piece)
   }

@@ -266,6 +266,10 @@ def test_largest_sizes():
 
         assert grader.ask("REJECT p0 p2")[1].startswith("ERR full ")
 
+        # Both quotas are used up, and this pearl has two rejections to take with it.
+        loose = next(row[0] for row in grader.ok("PEARLS t7") if row[-1] == "loose")
+        assert grader.ask(f"RENAME {loose} extra")[1] == f"OK renamed {loose} to extra"
+
     with Server("largest"):
         assert len(Grader().ok("PIECES")) == 3
 
@@ -342,10 +346,13 @@ def test_data_from_before_blends():
         assert rows[2][-1] == "pinned"
         changed = [(seat.place, seat.color) for seat in seats_of(grader.ok("BLEND 1"))]
         assert changed == [("L2", "pistachio"), ("R2", "pistachio")]
+        grader.ok("RENAME c queen")
+        assert grader.ok("SHOW")[2] == "C queen t1 20.0 round peacock good pinned".split()
 
 
-test_many_graders()
-test_largest_sizes()
-test_one_pearl_rejected_beside_every_loose_one()
-test_searches_beside_much_rejected_pearls()
-test_data_from_before_blends()
+if __name__ == "__main__":
+    test_many_graders()
+    test_largest_sizes()
+    test_one_pearl_rejected_beside_every_loose_one()
+    test_searches_beside_much_rejected_pearls()
+    test_data_from_before_blends()
