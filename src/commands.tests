@@ -528,6 +528,7 @@ test "a rejection with a removed pearl holds if either is renamed before they me
     ["RENAME a c", add_drop("b")],
     [add_drop("typo"), "RENAME typo b"],
     ["RENAME a b", "RENAME b c", add_drop("b")],
+    [add_drop("c"), "REJECT a c", "REMOVE c", "RENAME a b", "RENAME b c", add_drop("b")],
   )
   for line in lines { expect bench.send(line).starts_with("OK ") }
   expect not bench.can_pair()

@@ -302,10 +302,12 @@ pub fn State.rename_pearl(edit self, id: Name, new_id: Name) {
 // Any that a removed pearl left under the new name are kept. One between the two names becomes the
 // new name with itself, which bars nothing until the pearl is renamed again.
 fn State.move_rejections(edit self, id: Name, new_id: Name) {
-  for pair in @rejections.all().keys() {
-    if pair.0 != id and pair.1 != id { continue }
+  moved = @rejections.all().keys().filter(pair => pair.0 == id or pair.1 == id)
+
+  // These all go first, since one's new key may be another's old one.
+  for pair in moved { @rejections.remove(pair) }
+  for pair in moved {
     other = if pair.0 == id { pair.1 } else { pair.0 }
-    @rejections.remove(pair)
     @rejections.put(neighbors(new_id, other), Rejection {})
   }
 }
