@@ -55,11 +55,31 @@ pub fn run(edit state: State, edit session: Session, command: Command) -> Reply 
   }
 
   // **The harvest.** ADD saves the pearl that it was given. That keeps its tray and its grades
-  // until REMOVE names it.
+  // until REMOVE names it, and its name until RENAME does.
   claim if succeeds and command is :add(pearl) { state.saved_pearl(pearl.id) == pearl }
   claim every id: Name {
     if succeeds and (old state).saved_pearl(id) is some(was) and command != :remove(id) {
-      state.saved_pearl(id) == was
+      if command is :rename(renamed, new_id) and renamed == id {
+        state.saved_pearl(new_id) == Pearl { ..was, id: new_id }
+      } else {
+        state.saved_pearl(id) == was
+      }
+    }
+  }
+
+  // **Renaming.** RENAME frees a pearl's name, and never takes one that's in use.
+  claim if succeeds and command is :rename(id, new_id) {
+    (old state).saved_pearl(id) is not none
+      and (old state).saved_pearl(new_id) is none
+      and state.saved_pearl(id) is none
+  }
+
+  // Every piece keeps its places and pins, and a grader who had seen one as it is still has.
+  claim every name: Name {
+    if succeeds and command is :rename(id, new_id) and (old state).saved_piece(name) is some(was) {
+      state.saved_piece(name) is some(piece)
+        and piece.is_renaming_of(was, id, new_id)
+        and ((old session).last_seen(name) != was or session.last_seen(name) == piece)
     }
   }
 
@@ -123,8 +143,25 @@ pub fn run(edit state: State, edit session: Session, command: Command) -> Reply 
   claim if succeeds and command is :reject(a, b) { state.rejects(a, b) }
   claim every a: Name {
     every b: Name {
-      if succeeds and command != :reject(a, b) and command != :reject(b, a) {
+      if succeeds
+          and command != :reject(a, b)
+          and command != :reject(b, a)
+          and command is not :rename(_, _) {
         state.rejects(a, b) == (old state).rejects(a, b)
+      }
+    }
+  }
+
+  // A renamed pearl's rejections go with it.
+  claim if succeeds and command is :rename(id, new_id) {
+    state.has_rejections_of(old state, id, new_id)
+  }
+
+  // So no command lets two pearls that were rejected come together, whatever they're now called.
+  claim every a: Name {
+    every b: Name {
+      if succeeds and a != b and (old state).rejects(a, b) {
+        state.rejects(name_after(command, a), name_after(command, b))
       }
     }
   }
@@ -158,7 +195,8 @@ pub fn run(edit state: State, edit session: Session, command: Command) -> Reply 
           and command is :judge(verdict)
           and (verdict is :discard or verdict == :unpin(pearl.id))
         if was.pinned.has(place) and not is_let_go {
-          state.saved_piece(name) is some(piece) and piece.has_pinned(pearl.id, place)
+          state.saved_piece(name) is some(piece)
+            and piece.has_pinned(name_after(command, pearl.id), place)
         }
       }
     }
@@ -169,7 +207,11 @@ pub fn run(edit state: State, edit session: Session, command: Command) -> Reply 
     if succeeds
         and (old state).saved_piece(name) is some(was)
         and state.saved_piece(name) is some(piece) {
-      every place in was.pinned { piece.pearls.get(place) == was.pearls.get(place) }
+      if command is :rename(id, new_id) {
+        piece.is_renaming_of(was, id, new_id)
+      } else {
+        every place in was.pinned { piece.pearls.get(place) == was.pearls.get(place) }
+      }
     }
   }
 
@@ -206,6 +248,10 @@ pub fn run(edit state: State, edit session: Session, command: Command) -> Reply 
     :reject(a, b) => verdicts.reject(edit state, edit session, a, b)
     :judge(verdict) => verdicts.apply(edit state, edit session, verdict)
   }
+}
+
+spec fn name_after(command: Command, name: Name) -> Name {
+  if command is :rename(id, new_id) and id == name { new_id } else { name }
 }
 
 fn center_for(state: State, brief: Brief, size: Diameter?, id: Name) -> Pearl {

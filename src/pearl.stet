@@ -111,6 +111,11 @@ pub spec fn has_no_repeats(pearls: [Pearl]) -> Bool {
   }
 }
 
+// What a pearl should be once `id` has been renamed, whether or not it's that one.
+pub spec fn Pearl.after_renaming(self, id: Name, new_id: Name) -> Pearl {
+  if @id == id { Pearl { ..self, id: new_id } } else { self }
+}
+
 pub fn Pearl.grades(self) -> Text { "{@diameter} {@shape.name} {@color.name} {@luster.name}" }
 
 // The order in which to go through the trays. Shorter names come first, so t2 is before t10.

@@ -152,9 +152,20 @@ pub fn Piece.set_blend(edit self, blend: Blend) -> Bool {
   true
 }
 
+// **Renaming.** Nothing differs but that name.
+pub spec fn Piece.is_renaming_of(self, before: Piece, id: Name, new_id: Name) -> Bool {
+  @design == before.design
+    and identical(@pinned, before.pinned)
+    and @status == before.status
+    and @blend == before.blend
+    and @pearls.size == before.pearls.size
+    and every place, pearl in before.pearls { @pearls[place] == pearl.after_renaming(id, new_id) }
+}
+
 // Gives one of its pearls a name that none of them has.
 pub fn Piece.rename(edit self, id: Name, new_id: Name) {
   require @place_of(new_id) is none
+  claim @is_renaming_of(old self, id, new_id)
 
   place = @place_of(id) else panic("the pearl is in this piece")
   @pearls[place].id = new_id

@@ -160,12 +160,22 @@ spec fn State.confirms_no_rejected(self) -> Bool {
 }
 
 // Nor has any piece that was just proposed, or in which a pearl has just moved. So a draft only has
-// such neighbors if they were rejected where they lie.
+// such neighbors if they were rejected where they lie, or one took over a rejection with its name.
 pub spec fn State.has_arranged_apart_since(self, before: State) -> Bool {
   every name: Name {
     if @pieces.row(name) is some(piece) and before.pieces.row(name)?.pearls != piece.pearls {
-      @keeps_apart(piece.pearls)
+      @keeps_apart(piece.pearls) or @has_only_renamed(before, name)
     }
+  }
+}
+
+// Each place has the pearl that it had, under the same name, or under one that was unused.
+spec fn State.has_only_renamed(self, before: State, name: Name) -> Bool {
+  (some(was), some(piece)) = (before.pieces.row(name), @pieces.row(name)) else return false
+  piece.pearls.size == was.pearls.size and every place, pearl in piece.pearls {
+    old_id = was.pearls[place].id
+    is_renamed = @pearls.row(old_id) is none and before.pearls.row(pearl.id) is none
+    pearl == Pearl { ..was.pearls[place], id: pearl.id } and (pearl.id == old_id or is_renamed)
   }
 }
 
@@ -293,6 +303,8 @@ pub fn State.remove_pearl(edit self, id: Name) {
 // The new name has to be unused. The pearl's rejections go with it, but a piece that has it has to
 // be saved too.
 pub fn State.rename_pearl(edit self, id: Name, new_id: Name) {
+  claim if succeeds { @has_rejections_of(old self, id, new_id) }
+
   pearl = @pearl(id)
   @pearls.remove(id)
   @pearls.insert(new_id, Pearl { ..pearl, id: new_id })
@@ -302,13 +314,55 @@ pub fn State.rename_pearl(edit self, id: Name, new_id: Name) {
 // Any that a removed pearl left under the new name are kept. One between the two names becomes the
 // new name with itself, which bars nothing until the pearl is renamed again.
 fn State.move_rejections(edit self, id: Name, new_id: Name) {
-  moved = @rejections.all().keys().filter(pair => pair.0 == id or pair.1 == id)
+  claim @has_rejections_of(old self, id, new_id)
+
+  // `State.rules` relies on this.
+  claim every pair: Neighbors {
+    if (old @rejections).row(pair) is not none {
+      @rejections.row(if has_name(pair, id) { moved_pair(pair, id, new_id) } else { pair })
+        is not none
+    }
+  }
+
+  moved = @rejections.all().keys().filter(pair => has_name(pair, id))
+  prove every pair: Neighbors {
+    moved.has(pair) == (has_name(pair, id) and @rejections.row(pair) is not none)
+  }
 
   // These all go first, since one's new key may be another's old one.
-  for pair in moved { @rejections.remove(pair) }
-  for pair in moved {
-    other = if pair.0 == id { pair.1 } else { pair.0 }
-    @rejections.put(neighbors(new_id, other), Rejection {})
+  for done, pair in moved {
+    invariant every key: Neighbors {
+      (@rejections.row(key) is not none)
+        == ((old @rejections).row(key) is not none and not moved[..done].has(key))
+    }
+
+    @rejections.remove(pair)
+  }
+
+  for done, pair in moved {
+    invariant every key: Neighbors {
+      is_kept = (old @rejections).row(key) is not none and not has_name(key, id)
+      (@rejections.row(key) is not none)
+        == (is_kept or any i in 0..done { moved_pair(moved[i], id, new_id) == key })
+    }
+
+    @rejections.put(moved_pair(pair, id, new_id), Rejection {})
+  }
+}
+
+fn has_name(pair: Neighbors, id: Name) -> Bool { pair.0 == id or pair.1 == id }
+
+fn moved_pair(pair: Neighbors, id: Name, new_id: Name) -> Neighbors {
+  neighbors(new_id, if pair.0 == id { pair.1 } else { pair.0 })
+}
+
+// The old name's rejections have all gone to the new one, and no others have changed.
+pub spec fn State.has_rejections_of(self, before: State, id: Name, new_id: Name) -> Bool {
+  every a: Name {
+    every b: Name {
+      is_moved = (a == new_id and before.rejects(id, b)) or (b == new_id and before.rejects(a, id))
+      @rejects(a, b) == (is_moved or (a != id and b != id and before.rejects(a, b)))
+    }
   }
 }
 

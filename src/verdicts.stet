@@ -21,6 +21,18 @@ pub fn apply(edit state: State, edit session: Session, verdict: Verdict) -> Repl
     }
   }
 
+  claim every name: Name {
+    if succeeds
+        and (old state).saved_piece(name) is some(was)
+        and state.saved_piece(name) is some(piece) {
+      if verdict is :blend(blend) and (old session).last_seen(name) is not none {
+        piece.blend == blend
+      } else {
+        piece.blend == was.blend
+      }
+    }
+  }
+
   name = session.piece_name()
   before = session.current_draft(state)
   var piece = copy before
@@ -64,6 +76,7 @@ pub fn reject(edit state: State, edit session: Session, a: Name, b: Name) -> Rep
 
   claim every name: Name {
     state.saved_piece(name)?.status == (old state).saved_piece(name)?.status
+      and state.saved_piece(name)?.blend == (old state).saved_piece(name)?.blend
   }
 
   claim every name: Name {
@@ -80,6 +93,13 @@ pub fn reject(edit state: State, edit session: Session, a: Name, b: Name) -> Rep
       if succeeds {
         state.rejects(first, second) == (is_named or (old state).rejects(first, second))
       }
+    }
+  }
+
+  claim if (old session).has_no_piece() { session.has_no_piece() }
+  claim every name: Name {
+    if succeeds and (old state).joins(name, (a, b)) {
+      (old session).last_seen(name) == (old state).saved_piece(name)
     }
   }
 
@@ -104,6 +124,19 @@ pub fn reject(edit state: State, edit session: Session, a: Name, b: Name) -> Rep
 
 // Any loose pearl can be renamed. If it's in a piece, that has to be the draft under inspection.
 pub fn rename(edit state: State, edit session: Session, id: Name, new_id: Name) -> Reply {
+  claim if succeeds and (old state).is_valid() {
+    state.is_valid() and state.has_arranged_apart_since(old state)
+  }
+
+  claim every name: Name {
+    if succeeds and (old state).saved_piece(name) is some(was) {
+      state.saved_piece(name) is some(piece) and piece.is_renaming_of(was, id, new_id)
+    }
+  }
+
+  claim if succeeds { state.has_rejections_of(old state, id, new_id) }
+  claim if (old session).has_no_piece() { session.has_no_piece() }
+
   _ = state.pearl(id)
   state.check_unused(new_id)
   if state.holder_of(id) is some(name) {
