@@ -7,7 +7,7 @@ A TCP server that composes necklaces and earring pairs from a pearl harvest. A g
 
 Connect with any line-based client, such as nc or telnet. There's no sign-in or encryption, so listen only where everyone who can connect is trusted.
 
-A data folder is for one harvest, so give each harvest its own. Confirmed pearls and rejections count toward its quotas for good, and a new pearl with a removed one's name gets that one's rejections. Once a blend has been saved in a folder, a release from before blends won't open it.
+A data folder is for one harvest, so give each harvest its own. Confirmed pearls and rejections count toward its quotas for good, and a pearl that's given a removed one's name, by ADD or RENAME, gets that one's rejections. Once a blend has been saved in a folder, a release from before blends won't open it.
 
 ## A session
 The lines that begin with `>` are the grader's.
@@ -68,6 +68,7 @@ A refused line whose first word is STRAND, PAIR or INSPECT ends that connection'
 |-|-|
 | `ADD pearl tray mm shape color luster` | Enters a pearl. |
 | `REMOVE pearl` | Removes a loose pearl. To regrade one, remove it and enter it again. |
+| `RENAME pearl new-name` | Corrects a pearl's name. If it's in a draft, you have to be inspecting that draft. |
 | `PEARL pearl`, `PEARLS [tray]`, `PIECES` | List what there is. |
 | `STRAND piece length=mm taper=mm tolerance=mm shape=shape,...` | Proposes a strand, and inspects it. The taper is how much smaller the ends are than the center. |
 | `PAIR piece tolerance=mm shape=shape,...` | Proposes a pair of earrings, and inspects it. |
@@ -84,7 +85,7 @@ A refused line whose first word is STRAND, PAIR or INSPECT ends that connection'
 | `CONFIRM` | Makes the piece final, and issues its picking list. |
 | `DISCARD`, `LEAVE` | Frees the draft's pearls, or keeps the draft for later. |
 
-If a REJECT finds no repair, it's still saved, and no pearl moves. That's the only way for rejected neighbors to be side by side. Until they're parted, the draft's summary ends as in `; still to part: b a, f g`, in stringing order, and any grader's CONFIRM gets `ERR rejected`, which names the first two. A REJECT of two pinned pearls gets `ERR pinned`, and isn't saved.
+If a REJECT finds no repair, it's still saved, and no pearl moves. The only other way for rejected neighbors to be side by side is a RENAME to the name of a removed pearl that was rejected with one of its neighbors. Until they're parted, the draft's summary ends as in `; still to part: b a, f g`, in stringing order, and any grader's CONFIRM gets `ERR rejected`, which names the first two. A REJECT of two pinned pearls gets `ERR pinned`, and isn't saved.
 
 A repair parts all of a draft's rejected neighbors, or moves nothing. Only three things try for one: a REJECT of two of its neighbors, new or repeated, a PIN that brings a pearl to another place, and a BLEND that the draft doesn't meet. The last two get `ERR nomatch` if none is found. So after you enter a spare or unpin a pearl, send the REJECT again.
 
@@ -110,6 +111,8 @@ A named center is an ordinary pin, so UNPIN frees it. After `ERR bad` and `ERR e
 
 A blend is saved with the strand, and every repair keeps it. The summary gives it, as in `94.0 mm long, blend 1`, before any `; still to part`. If the draft already meets a BLEND, no pearl moves, even if some are still to part. Otherwise, the first two pinned neighbors that are too far apart get `ERR pinned`, and if there are none, the draft is repaired. A pair of earrings gets `ERR unfit`.
 
+A renamed pearl keeps its tray, grades, place, pin and rejections, and its old name is free. The reply is `OK renamed a to b`, with no rows. The inspection goes on with no need to SHOW, but for other graders the draft has changed. After `ERR bad`, a RENAME gets `ERR missing` if there's no such pearl, `ERR exists` if any pearl has the new name, `ERR final` if it's in a confirmed piece, `ERR mode` if it's in a draft that you aren't inspecting, and `ERR changed` if another grader has changed that draft. It works even when the quotas are used up, and takes about a second for a pearl with 100,000 rejections. Pieces and trays can't be renamed.
+
 The search isn't exhaustive, so `ERR nomatch` means that it found nothing, and not that nothing exists. With hardly a pearl to spare, it can miss a strand or a repair, or change more places than it has to. A necklace from 5,000 pearls takes about 20 ms, or up to 0.2 s with a blend and loose tolerances. A search at the limits takes up to about 3 s, even next to a pearl that has been rejected beside thousands of others. Other graders' changes wait during a search.
 
 ## How sure it is
@@ -117,15 +120,17 @@ The proofs begin with a command that has been parsed, and end with what's saved.
 
 **Proved,** for every command, and for any that's added later:
 - No pearl is in two pieces, and a piece's pearls are in the harvest, with the same trays and grades.
-- Rejected neighbors are never side by side in a confirmed piece, in a new proposal, or in a draft in which a pearl has just moved. A rejection is never forgotten.
+- Rejected neighbors are never side by side in a confirmed piece, in a new proposal, or in a draft in which a pearl has just moved. A rejection is never forgotten, though it may move to a renamed pearl's new name.
 - A confirmed piece never changes.
 
 The first two are proved from an empty data folder onward, and follow the pearls through the search itself. All three are also checked before each save.
 
 **Proved** of the commands and the picking list:
 - An ADD that's accepted saves that pearl, which keeps its tray and grades until it's removed.
+- A RENAME that's accepted gives that pearl a name that no pearl had, and frees its old one, so no two pearls have the same name. Every pearl keeps its tray, grades, place and pin, and the grader who renamed it needn't be shown the draft again.
+- A renamed pearl's rejections all go to its new name, and no others change. So two pearls that were rejected still are, whatever they're now called.
 - A draft is only changed from a connection that has it on record, as last shown, just as it is now. Only DISCARD removes it.
-- A REJECT that's accepted is saved, and nothing else is rejected. If the two are side by side, it came from a connection that has that piece on record, just as it is. That a REJECT with no repair is accepted, and that summaries name what's still to part, is only tested.
+- A REJECT that's accepted is saved, and no other command but RENAME changes which names are rejected. If the two are side by side, it came from a connection that has that piece on record, just as it is. That a REJECT with no repair is accepted, and that summaries name what's still to part, is only tested.
 - A PIN that's accepted pins that pearl, at the place that was named, and the pin stays until that pearl is unpinned or the draft is discarded.
 - A STRAND that's accepted has the blend that it asked for, and any center that it named is pinned at C, and stays as any pin does.
 - Only a BLEND that's accepted changes a blend, in the piece under inspection, to the one that it asked for. If the draft already meets that, no pearl moves. That summaries give the blend is only tested.
@@ -133,7 +138,7 @@ The first two are proved from an empty data folder onward, and follow the pearls
 - A refused STRAND, PAIR or INSPECT ends the inspection, and no other refusal does. No CONFIRM or DISCARD is then accepted until one of those three is. Telling them by a line's first word is only tested.
 - The picking list has each tray once, in order, with each of its own pearls under it once, and leaves no pearl out. Printing it is only tested.
 
-**Checked on every search,** by a check that's proved to accept just what these rules allow. It's also proved that nothing is saved without it. The search isn't proved to pass the check, and if it didn't, that grader's connection would end with nothing changed.
+**Checked on every search,** by a check that's proved to accept just what these rules allow. It's also proved that no arrangement is saved without it. The search isn't proved to pass the check, and if it didn't, that grader's connection would end with nothing changed.
 - Sizes never increase away from the center, and no pearl is in two places.
 - Mirrored pearls have the same shape, and are within the tolerances for size, color and luster, with colors counted along the wheel and the line above.
 - A piece has the length, taper, size, shapes, colors and luster that its STRAND or PAIR asked for, as nearly as NOTES.md says, both when it's proposed and after each repair.
@@ -144,6 +149,6 @@ The first two are proved from an empty data folder onward, and follow the pearls
 - That commands are read as they were typed, with generated briefs and pearls, and the wording of replies.
 - That the search finds a strand when there is one, against brute force on five places, and on longer strands that are planted in a harvest. Both are also tested with blends, the second among more lustrous colors that run out.
 - That a PIN, a REJECT or a BLEND is repaired when it can be, and changes the fewest pearls, against brute force on pairs and on strands of five and seven, with one rejection to part or several. On necklaces, just two things are tested, with no blend: that pins which a strand could have are accepted when there's plenty of every size, and that a repair changes one pearl for each rejection when one spare would do. On a blended strand of 13 in a rich harvest, a REJECT and a `BLEND 0` are tested to change the fewest. Beyond that, the search can miss a repair, or the smallest one.
-- That a valid command is accepted, and that a refused one gets the right code and saves nothing, against a plain model with two graders and eight pearls that differ only in color.
+- That a valid command is accepted, and that a refused one gets the right code and saves nothing, against a plain model with two graders and eight pearls that differ only in color. Its pearls are renamed too, often to a removed one's name.
 - That searches next to much-rejected pearls take under 3 s, on necklaces of 45.
 - That saved changes survive crashes, and several graders at once, and that a data folder from before blends opens.
