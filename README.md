@@ -116,27 +116,30 @@ A renamed pearl keeps its tray, grades, place, pin and rejections, and its old n
 The search isn't exhaustive, so `ERR nomatch` means that it found nothing, and not that nothing exists. With hardly a pearl to spare, it can miss a strand or a repair, or change more places than it has to. A necklace from 5,000 pearls takes about 20 ms, or up to 0.2 s with a blend and loose tolerances. A search at the limits takes up to about 3 s, even next to a pearl that has been rejected beside thousands of others. Other graders' changes wait during a search.
 
 ## How sure it is
-The proofs begin with a command that has been parsed, and end with what's saved. They take the store's own code on trust. They don't say that a command is accepted, so that's tested.
+The proofs begin with a command that has been parsed, and end with what's saved. They take the store's own code on trust. They don't say that a command is accepted, so that's tested. Two more limits apply to several of the rules below:
+- **Rejections are proved of names.** A removed pearl's rejections stay under its name. If another pearl takes that name and is then renamed, they leave with it, and the removed pearl comes back with none.
+- **"Last saw" means the server's record** of the piece that it last showed on that connection. That the record matches the replies is only tested.
 
 **Proved,** for every command, and for any that's added later:
 - No pearl is in two pieces, and a piece's pearls are in the harvest, with the same trays and grades.
-- Rejected neighbors are never side by side in a confirmed piece, in a new proposal, or in a draft in which a pearl has just moved. A rejection is never forgotten, though it may move to a renamed pearl's new name.
+- Rejected neighbors are never side by side in a confirmed piece, in a new proposal, or in a draft in which a pearl has just moved. A saved rejection is never deleted, though a RENAME can move it to another name.
 - A confirmed piece never changes.
 
 The first two are proved from an empty data folder onward, and follow the pearls through the search itself. All three are also checked before each save.
 
 **Proved** of the commands and the picking list:
 - An ADD that's accepted saves that pearl, which keeps its tray and grades until it's removed.
-- A RENAME that's accepted gives that pearl a name that no pearl had, and frees its old one, so no two pearls have the same name. Every pearl keeps its tray, grades, place and pin, and the grader who renamed it needn't be shown the draft again.
-- A renamed pearl's rejections all go to its new name, and no others change. So two pearls that were rejected still are, whatever they're now called.
-- A draft is only changed from a connection that has it on record, as last shown, just as it is now. Only DISCARD removes it.
-- A REJECT that's accepted is saved, and no other command but RENAME changes which names are rejected. If the two are side by side, it came from a connection that has that piece on record, just as it is. That a REJECT with no repair is accepted, and that summaries name what's still to part, is only tested.
+- A RENAME that's accepted gives that pearl a name that wasn't in use, and frees its old one, so no two pearls have the same name. Every pearl keeps its tray, grades, place and pin, and the grader who renamed it needn't be shown the draft again.
+- A renamed pearl's rejections all go to its new name, and no others change. So two rejected pearls stay rejected through any renaming, as long as neither is removed.
+- A draft is only changed by a grader who last saw it just as it is now. Only DISCARD removes it.
+- A REJECT that's accepted is saved, and only REJECT and RENAME change which names are rejected. That a REJECT with no repair is accepted, and that summaries name what's still to part, is only tested.
+- Two pearls that are side by side are only rejected by a grader who last saw their piece just as it is now. Nothing like that holds for two that are apart. So if another grader has just given one of the names to another pearl, your REJECT can land on that pearl (see REVIEWS.md).
 - A PIN that's accepted pins that pearl, at the place that was named, and the pin stays until that pearl is unpinned or the draft is discarded.
-- A STRAND that's accepted has the blend that it asked for, and any center that it named is pinned at C, and stays as any pin does.
-- Only a BLEND that's accepted changes a blend, in the piece under inspection, to the one that it asked for. If the draft already meets that, no pearl moves. That summaries give the blend is only tested.
-- Only CONFIRM confirms a piece, and then its pearls are the ones that the connection has on record as last shown. That the replies did show them is only tested.
-- A refused STRAND, PAIR or INSPECT ends the inspection, and no other refusal does. No CONFIRM or DISCARD is then accepted until one of those three is. Telling them by a line's first word is only tested.
-- The picking list has each tray once, in order, with each of its own pearls under it once, and leaves no pearl out. Printing it is only tested.
+- A STRAND that's accepted has the blend that it asked for. Any center that it named is pinned at C, and stays as any pin does.
+- A blend changes only by a BLEND that's accepted. That gives the piece under inspection the blend that was asked for, and moves no pearl if the draft already meets it. That summaries give the blend is only tested.
+- Only CONFIRM confirms a piece, and then its pearls are the ones that the grader last saw.
+- A refused STRAND, PAIR or INSPECT ends the inspection, and no other refusal does. No CONFIRM or DISCARD is then accepted until one of those three is. Recognizing the three by a line's first word is only tested.
+- The picking list has each tray once, in order, with each of its own pearls under it once, and leaves no pearl out. Printing it, with the names of the places, is only tested.
 
 **Checked on every search,** by a check that's proved to accept just what these rules allow. It's also proved that no arrangement is saved without it. The search isn't proved to pass the check, and if it didn't, that grader's connection would end with nothing changed.
 - Sizes never increase away from the center, and no pearl is in two places.
@@ -148,7 +151,7 @@ The first two are proved from an empty data folder onward, and follow the pearls
 **Only tested:**
 - That commands are read as they were typed, with generated briefs and pearls, and the wording of replies.
 - That the search finds a strand when there is one, against brute force on five places, and on longer strands that are planted in a harvest. Both are also tested with blends, the second among more lustrous colors that run out.
-- That a PIN, a REJECT or a BLEND is repaired when it can be, and changes the fewest pearls, against brute force on pairs and on strands of five and seven, with one rejection to part or several. On necklaces, just two things are tested, with no blend: that pins which a strand could have are accepted when there's plenty of every size, and that a repair changes one pearl for each rejection when one spare would do. On a blended strand of 13 in a rich harvest, a REJECT and a `BLEND 0` are tested to change the fewest. Beyond that, the search can miss a repair, or the smallest one.
+- That a PIN, a REJECT or a BLEND is repaired when it can be, and changes the fewest pearls, against brute force on pairs and on strands of five and seven, with one rejection to part or several. On necklaces, just two things are tested, with no blend: that pins which a strand could have are accepted when there's plenty of every size, and that a repair changes one pearl for each rejection when one spare would do. On a blended strand of 13 in a rich harvest, a REJECT and a `BLEND 0` are tested to change the fewest. These are samples, and the search does now and then miss a repair, or the smallest one, even in a large harvest.
 - That a valid command is accepted, and that a refused one gets the right code and saves nothing, against a plain model with two graders and eight pearls that differ only in color. Its pearls are renamed too, often to a removed one's name.
 - That searches next to much-rejected pearls take under 3 s, on necklaces of 45.
 - That saved changes survive crashes, and several graders at once, and that a data folder from before blends opens.
