@@ -42,3 +42,48 @@ README.md or NOTES.md names each of these gaps. I saw each happen, and the worst
 - 1,500 drawn briefs, of which none was refused where a narrower one was met, and 8,945 PINs taken from a valid strand, which were all accepted.
 - 5,000 searches in harvests of up to 100,000, mostly with loose tolerances. The slowest took 2.4 s, and a RENAME with 99,999 rejections took 0.9 s.
 - Thirty graders racing for one name and for the same pearls, kills and shutdowns during RENAMEs, a write that fails for lack of room, and a second server on the same folder, also through a link.
+
+## 2027-01-09, again, at a0772da
+The code is as it was for the review above, so I looked elsewhere. I found two more bugs, both in the search. Neither loses data or breaks a strand's rules.
+
+### Bug 1: a plentiful blended strand is refused when the lustrous colors run out
+In an empty data folder, enter 20 round pearls of each color at each tenth of a millimeter, which is 5,880 pearls:
+- excellent gold, bronze and cherry, from 12.0 to 16.0
+- excellent blue, peacock and green, from 8.0 to 11.9
+- fair gray, from 5.0 to 10.0
+
+Then send:
+
+    ADD one t1 12.0 round pistachio good
+    STRAND n length=450 taper=5 tolerance=0.5 color-tolerance=2 shape=round blend=1
+
+**The right answer** is a strand, such as an all-gray one from 10.0 mm down. There are grays enough for 17 of them, which I confirmed one after another with `color=gray` added. NOTES.md says that "a strand that's plentiful in duller colors isn't missed because the most lustrous ones run out on the way to the ends", and the ticket for blends asked for just that.
+
+**The program** says `ERR nomatch found no match among the loose pearls`. It gives a gray strand if the one pistachio hasn't been entered, or with `size=10`, or with the tighter `tolerance=0.2`. With 60 of each pearl, and grays for 50 strands, it's still refused. So is `length=900 taper=5 tolerance=0.2 color-tolerance=1 shape=round blend=1`.
+
+I built this harvest to be hard. In drawn ones, none of 19,200 STRANDs missed a strand that was planted with plenty to spare.
+
+### Bug 2: with dense rejections, one STRAND holds up other graders' changes for 10 to 13 s
+Enter 470 round pearls, drawing each one's diameter from 4.0 to 5.0, its color from the eight hues, and its luster. REJECT 100,000 of their 110,215 pairs, drawn at random. Then send:
+
+    STRAND n length=1500 taper=0 tolerance=1 color-tolerance=2 luster-tolerance=3 shape=round
+
+**The right answer** comes within "about 3 s", which README.md gives for a search at the limits.
+
+**The program** took 9.8 to 13.5 s over four draws, to say `ERR nomatch`. Another grader's ADD waited 13 s. No farm is likely to reject so many by eye, so the owner may prefer a change to README.md. The slow searches that I saw all had over four in five of the pairs rejected.
+
+### For the owner to decide
+The seven gaps above still stand. This one adds to the fifth.
+
+- **As a harvest runs down, a blended STRAND can give up early.** I repeated a STRAND and CONFIRM until `ERR nomatch`, 1,000 times, in 200 drawn harvests of 1,000 to 20,000. In 15 of those, all with a blend, the same line with a `size=` or a `color=` added then made one to six more strands.
+
+### Also tried
+The bug of the review above is still there, and a RENAME can go astray in the same way. After B's two RENAMEs, A's `RENAME g1 g9` renames the pearl that was x. That one can be undone.
+
+Nothing was wrong in these:
+- 24,500 PAIRs and REJECTs of earrings, against brute force: a pair is found whenever there is one, a PAIR with no `size=` is never beaten on every grade, and a repair changes the fewest.
+- Harvests of 100,000 strung nearly to the last pearl, in up to 2,224 pieces, and then listed. Names of 24 characters at both quotas.
+- 30,000 PINs, UNPINs and RENAMEs on strands of 1,500 mm, across twelve kills and the journal's rewrites. Copies of the folder, taken while the server was idle, opened with everything in them.
+- A data folder that's removed, moved or replaced while in use. Changes get `ERR down`, and any that got OK after the move were in the moved folder.
+- Eighty graders listing and searching at once, thirty that never read their listings, 5,000 ADDs piped in with the sending side then closed, and HELP fed back to the server.
+- Verdicts on a draft that another grader has discarded, or has replaced with another piece of the same name.
