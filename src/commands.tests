@@ -603,3 +603,37 @@ test "a draft's pearl that takes over a rejection with its neighbor is still to 
   expect bench.send("CONFIRM").starts_with("ERR rejected ")
   expect bench.send("SHOW").ends_with(ears_to_part)
 }
+
+fn refusal_of_removed(id: Str) -> Text { "ERR exists {id} was removed, and still has rejections" }
+
+test "a removed pearl's rejections can't be taken by a RENAME, so they're there when it's back" {
+  var bench = bench_after(bags + ["REJECT c g1", "REMOVE g1"])
+  expect bench.send("RENAME x g1") == refusal_of_removed("g1")
+  expect bench.send("PEARL x") == "OK x t1 10.0 drop gray fair loose"
+  expect bench.send("RENAME zz g1").starts_with("ERR missing ")
+
+  expect bench.send("REMOVE c") == "OK removed c"
+  for id in ["g1", "c"] { expect bench.send("RENAME x {id}") == refusal_of_removed(id) }
+  for line in bags[..2] { expect bench.send(line).starts_with("OK added ") }
+  expect bench.send(open_bags).starts_with("ERR nomatch ")
+}
+
+test "a pearl that's entered again takes its rejections along, and a name with none is free" {
+  var bench = bench_after(bags + ["REJECT c g1", "REMOVE g1", bags[1]])
+  expect bench.send("RENAME g1 g7") == "OK renamed g1 to g7"
+  expect bench.send(open_bags).starts_with("ERR nomatch ")
+  for line in ["RENAME x g1", "REMOVE p1", "RENAME g1 p1"] {
+    expect bench.send(line).starts_with("OK ")
+  }
+}
+
+test "a piece's pearl can't take a removed pearl's rejections, and that refusal comes first" {
+  var bench = bench_after(bags + ["REJECT c x", "REMOVE x", open_bags])
+  for id in ["g1", "c"] {
+    expect bench.send("RENAME {id} x") == refusal_of_removed("x")
+  }
+
+  expect bench.send_as_other("RENAME g1 x") == refusal_of_removed("x")
+  expect bench.send("CONFIRM").contains("\nOK s confirmed ")
+  expect bench.send("RENAME g1 x") == refusal_of_removed("x")
+}

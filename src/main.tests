@@ -383,6 +383,20 @@ test "new names, and the pins and rejections under them, survive a power failure
   })
 }
 
+test "the names of removed pearls with rejections are still kept after a power failure" {
+  with_server(() => {
+    send_all("before", samples.bags + ["REJECT c g1", "REMOVE g1", "REMOVE c"])
+    power_loss()
+    start([])
+    for id in ["g1", "c"] {
+      expect send("after", "RENAME x {id}").starts_with("ERR exists ")
+    }
+
+    send_all("after", samples.bags[..2])
+    expect send("after", samples.open_bags).starts_with("ERR nomatch ")
+  })
+}
+
 test "when graders want the same name at once, only one gets it" {
   with_server(() => {
     send_all("grader-0", samples.bags + [samples.open_bags])
