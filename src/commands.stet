@@ -166,6 +166,29 @@ pub fn run(edit state: State, edit session: Session, command: Command) -> Reply 
     }
   }
 
+  // And only a REJECT sets two pearls against each other.
+  claim every a: Name {
+    every b: Name {
+      if succeeds
+          and command is not :reject(_, _)
+          and (old state).saved_pearl(a) is not none
+          and (old state).saved_pearl(b) is not none
+          and state.rejects(name_after(command, a), name_after(command, b)) {
+        (old state).rejects(a, b)
+      }
+    }
+  }
+
+  // A removed pearl's rejections wait under its name, which no pearl gets except by an ADD.
+  claim every id: Name {
+    every other: Name {
+      if succeeds and (old state).saved_pearl(id) is none and (old state).rejects(id, other) {
+        state.rejects(id, name_after(command, other))
+          and (state.saved_pearl(id) is none or command is :add(_))
+      }
+    }
+  }
+
   // Even if no pearl moves, a piece's neighbors are only rejected by a grader who last saw it just
   // as it is.
   claim every name: Name {

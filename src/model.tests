@@ -265,7 +265,7 @@ fn Model.reject(edit self, grader: Str, a: Text, b: Text) -> Order? {
 
 fn Model.rename(edit self, grader: Str, id: Text, new_id: Text) {
   if not @pearls.has(id) { refuse("missing") }
-  if @pearls.has(new_id) { refuse("exists") }
+  if @pearls.has(new_id) or ids.any(other => @rejected.has((new_id, other))) { refuse("exists") }
   if @holder_of(id) is some(name) {
     if @pieces[name].is_confirmed { refuse("final") }
     if @views.get(grader)?.0 != name { refuse("mode") }
