@@ -1,8 +1,5 @@
 # Notes
 
-## Open questions
-- Should a pearl that's renamed to a removed pearl's name take over that one's rejections? The ticket doesn't say. For now it does, as it would if it were entered under that name, since it may be the same pearl, entered again and mistyped. They're then its own, so if it's renamed again they go with it, and no longer hold for the removed pearl's name.
-
 ## Rules that must always hold
 1. No pearl is promised to two pieces, and a confirmed piece is final: it's never changed or taken apart.
 2. Going outward from the center of a strand, a pearl is never larger than the one before it.
@@ -17,6 +14,7 @@
 11. The center that I named is at C until I unpin it.
 12. Renaming never changes a pearl's tray, grades, place or pin.
 13. No two pearls ever have the same name.
+14. A RENAME never gives a removed pearl's rejections to another pearl.
 
 ## Other rules
 - The tolerance covers diameter, color and luster, each with its own limit. Mirrored pearls always have the same shape.
@@ -31,8 +29,7 @@
 - A REJECT that moves nothing doesn't count as a change to the draft, so another grader's CONFIRM gets `ERR rejected` and not `ERR changed`. A different blend does count, even if no pearl moves, and the same blend again doesn't.
 - A rejection is for good and for every piece, and can't be taken back. It goes by the pearls' names, so it still holds if one is removed and entered again.
 - A renamed pearl's rejections go with it, and another pearl that takes its old name starts with none. They take no more of the quota than they did.
-- If a draft's pearl takes over a removed pearl's rejection with its neighbor, the RENAME is accepted, and the two are still to part.
-- If a pearl takes the name of a removed one that it was rejected with, that rejection is kept, and holds between them again once it gives the name up.
+- In a data folder from an earlier release, a pearl may have been renamed to a removed pearl's name, and it keeps the rejections that it got that way. If the two had been rejected with each other, that holds between them again once it gives the name up.
 - Any grader may change any draft. If another has changed it since you were shown it, your verdict gets `ERR changed` until you SHOW it again.
 - A draft outlives its connection, and holds its pearls until it's confirmed or discarded. So two drafts can't be compared if they need the same pearl.
 - Trays and pearls are listed with shorter names first, so t2 comes before t10.

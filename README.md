@@ -7,7 +7,7 @@ A TCP server that composes necklaces and earring pairs from a pearl harvest. A g
 
 Connect with any line-based client, such as nc or telnet. There's no sign-in or encryption, so listen only where everyone who can connect is trusted.
 
-A data folder is for one harvest, so give each harvest its own. Confirmed pearls and rejections count toward its quotas for good, and a pearl that's given a removed one's name, by ADD or RENAME, gets that one's rejections. Once a blend has been saved in a folder, a release from before blends won't open it.
+A data folder is for one harvest, so give each harvest its own. Confirmed pearls and rejections count toward its quotas for good. Once a blend has been saved in a folder, a release from before blends won't open it.
 
 ## A session
 The lines that begin with `>` are the grader's.
@@ -85,7 +85,7 @@ A refused line whose first word is STRAND, PAIR or INSPECT ends that connection'
 | `CONFIRM` | Makes the piece final, and issues its picking list. |
 | `DISCARD`, `LEAVE` | Frees the draft's pearls, or keeps the draft for later. |
 
-If a REJECT finds no repair, it's still saved, and no pearl moves. The only other way for rejected neighbors to be side by side is a RENAME to the name of a removed pearl that was rejected with one of its neighbors. Until they're parted, the draft's summary ends as in `; still to part: b a, f g`, in stringing order, and any grader's CONFIRM gets `ERR rejected`, which names the first two. A REJECT of two pinned pearls gets `ERR pinned`, and isn't saved.
+If a REJECT finds no repair, it's still saved, and no pearl moves. Until the two are parted, the draft's summary ends as in `; still to part: b a, f g`, in stringing order, and any grader's CONFIRM gets `ERR rejected`, which names the first two. A REJECT of two pinned pearls gets `ERR pinned`, and isn't saved.
 
 A repair parts all of a draft's rejected neighbors, or moves nothing. Only three things try for one: a REJECT of two of its neighbors, new or repeated, a PIN that brings a pearl to another place, and a BLEND that the draft doesn't meet. The last two get `ERR nomatch` if none is found. So after you enter a spare or unpin a pearl, send the REJECT again.
 
@@ -111,13 +111,15 @@ A named center is an ordinary pin, so UNPIN frees it. After `ERR bad` and `ERR e
 
 A blend is saved with the strand, and every repair keeps it. The summary gives it, as in `94.0 mm long, blend 1`, before any `; still to part`. If the draft already meets a BLEND, no pearl moves, even if some are still to part. Otherwise, the first two pinned neighbors that are too far apart get `ERR pinned`, and if there are none, the draft is repaired. A pair of earrings gets `ERR unfit`.
 
-A renamed pearl keeps its tray, grades, place, pin and rejections, and its old name is free. The reply is `OK renamed a to b`, with no rows. The inspection goes on with no need to SHOW, but for other graders the draft has changed. After `ERR bad`, a RENAME gets `ERR missing` if there's no such pearl, `ERR exists` if any pearl has the new name, `ERR final` if it's in a confirmed piece, `ERR mode` if it's in a draft that you aren't inspecting, and `ERR changed` if another grader has changed that draft. It works even when the quotas are used up, and takes about a second for a pearl with 100,000 rejections. Pieces and trays can't be renamed.
+A renamed pearl keeps its tray, grades, place, pin and rejections, and its old name is free. The reply is `OK renamed a to b`, with no rows. The inspection goes on with no need to SHOW, but for other graders the draft has changed. After `ERR bad`, a RENAME gets `ERR missing` if there's no such pearl, `ERR exists` if any pearl has the new name or a removed one still has rejections under it, `ERR final` if it's in a confirmed piece, `ERR mode` if it's in a draft that you aren't inspecting, and `ERR changed` if another grader has changed that draft. It works even when the quotas are used up, and takes about a second for a pearl with 100,000 rejections. Pieces and trays can't be renamed.
+
+A removed pearl's rejections stay under its name. The server can't tell what's in your hand, so whichever pearl is entered by ADD under that name is taken to be the removed one. It gets those rejections, and takes them along if it's renamed. **If you enter the wrong pearl under such a name, REMOVE it, and don't RENAME it.**
 
 The search isn't exhaustive, so `ERR nomatch` means that it found nothing, and not that nothing exists. With hardly a pearl to spare, it can miss a strand or a repair, or change more places than it has to. A necklace from 5,000 pearls takes about 20 ms, or up to 0.2 s with a blend and loose tolerances. A search at the limits takes up to about 3 s, even next to a pearl that has been rejected beside thousands of others. Other graders' changes wait during a search.
 
 ## How sure it is
 The proofs begin with a command that has been parsed, and end with what's saved. They take the store's own code on trust. They don't say that a command is accepted, so that's tested. Two more limits apply to several of the rules below:
-- **Rejections are proved of names.** A removed pearl's rejections stay under its name. If another pearl takes that name and is then renamed, they leave with it, and the removed pearl comes back with none.
+- **Rejections are proved of names.** A pearl that's entered under a removed one's name counts as that pearl.
 - **"Last saw" means the server's record** of the piece that it last showed on that connection. That the record matches the replies is only tested.
 
 **Proved,** for every command, and for any that's added later:
@@ -130,7 +132,8 @@ The first two are proved from an empty data folder onward, and follow the pearls
 **Proved** of the commands and the picking list:
 - An ADD that's accepted saves that pearl, which keeps its tray and grades until it's removed.
 - A RENAME that's accepted gives that pearl a name that wasn't in use, and frees its old one, so no two pearls have the same name. Every pearl keeps its tray, grades, place and pin, and the grader who renamed it needn't be shown the draft again.
-- A renamed pearl's rejections all go to its new name, and no others change. So two rejected pearls stay rejected through any renaming, as long as neither is removed.
+- A renamed pearl's rejections all go to its new name, and no others change. So two rejected pearls stay rejected through any renaming, and only a REJECT sets two pearls against each other.
+- A removed pearl's rejections stay under its name, and only an ADD gives that name to a pearl. So a RENAME never gives them to another pearl.
 - A draft is only changed by a grader who last saw it just as it is now. Only DISCARD removes it.
 - A REJECT that's accepted is saved, and only REJECT and RENAME change which names are rejected. That a REJECT with no repair is accepted, and that summaries name what's still to part, is only tested.
 - Two pearls that are side by side are only rejected by a grader who last saw their piece just as it is now. Nothing like that holds for two that are apart. So if another grader has just given one of the names to another pearl, your REJECT can land on that pearl (see REVIEWS.md).
@@ -152,6 +155,6 @@ The first two are proved from an empty data folder onward, and follow the pearls
 - That commands are read as they were typed, with generated briefs and pearls, and the wording of replies.
 - That the search finds a strand when there is one, against brute force on five places, and on longer strands that are planted in a harvest. Both are also tested with blends, the second among more lustrous colors that run out.
 - That a PIN, a REJECT or a BLEND is repaired when it can be, and changes the fewest pearls, against brute force on pairs and on strands of five and seven, with one rejection to part or several. On necklaces, just two things are tested, with no blend: that pins which a strand could have are accepted when there's plenty of every size, and that a repair changes one pearl for each rejection when one spare would do. On a blended strand of 13 in a rich harvest, a REJECT and a `BLEND 0` are tested to change the fewest. These are samples, and the search does now and then miss a repair, or the smallest one, even in a large harvest.
-- That a valid command is accepted, and that a refused one gets the right code and saves nothing, against a plain model with two graders and eight pearls that differ only in color. Its pearls are renamed too, often to a removed one's name.
+- That a valid command is accepted, and that a refused one gets the right code and saves nothing, against a plain model with two graders and eight pearls that differ only in color. Its graders rename pearls too, and often ask for a removed one's name.
 - That searches next to much-rejected pearls take under 3 s, on necklaces of 45.
-- That saved changes survive crashes, and several graders at once, and that a data folder from before blends opens.
+- That saved changes survive crashes, and several graders at once, and that data folders from earlier releases open, with their rejections.

@@ -526,18 +526,19 @@ test "a rejection with a removed pearl holds if either is renamed before they me
   var bench = bench_after([add_drop("a"), add_drop("b"), "REJECT a b", "REMOVE b"])
   lines: List<Text> = each(
     ["RENAME a c", add_drop("b")],
-    [add_drop("typo"), "RENAME typo b"],
-    ["RENAME a b", "RENAME b c", add_drop("b")],
-    [add_drop("c"), "REJECT a c", "REMOVE c", "RENAME a b", "RENAME b c", add_drop("b")],
+    [add_drop("b"), "RENAME b c"],
+    ["RENAME a c", "RENAME c a", add_drop("b")],
+    [add_drop("c"), "REJECT a c", "REMOVE c", "RENAME a d", add_drop("c")],
   )
   for line in lines { expect bench.send(line).starts_with("OK ") }
   expect not bench.can_pair()
 }
 
-test "a pearl can take the name of a removed one that it was rejected with" {
-  var bench = bench_after([add_drop("a"), add_drop("b"), "REJECT a b", "REMOVE b", "RENAME a b"])
-  expect bench.send(add_drop("a")) == "OK added a"
-  expect bench.can_pair()
+test "a pearl can't take the name of a removed one that it was rejected with" {
+  var bench = bench_after([add_drop("a"), add_drop("b"), "REJECT a b", "REMOVE b"])
+  expect bench.send("RENAME a b") == refusal_of_removed("b")
+  expect bench.send(add_drop("b")) == "OK added b"
+  expect not bench.can_pair()
 }
 
 test "a draft's pearl keeps its place and its pin under its new name" {
@@ -593,15 +594,6 @@ test "neighbors that are still to part stay so under a new name, and no pearl mo
   expect bench.send("CONFIRM") == "ERR rejected z and y are still side by side"
   expect bench.send("SHOW").ends_with("; still to part: z y")
   expect bench.send("REJECT z y").contains(" spare ")
-}
-
-test "a draft's pearl that takes over a rejection with its neighbor is still to part" {
-  var bench = bench_after([add_drop("x"), add_drop("y"), "REJECT x y", "REMOVE x", add_drop("xx")])
-  expect bench.can_pair()
-  _ = bench.send(samples.open_ears)
-  expect bench.send("RENAME xx x") == "OK renamed xx to x"
-  expect bench.send("CONFIRM").starts_with("ERR rejected ")
-  expect bench.send("SHOW").ends_with(ears_to_part)
 }
 
 fn refusal_of_removed(id: Str) -> Text { "ERR exists {id} was removed, and still has rejections" }

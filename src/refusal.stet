@@ -4,7 +4,7 @@ pub type Code =
   | unknown   // There's no such command.
   | bad       // An argument is missing, malformed or out of range.
   | missing   // There's no such pearl, piece or place.
-  | exists    // The name is in use.
+  | exists    // The name is in use, or is kept for a removed pearl's rejections.
   | held      // The pearl is in a piece.
   | nomatch   // The search found no arrangement.
   | mode      // The command is only for inspection mode.

@@ -159,8 +159,8 @@ spec fn State.confirms_no_rejected(self) -> Bool {
   }
 }
 
-// Nor has any piece that was just proposed, or in which a pearl has just moved. So a draft only has
-// such neighbors if they were rejected where they lie, or one took over a rejection with its name.
+// Nor has any piece that was just proposed, or in which a pearl has just moved. So a draft only
+// gets such neighbors when they're rejected where they lie.
 pub spec fn State.has_arranged_apart_since(self, before: State) -> Bool {
   every name: Name {
     if @pieces.row(name) is some(piece) and before.pieces.row(name)?.pearls != piece.pearls {
@@ -300,8 +300,20 @@ pub fn State.remove_pearl(edit self, id: Name) {
 
 // ## Renaming
 
-// The new name has to be unused. The pearl's rejections go with it, but a piece that has it has to
-// be saved too.
+// A removed pearl's name is kept for it as long as it has rejections.
+pub fn State.check_new_name(self, id: Name) {
+  claim if succeeds {
+    @pearls.row(id) is none and every other: Name { not @rejects(id, other) }
+  }
+
+  @check_unused(id)
+  if @rejections.all().keys().any(pair => has_name(pair, id)) {
+    fail Refusal(:exists, "{id} was removed, and still has rejections")
+  }
+}
+
+// The new name has to pass `check_new_name`. The pearl's rejections go with it, but a piece that
+// has it has to be saved too.
 pub fn State.rename_pearl(edit self, id: Name, new_id: Name) {
   claim if succeeds { @has_rejections_of(old self, id, new_id) }
 
@@ -311,8 +323,8 @@ pub fn State.rename_pearl(edit self, id: Name, new_id: Name) {
   @move_rejections(id, new_id)
 }
 
-// Any that a removed pearl left under the new name are kept. One between the two names becomes the
-// new name with itself, which bars nothing until the pearl is renamed again.
+// An old data folder may have a name that's rejected with itself, where a pearl took the name of a
+// removed one that it was rejected with. That becomes a rejection between the two names again.
 fn State.move_rejections(edit self, id: Name, new_id: Name) {
   claim @has_rejections_of(old self, id, new_id)
 
@@ -329,7 +341,6 @@ fn State.move_rejections(edit self, id: Name, new_id: Name) {
     moved.has(pair) == (has_name(pair, id) and @rejections.row(pair) is not none)
   }
 
-  // These all go first, since one's new key may be another's old one.
   for done, pair in moved {
     invariant every key: Neighbors {
       (@rejections.row(key) is not none)

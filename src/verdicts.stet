@@ -135,10 +135,14 @@ pub fn rename(edit state: State, edit session: Session, id: Name, new_id: Name) 
   }
 
   claim if succeeds { state.has_rejections_of(old state, id, new_id) }
+  claim every other: Name {
+    if succeeds { not (old state).rejects(new_id, other) }
+  }
+
   claim if (old session).has_no_piece() { session.has_no_piece() }
 
   _ = state.pearl(id)
-  state.check_unused(new_id)
+  state.check_new_name(new_id)
   if state.holder_of(id) is some(name) {
     if state.piece(name).status is :confirmed {
       fail Refusal(:final, "{name} is already confirmed")

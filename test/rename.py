@@ -1,5 +1,8 @@
 #!/usr/bin/env python3
-"""Sends the largest RENAME to the built server. It's apart from run.py to keep each one short."""
+"""Sends RENAMEs to the built server. It's apart from run.py to keep each one short."""
+import os
+import zipfile
+
 from run import Grader, Server, seats_of, send_all
 
 
@@ -26,4 +29,23 @@ def test_renaming_a_pearl_with_all_the_rejections():
         grader.ok_all([f"REJECT {new} {id}" for id in ids[::100] if id not in (end, neighbor)])
 
 
+def test_data_in_which_removed_pearls_names_were_taken():
+    """An earlier release saved samples.bags, REJECT c x, REMOVE x, the strand s and RENAME g1 x.
+
+    It then saved two like drops a and b, REJECT a b, REMOVE b and RENAME a b.
+    """
+    zipfile.ZipFile(os.path.join(os.path.dirname(__file__), "taken-names.zip")).extractall("old")
+    with Server("old"):
+        grader = Grader()
+        assert grader.ask("INSPECT s")[1].endswith("; still to part: x c")
+        grader.ok("RENAME x g1")
+        assert grader.ask("SHOW")[1].endswith("; still to part: g1 c")
+
+        grader.ok("RENAME b a")
+        assert grader.ask("RENAME a b")[1] == "ERR exists b was removed, and still has rejections"
+        grader.ok("ADD b t1 10.0 drop green good")
+        assert grader.ask("PAIR ears tolerance=0 shape=drop")[1].startswith("ERR nomatch ")
+
+
 test_renaming_a_pearl_with_all_the_rejections()
+test_data_in_which_removed_pearls_names_were_taken()
