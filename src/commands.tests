@@ -629,3 +629,92 @@ test "a piece's pearl can't take a removed pearl's rejections, and that refusal 
   expect bench.send("CONFIRM").contains("\nOK s confirmed ")
   expect bench.send("RENAME g1 x") == refusal_of_removed("x")
 }
+
+fn Bench.let_other_send(edit self, lines: [Text]) {
+  for line in lines { expect not @send_as_other(line).starts_with("ERR") }
+}
+
+test "a REJECT or a RENAME doesn't land on a pearl that another grader has given a shown name" {
+  var bench = bench_after(bags + [open_bags])
+  _ = bench.send_as_other("INSPECT s")
+  for renaming in ["RENAME g1 g7", "RENAME x g1"] {
+    bench.let_other_send([renaming])
+    for line in ["REJECT c g1", "RENAME g1 g9"] {
+      expect bench.send(line) == "ERR changed another grader has changed s, so SHOW it again"
+    }
+
+    expect bench.send("REJECT c c").starts_with("ERR bad ")
+  }
+
+  _ = bench.send("SHOW")
+  expect bench.send("REJECT c g7").ends_with("; still to part: g7 c")
+  for line in ["REMOVE g1", "RENAME p1 g1"] { expect bench.send(line).starts_with("OK ") }
+}
+
+test "only a REJECT or a RENAME of a pearl that was shown has to wait for a SHOW" {
+  var bench = bench_after(bags + ["ADD y t1 10.0 drop gray fair", open_bags])
+  bench.let_other_send(["INSPECT s", "PIN g2"])
+  shown = bench.send_as_other("SHOW")
+  for line in ["REJECT x y", "RENAME x z"] { expect bench.send(line).starts_with("OK ") }
+  for line in ["REJECT y c", "REJECT p1 p2", "REJECT c nobody"] {
+    expect bench.send(line).starts_with("ERR changed ")
+  }
+
+  expect bench.send("RENAME z c").starts_with("ERR exists ")
+  _ = bench.send("SHOW")
+  for line in ["REJECT y c", "REJECT p1 p2"] { expect bench.send(line).starts_with("OK ") }
+  expect bench.send("SHOW") == shown
+}
+
+test "a shown pearl isn't rejected or renamed after another grader has ended its draft" {
+  (ending, code, afterward) = each(
+    ("CONFIRM", "final", ["SHOW", "REJECT c p1", "RENAME g1 g9"]),
+    ("DISCARD", "missing", ["LEAVE", "REJECT c g7", "RENAME g1 g9"]),
+  )
+  var bench = bench_after(bags + [open_bags])
+  bench.let_other_send(["INSPECT s", "RENAME g1 g7", "RENAME x g1", ending])
+  refusal = bench.send("CONFIRM")
+  expect refusal.starts_with("ERR {code} ")
+  for line in ["REJECT c g1", "RENAME g1 g9"] { expect bench.send(line) == refusal }
+  for line in afterward { expect not bench.send(line).starts_with("ERR") }
+}
+
+test "a draft has changed if a like pearl has taken a shown one's name and place" {
+  var bench = bench_after(bags + ["ADD twin t1 19.0 round green good", open_bags])
+  shown = bench.send("SHOW")
+  bench.let_other_send(["INSPECT s", "DISCARD"])
+  bench.let_other_send(
+    each<List<Text>>(
+      ["RENAME g1 g7", "RENAME twin g1", "REMOVE g7"],
+      ["RENAME g1 g7", bags[1], "REMOVE g7"],
+      ["REMOVE g1", "RENAME twin g1"],
+      [
+        "REMOVE g1",
+        "RENAME twin g1",
+        "ADD twin t1 19.0 round green good",
+        "REMOVE g1",
+        "RENAME twin g1",
+      ],
+    )
+  )
+  expect bench.send_as_other(open_bags) == shown
+  for line in ["REJECT c g1", "RENAME g1 g9", "CONFIRM"] {
+    expect bench.send(line).starts_with("ERR changed ")
+  }
+
+  expect bench.send("SHOW") == shown
+  expect bench.send("RENAME g1 g9") == "OK renamed g1 to g9"
+}
+
+test "a draft that's back as it was shown, with the very same pearls, hasn't changed" {
+  var bench = bench_after(bags + [open_bags])
+  _ = bench.send_as_other("INSPECT s")
+  bench.let_other_send(
+    each<List<Text>>(
+      ["RENAME g1 g7", "RENAME g7 g1"],
+      ["PIN g2", "UNPIN g2"],
+      ["DISCARD", "REMOVE g1", bags[1], open_bags],
+    )
+  )
+  expect not bench.send(each("REJECT c g1", "RENAME g1 g9", "CONFIRM")).starts_with("ERR")
+}

@@ -428,6 +428,27 @@ test "when one grader confirms as another renames, the picking list has the name
   })
 }
 
+test "when one grader rejects two pearls as another moves their names, it lands on those or none" {
+  with_server(() => {
+    send_all("first", samples.bags + [samples.open_bags])
+    send_all("second", ["INSPECT s"])
+    (rejected, _) = simulate(only: [], () => {
+      tasks.all(
+        () => send("first", "REJECT c g1"),
+        () => send_all("second", ["RENAME g1 g7", "RENAME x g1"]),
+      )
+    })
+
+    shown = send("reader", "INSPECT s")
+    if rejected.starts_with("ERR changed ") {
+      expect shown.ends_with(", blend 1")
+      send_all("reader", ["REMOVE g1", "RENAME g7 g1"])
+    } else {
+      expect shown.ends_with("; still to part: g7 c")
+    }
+  })
+}
+
 test "whatever fails, a pearl, its place and its rejections are renamed together or not at all" {
   with_server(() => {
     send_all("grader", samples.ears + ["PIN x", "REJECT x y"])
