@@ -197,6 +197,16 @@ pub fn run(edit state: State, edit session: Session, command: Command) -> Reply 
     }
   }
 
+  // **The pearl that was shown.** If a REJECT or a RENAME names a pearl of the draft that the
+  // grader last saw, that draft is still just as it was, so the name still means that pearl.
+  claim every name: Name {
+    if succeeds and (old session).last_seen(name) is some(seen) and seen.status is :draft {
+      every pearl in seen.pearls {
+        if is_aimed_at(command, pearl.id) { (old state).saved_piece(name) == seen }
+      }
+    }
+  }
+
   // **Pins.** A PIN that's accepted pins that pearl, at the place that was named, if one was.
   claim every name: Name {
     if succeeds
@@ -275,6 +285,14 @@ pub fn run(edit state: State, edit session: Session, command: Command) -> Reply 
 
 spec fn name_after(command: Command, name: Name) -> Name {
   if command is :rename(id, new_id) and id == name { new_id } else { name }
+}
+
+spec fn is_aimed_at(command: Command, name: Name) -> Bool {
+  match command {
+    :reject(a, b) => a == name or b == name
+    :rename(id, _) => id == name
+    else => false
+  }
 }
 
 fn center_for(state: State, brief: Brief, size: Diameter?, id: Name) -> Pearl {

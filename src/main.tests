@@ -574,6 +574,48 @@ test "two graders who often rename pearls get the model's answers" {
     == ["OK", "changed", "draft", "exists", "final", "missing", "mode"]
 }
 
+// These pearls are all alike, so a pair that's made again often looks just as it did.
+test "a grader whose pair is remade behind their back gets the model's answers" {
+  set_time_limit(120s)
+  names = model.ids[..4]
+  var outcomes = Set<Text>()
+  for seed in 0..6 {
+    with_server(() => {
+      var table = Model {}, rng = random.new(u64(seed))
+      for id in names[..3] { _ = act_on_both(edit table, "owner", :add(id)) }
+      _ = act_on_both(edit table, "teva", :open("hina", 2, none, none))
+      for round in 1..=30 {
+        for grader in ["ana", "teva"] { _ = act_on_both(edit table, grader, :inspect("hina")) }
+        shown = copy table.pieces.get("hina")
+        _ = act_on_both(edit table, "teva", :discard)
+        for _ in 0..rng.below(12) {
+          (id, other) = (names[rng.below(4)], names[rng.below(4)])
+          action: model.Action = match rng.below(8) {
+            0 => :remove(id)
+            1 | 2 => :add(id)
+            else => :rename(id, other)
+          }
+
+          _ = act_on_both(edit table, "teva", action)
+        }
+
+        _ = act_on_both(edit table, "teva", :open("hina", 2, none, none))
+        seen = shown else continue
+        looks_alike = table.pieces.get("hina") == seen
+
+        // Rejections are for good, so they're left for the last rounds.
+        (id, other) = (seen.ids[0], names.filter(name => not seen.ids.has(name))[rng.below(2)])
+        action: model.Action = if round > 25 { :reject(id, other) } else { :rename(id, other) }
+        outcome = act_on_both(edit table, "ana", action)
+        if looks_alike { outcomes.add(outcome) }
+        expect_to_agree(table)
+      }
+    })
+  }
+
+  expect outcomes.has("changed") and outcomes.has("OK")
+}
+
 test "a grader who keeps working on one strand gets the model's answers to BLEND" {
   set_time_limit(120s)
   with_server(() => {

@@ -80,11 +80,23 @@ pub data Order {
   blend: Int?,
 }
 
+// What a grader was last shown, and which pearls its names meant then.
+pub data View { name: Text, piece: ModelPiece, serials: List<Int> }
+
 pub data Model {
   pearls: Map<Text, Int> = Map(),  // Each one's shade.
   pieces: Map<Text, ModelPiece> = Map(),
-  rejected: Set<(Text, Text)> = Set(),           // Has each rejection both ways round.
-  views: Map<Text, (Text, ModelPiece)> = Map(),  // What each grader was last shown.
+  rejected: Set<(Text, Text)> = Set(),  // Has each rejection both ways round.
+  views: Map<Text, View> = Map(),
+
+  // Each pearl has a number of its own, which stays under its name while it's removed.
+  serials: Map<Text, Int> = Map(),
+  add_count: Int = 0,
+}
+
+fn Model.show(edit self, grader: Str, name: Str) {
+  piece = @pieces.get(name) else refuse("missing")
+  @views[grader] = View { name, piece, serials: piece.ids.map(id => @serials[id]) }
 }
 
 pub data Refused { code: Text }
@@ -96,11 +108,11 @@ pub fn Model.draw_action(self, grader: Str, edit rng: random.Rng) -> Action {
     return if @pieces.has(name) { :inspect(name) } else { draw_open(name, edit rng) }
   }
 
-  if @views.get(grader) is some((_, piece)) and not @to_part(piece).is_empty() {
+  if @views.get(grader) is some(view) and not @to_part(view.piece).is_empty() {
     if rng.below(4) == 0 { return :confirm }
   }
 
-  seen = if @views.get(grader) is some((_, piece)) { copy piece.ids } else { copy ids[..5] }
+  seen = if @views.get(grader) is some(view) { copy view.piece.ids } else { copy ids[..5] }
   (any_id, at) = (ids[rng.below(ids.size)], rng.below(seen.size - 1))
   match rng.below(48) {
     0..=3 => :add(any_id)
@@ -164,6 +176,8 @@ fn Model.carry_out(edit self, grader: Str, action: Action) -> Order? {
     :add(id) => {
       if @pearls.has(id) { refuse("exists") }
       @pearls[id] = first_shade(id)
+      @add_count += 1
+      if not @serials.has(id) { @serials[id] = @add_count }
     }
     :remove(id) => {
       @expect_loose(id)
@@ -180,7 +194,7 @@ fn Model.carry_out(edit self, grader: Str, action: Action) -> Order? {
 
       return @possible(order)
     }
-    :inspect(name) => @views[grader] = (name, @pieces.get(name) else refuse("missing"))
+    :inspect(name) => @show(grader, name)
     :pin(id, label) => {
       var order = @repair_order(grader)
       place = labels(order.size).find(label) else refuse("missing")
@@ -190,14 +204,14 @@ fn Model.carry_out(edit self, grader: Str, action: Action) -> Order? {
       edit piece = @pieces[order.name]
       if piece.ids[place] != id { return @possible(order) }
       piece.pins.add(id)
-      @views[grader] = (order.name, piece)
+      @show(grader, order.name)
     }
     :unpin(id) => {
       var (name, piece) = @draft(grader)
       if not piece.ids.has(id) { refuse("missing") }
       piece.pins.swap_remove(id)
       @pieces[name] = piece
-      @views[grader] = (name, piece)
+      @show(grader, name)
     }
     :reject(a, b) => return @reject(grader, a, b)
     :blend(steps) => return @blend(grader, steps)
@@ -217,7 +231,7 @@ pub fn Model.arrange(edit self, grader: Str, order: Order, chosen: List<Text>) {
   expect chosen.size == order.size and @allows(order, chosen)
   piece = ModelPiece { ids: chosen, pins: Set.of(order.pins.values()), blend: order.blend }
   @pieces[order.name] = piece
-  @views[grader] = (order.name, piece)
+  @show(grader, order.name)
   @rejected = order.rejected
 }
 
@@ -229,11 +243,18 @@ fn Model.expect_loose(self, id: Str) {
 }
 
 fn Model.draft(self, grader: Str) -> (Text, ModelPiece) {
-  (name, seen) = @views.get(grader) else refuse("mode")
-  piece = @pieces.get(name) else refuse("missing")
+  view = @views.get(grader) else refuse("mode")
+  piece = @pieces.get(view.name) else refuse("missing")
   if piece.is_confirmed { refuse("final") }
-  if piece != seen { refuse("changed") }
-  (name, piece)
+  if piece != view.piece or piece.ids.map(id => @serials[id]) != view.serials { refuse("changed") }
+  (view.name, piece)
+}
+
+// A grader who names a pearl of the draft that they were shown is refused as their CONFIRM would
+// be.
+fn Model.expect_as_shown(self, grader: Str, id: Text) {
+  view = @views.get(grader) else return
+  if not view.piece.is_confirmed and view.piece.ids.has(id) { _ = @draft(grader) }
 }
 
 fn Model.repair_order(self, grader: Str) -> Order {
@@ -247,12 +268,13 @@ fn Model.repair_order(self, grader: Str) -> Order {
 }
 
 fn Model.reject(edit self, grader: Str, a: Text, b: Text) -> Order? {
+  for id in [a, b] { @expect_as_shown(grader, id) }
   if not @pearls.has(a) or not @pearls.has(b) { refuse("missing") }
   for name, piece in @pieces {
     (some(at_a), some(at_b)) = (piece.ids.find(a), piece.ids.find(b)) else continue
     if (at_a - at_b).abs() != 1 { continue }
     if piece.is_confirmed { refuse("final") }
-    if @views.get(grader)?.0 != name { refuse("mode") }
+    if @views.get(grader)?.name != name { refuse("mode") }
     var order = @repair_order(grader)
     if piece.pins.has(a) and piece.pins.has(b) { refuse("pinned") }
     order.rejected.extend([(a, b), (b, a)])
@@ -264,20 +286,23 @@ fn Model.reject(edit self, grader: Str, a: Text, b: Text) -> Order? {
 }
 
 fn Model.rename(edit self, grader: Str, id: Text, new_id: Text) {
+  @expect_as_shown(grader, id)
   if not @pearls.has(id) { refuse("missing") }
   if @pearls.has(new_id) or ids.any(other => @rejected.has((new_id, other))) { refuse("exists") }
   if @holder_of(id) is some(name) {
     if @pieces[name].is_confirmed { refuse("final") }
-    if @views.get(grader)?.0 != name { refuse("mode") }
+    if @views.get(grader)?.name != name { refuse("mode") }
     var (_, piece) = @draft(grader)
     piece.ids = piece.ids.map(other => if other == id { new_id } else { other })
     if piece.pins.swap_remove(id) { piece.pins.add(new_id) }
     @pieces[name] = piece
-    @views[grader] = (name, piece)
   }
 
   @pearls[new_id] = @pearls[id]
+  @serials[new_id] = @serials[id]
   _ = @pearls.swap_remove(id)
+  _ = @serials.swap_remove(id)
+  if @holder_of(new_id) is some(name) { @show(grader, name) }
   partners = ids.filter(other => @rejected.has((id, other)))
   @rejected.retain(((a, b)) => a != id and b != id)
   for other in partners { @rejected.extend([(new_id, other), (other, new_id)]) }
@@ -298,7 +323,7 @@ fn Model.blend(edit self, grader: Str, blend: Int?) -> Order? {
   if not is_met { return @possible(Order { ..@repair_order(grader), blend }) }
   piece.blend = blend
   @pieces[name] = piece
-  @views[grader] = (name, piece)
+  @show(grader, name)
   none
 }
 
