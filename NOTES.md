@@ -15,6 +15,7 @@
 12. Renaming never changes a pearl's tray, grades, place or pin.
 13. No two pearls ever have the same name.
 14. A RENAME never gives a removed pearl's rejections to another pearl.
+15. When I REJECT or RENAME a pearl that I was shown in the draft under inspection, another grader's change never makes it land on a different pearl.
 
 ## Other rules
 - The tolerance covers diameter, color and luster, each with its own limit. Mirrored pearls always have the same shape.
@@ -31,6 +32,7 @@
 - A renamed pearl's rejections go with it, and another pearl that takes its old name starts with none. They take no more of the quota than they did.
 - In a data folder from an earlier release, a pearl may have been renamed to a removed pearl's name, and it keeps the rejections that it got that way. If the two had been rejected with each other, that holds between them again once it gives the name up.
 - Any grader may change any draft. If another has changed it since you were shown it, your verdict gets `ERR changed` until you SHOW it again.
+- A draft that has been put back just as you were shown it doesn't count as changed. It does if a different pearl now has one of its names, even one with the same tray and grades.
 - A draft outlives its connection, and holds its pearls until it's confirmed or discarded. So two drafts can't be compared if they need the same pearl.
 - Trays and pearls are listed with shorter names first, so t2 comes before t10.
 - The server closes a connection whose first line isn't a command, that sends a line of over 1,024 bytes, or that's idle for two hours. A later typo only gets `ERR unknown`.

@@ -111,7 +111,9 @@ A named center is an ordinary pin, so UNPIN frees it. After `ERR bad` and `ERR e
 
 A blend is saved with the strand, and every repair keeps it. The summary gives it, as in `94.0 mm long, blend 1`, before any `; still to part`. If the draft already meets a BLEND, no pearl moves, even if some are still to part. Otherwise, the first two pinned neighbors that are too far apart get `ERR pinned`, and if there are none, the draft is repaired. A pair of earrings gets `ERR unfit`.
 
-A renamed pearl keeps its tray, grades, place, pin and rejections, and its old name is free. The reply is `OK renamed a to b`, with no rows. The inspection goes on with no need to SHOW, but for other graders the draft has changed. After `ERR bad`, a RENAME gets `ERR missing` if there's no such pearl, `ERR exists` if any pearl has the new name or a removed one still has rejections under it, `ERR final` if it's in a confirmed piece, `ERR mode` if it's in a draft that you aren't inspecting, and `ERR changed` if another grader has changed that draft. It works even when the quotas are used up, and takes about a second for a pearl with 100,000 rejections. Pieces and trays can't be renamed.
+A renamed pearl keeps its tray, grades, place, pin and rejections, and its old name is free. The reply is `OK renamed a to b`, with no rows. The inspection goes on with no need to SHOW, but for other graders the draft has changed. After `ERR bad` and the refusals for an outdated draft, below, a RENAME gets `ERR missing` if there's no such pearl, `ERR exists` if any pearl has the new name or a removed one still has rejections under it, `ERR final` if it's in a confirmed piece, `ERR mode` if it's in a draft that you aren't inspecting, and `ERR changed` if another grader has changed that draft. It works even when the quotas are used up, and takes about a second for a pearl with 100,000 rejections. Pieces and trays can't be renamed.
+
+If another grader has changed, confirmed or discarded the draft that you're inspecting since you were shown it, its names may no longer mean the pearls that you saw. So a REJECT with either name from it, or a RENAME with its first name from it, gets what your CONFIRM would: `ERR changed`, `ERR final` or `ERR missing`. That comes straight after `ERR bad`, and lasts until you SHOW or LEAVE. **Every other REJECT and RENAME goes by what the names mean now.** So if you read a name in a listing, or in a draft that you've left, and another grader has since given it to a different pearl, yours lands on that one.
 
 A removed pearl's rejections stay under its name. The server can't tell what's in your hand, so whichever pearl is entered by ADD under that name is taken to be the removed one. It gets those rejections, and takes them along if it's renamed. **If you enter the wrong pearl under such a name, REMOVE it, and don't RENAME it.**
 
@@ -136,7 +138,8 @@ The first two are proved from an empty data folder onward, and follow the pearls
 - A removed pearl's rejections stay under its name, and only an ADD gives that name to a pearl. So a RENAME never gives them to another pearl.
 - A draft is only changed by a grader who last saw it just as it is now. Only DISCARD removes it.
 - A REJECT that's accepted is saved, and only REJECT and RENAME change which names are rejected. That a REJECT with no repair is accepted, and that summaries name what's still to part, is only tested.
-- Two pearls that are side by side are only rejected by a grader who last saw their piece just as it is now. Nothing like that holds for two that are apart. So if another grader has just given one of the names to another pearl, your REJECT can land on that pearl (see REVIEWS.md).
+- Two pearls that are side by side are only rejected by a grader who last saw their piece just as it is now.
+- A REJECT or a RENAME of a pearl in the draft that the grader last saw is only accepted while that draft is just as they saw it, and the pearl has the same tag. A tag is the server's own mark on a pearl, and stays with it through any renaming. That two pearls never get the same tag is only tested.
 - A PIN that's accepted pins that pearl, at the place that was named, and the pin stays until that pearl is unpinned or the draft is discarded.
 - A STRAND that's accepted has the blend that it asked for. Any center that it named is pinned at C, and stays as any pin does.
 - A blend changes only by a BLEND that's accepted. That gives the piece under inspection the blend that was asked for, and moves no pearl if the draft already meets it. That summaries give the blend is only tested.

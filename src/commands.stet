@@ -45,7 +45,7 @@ pub fn answer(state: State, edit session: Session, query: Query) -> Reply {
 
 fn show(state: State, edit session: Session, name: Name) -> Reply {
   piece = state.piece(name)
-  session.look_at(name, piece)
+  session.look_at(state, name, piece)
   replies.whole_piece(name, piece, state.still_to_part(piece))
 }
 
@@ -199,11 +199,16 @@ pub fn run(edit state: State, edit session: Session, command: Command) -> Reply 
 
   // **The pearl that was shown.** If a REJECT or a RENAME names a pearl of the draft that the
   // grader last saw, that draft is still just as it was, so the name still means that pearl.
-  claim every name: Name {
-    if succeeds and (old session).last_seen(name) is some(seen) and seen.status is :draft {
-      every pearl in seen.pearls {
-        if is_aimed_at(command, pearl.id) { (old state).saved_piece(name) == seen }
-      }
+  claim if succeeds and command is :reject(a, b) {
+    (old session).knows_pearl(old state, a) and (old session).knows_pearl(old state, b)
+  }
+
+  claim if succeeds and command is :rename(id, _) { (old session).knows_pearl(old state, id) }
+
+  // A pearl keeps its tag, whatever it's called.
+  claim every id: Name {
+    if succeeds and (old state).saved_pearl(id) is not none {
+      state.tag_of(name_after(command, id)) == (old state).tag_of(id)
     }
   }
 
@@ -285,14 +290,6 @@ pub fn run(edit state: State, edit session: Session, command: Command) -> Reply 
 
 spec fn name_after(command: Command, name: Name) -> Name {
   if command is :rename(id, new_id) and id == name { new_id } else { name }
-}
-
-spec fn is_aimed_at(command: Command, name: Name) -> Bool {
-  match command {
-    :reject(a, b) => a == name or b == name
-    :rename(id, _) => id == name
-    else => false
-  }
 }
 
 fn center_for(state: State, brief: Brief, size: Diameter?, id: Name) -> Pearl {

@@ -574,11 +574,14 @@ test "a draft's pearl is only renamed under inspection, which is a change for ot
   _ = bench.send_as_other("INSPECT s")
   expect bench.send_as_other("RENAME g1 g9") == "OK renamed g1 to g9"
 
-  for line in ["RENAME p1 p9", "CONFIRM"] { expect bench.send(line).starts_with("ERR changed ") }
-  expect bench.send("RENAME p1 x").starts_with("ERR exists ")
+  for line in ["RENAME p1 p9", "RENAME p1 x", "CONFIRM"] {
+    expect bench.send(line).starts_with("ERR changed ")
+  }
+
   expect bench.send("RENAME x y") == "OK renamed x to y"
   expect bench.send("CONFIRM").starts_with("ERR changed ")
   expect bench.send("SHOW") == shown.replace(" g1 ", " g9 ")
+  expect bench.send("RENAME p1 y").starts_with("ERR exists ")
   expect bench.send("RENAME p1 p9") == "OK renamed p1 to p9"
 }
 

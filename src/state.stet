@@ -11,6 +11,10 @@ const max_rejections = 100_000
 
 data Rejection {}
 
+// Tells a pearl from any other that has had its name, even one with the same tray and grades. Each
+// name has a different tag, which an ADD or a REMOVE leaves alone. A RENAME takes it along.
+pub data Tag { first_name: Name, generation: Int = 0 }
+
 data PieceIndexes { pearl: store.Index<Name> }
 
 PieceIndexes is store.Indexes<Name, Piece> {
@@ -31,6 +35,9 @@ pub type State {
   pearls: store.Table<Name, Pearl> = store.Table(max_rows: max_pearls),
   pieces: store.Table<Name, Piece, store.InMemory, PieceIndexes> = store.Table(),
   rejections: store.Table<Neighbors, Rejection> = store.Table(max_rows: max_rejections),
+
+  // Has the names that a RENAME has touched. Only sessions compare tags, and none outlives a start.
+  tags: store.Table<Name, Tag, store.Unsaved> = store.Table(),
 }
 
 pub State is store.Tables
@@ -321,6 +328,17 @@ pub fn State.rename_pearl(edit self, id: Name, new_id: Name) {
   @pearls.remove(id)
   @pearls.insert(new_id, Pearl { ..pearl, id: new_id })
   @move_rejections(id, new_id)
+
+  // The freed name is for a new pearl, so it gets a tag that no pearl has had.
+  (tag, retired) = (@tag_of(id), @tag_of(new_id))
+  @tags.put(new_id, tag)
+  @tags.put(id, Tag { ..retired, generation: retired.generation + 1 })
+}
+
+pub fn State.tag_of(self, id: Name) -> Tag { @tags.get(id) else Tag { first_name: id } }
+
+pub fn State.tags_in(self, piece: Piece) -> List<Tag> {
+  piece.pearls.map(pearl => @tag_of(pearl.id))
 }
 
 // An old data folder may have a name that's rejected with itself, where a pearl took the name of a

@@ -103,6 +103,12 @@ pub fn reject(edit state: State, edit session: Session, a: Name, b: Name) -> Rep
     }
   }
 
+  claim if succeeds {
+    (old session).knows_pearl(old state, a) and (old session).knows_pearl(old state, b)
+  }
+
+  session.check_as_shown(state, a)
+  session.check_as_shown(state, b)
   for id in [a, b] { _ = state.pearl(id) }
   state.add_rejection(neighbors(a, b))
   name = state.piece_joining(neighbors(a, b))
@@ -140,10 +146,13 @@ pub fn rename(edit state: State, edit session: Session, id: Name, new_id: Name) 
   }
 
   claim if (old session).has_no_piece() { session.has_no_piece() }
+  claim if succeeds { (old session).knows_pearl(old state, id) }
 
+  session.check_as_shown(state, id)
   _ = state.pearl(id)
   state.check_new_name(new_id)
-  if state.holder_of(id) is some(name) {
+  holder = state.holder_of(id)
+  if holder is some(name) {
     if state.piece(name).status is :confirmed {
       fail Refusal(:final, "{name} is already confirmed")
     }
@@ -155,10 +164,10 @@ pub fn rename(edit state: State, edit session: Session, id: Name, new_id: Name) 
     var piece = session.current_draft(state)
     piece.rename(id, new_id)  // allow(slow-guard): a design has 401 places at most.
     state.save_piece(name, piece)
-    session.look_at(name, piece)
   }
 
   state.rename_pearl(id, new_id)
+  if holder is some(name) { session.look_at(state, name, state.piece(name)) }
   Reply { summary: "renamed {id} to {new_id}" }
 }
 
@@ -176,7 +185,7 @@ fn save_revision(edit state: State, edit session: Session, before: Piece, after:
 
   name = session.piece_name()
   state.save_piece(name, after)
-  session.look_at(name, after)
+  session.look_at(state, name, after)
   replies.changed_places(name, before, after, state.still_to_part(after))
 }
 
