@@ -183,6 +183,24 @@ test "a blended strand is made where one family of colors is rich, and not the w
     == "green"
 }
 
+test "plentiful grays aren't missed because one pearl seems to link the lustrous colors" {
+  set_time_limit(120s)
+  count = each(20, 60)
+  var loose = plenty_of(:gray, :fair, 5, 10, count) + plenty_of(:pistachio, :good, 12, 12, 1)
+  for color in [Color.gold, :bronze, :cherry] {
+    loose.append(plenty_of(color, :excellent, 12, 16, count))
+  }
+
+  for color in [Color.blue, :peacock, :green] {
+    loose.append(plenty_of(color, :excellent, 8, 11.9, count))
+  }
+
+  (length, size, color) = each<(Length, Mm, Int)>((450, 0.5, 2), (900, 0.2, 1))
+  var brief = samples.brief(:strand(length, 5))
+  brief.tolerance = design.Tolerance { size, color, luster: 1 }
+  expect color_runs(propose(brief, none, Pool { loose }, blend: 1)) == "gray"
+}
+
 // Returns a strand whose colors wander from its center, in fair pearls.
 fn wandering_strand(edit rng: random.Rng, design: Design, blend: Int) -> List<Pearl> {
   var colors: List<Color> = [Color.all[rng.below(Color.all.size)]]
