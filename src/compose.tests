@@ -245,6 +245,41 @@ test "a blended strand that's planted twice over is found, among any lustrous de
   }
 }
 
+// Returns two groups of lustrous hues, each with too few of the sizes for the taper. The hue that
+// would join them has just one pearl, or else only comes in another size.
+fn lustrous_dead_end(edit rng: random.Rng, taper: Mm, has_one_link: Bool) -> List<Pearl> {
+  (first_hue, count, span) = (rng.below(8), 15 + rng.below(30), taper - 1.2)
+  hues = List.filled_by(7, step => Color.all[(first_hue + step) % 8])
+  edge = 12.1 + span + Mm.units(rng.below(20))
+  larger = hues[..3].flat_map(hue => plenty_of(hue, :excellent, edge, edge + span, count))
+  smaller = hues[4..].flat_map(hue => plenty_of(hue, :excellent, edge - span, edge - 0.1, count))
+  link = if has_one_link {
+    plenty_of(hues[3], :good, edge, edge, 1)
+  } else {
+    plenty_of(hues[3], :good, 25, 25, count)
+  }
+
+  larger + link + smaller
+}
+
+test "a dull strand that's planted five times over is found, among richer colors that run out" {
+  set_time_limit(120s)
+  seed = each(0..8)
+  var rng = random.new(u64(seed))
+  (taper, ranks) = (Mm.units(50 + rng.below(10)), 80 + rng.below(10))
+  size = taper + Mm.units(45 + rng.below(10))
+  var brief = samples.brief(:strand(size * (2 * ranks + 1) - taper * (ranks + 1), taper))
+  brief.tolerance = design.Tolerance { size: Mm.units(5 + rng.below(6)), color: 2, luster: 1 }
+
+  planted = wandering_strand(edit rng, Design { brief, size, ranks }, 1)
+  var loose = lustrous_dead_end(edit rng, taper, has_one_link: seed % 2 == 0)
+  for turn in 0..5 {
+    loose.append(planted.map(pearl => Pearl { ..pearl, id: samples.name("{turn}-{pearl.id}") }))
+  }
+
+  expect propose(brief, none, Pool { loose }, blend: 1) is not none
+}
+
 test "a pair is the closest match, and the largest of equally close ones" {
   pool = Pool { loose: samples.pearls([90, 90, 110, 110, 130, 132]) }
   expect ids(propose(samples.brief(:pair), none, pool)) == ["p2", "p3"]
