@@ -16,6 +16,7 @@
 13. No two pearls ever have the same name.
 14. A RENAME never gives a removed pearl's rejections to another pearl.
 15. When I REJECT or RENAME a pearl that I was shown in the draft under inspection, another grader's change never makes it land on a different pearl.
+16. A strand that's plentiful in duller colors isn't missed because the most lustrous ones run out.
 
 ## Other rules
 - The tolerance covers diameter, color and luster, each with its own limit. Mirrored pearls always have the same shape.
@@ -26,7 +27,6 @@
 - A repair changes as few places as the search can find. That may be most of the strand, if a pin is far from its place's size, and there's no undo. If it changes no more of them, a pearl that's pinned to another place swaps with the one that was there.
 - A pinned pearl has to meet the same rules as any other in its place. A PIN that would break the blend gets `ERR nomatch`, even if it's beside another pin.
 - A blend sets a limit and no more. Within it, the search prefers luster, and doesn't try to keep the colors closer.
-- A strand that's plentiful in duller colors isn't missed because the most lustrous ones run out on the way to the ends.
 - A REJECT that moves nothing doesn't count as a change to the draft, so another grader's CONFIRM gets `ERR rejected` and not `ERR changed`. A different blend does count, even if no pearl moves, and the same blend again doesn't.
 - A rejection is for good and for every piece, and can't be taken back. It goes by the pearls' names, so it still holds if one is removed and entered again.
 - A renamed pearl's rejections go with it, and another pearl that takes its old name starts with none. They take no more of the quota than they did.

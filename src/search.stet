@@ -6,6 +6,7 @@ import ./design { Design, leeway }
 import ./outlook { Outlook, Reach, size_count }
 import ./palette { Coloring }
 import ./pearl { Color, Mm, Pearl }
+import ./plenty { Plenty }
 import ./shortlist { Shortlists, Side }
 import ./stock { Hold, Matches, PearlIndex, SeatShelf, ShelfIndex, Stock }
 
@@ -49,18 +50,34 @@ data Step {
   signature: u64,  // The same for steps that have used the same pearls, in whatever order.
 }
 
-// Fills the first of the designs that it can.
+// Fills the first of the designs that it can. If it gives up before it has tried them all, it turns
+// to those of the rest that have the most pearls to spare.
 pub fn arrange(edit stock: Stock, designs: [Design]) -> Arrangement? {
   claim if result is some(found) { designs.has(found.design) and stock.supplies(found.pearls) }
   claim if result is some(found) { (old stock).keeps_apart(found.pearls) }
   claim stock.pearls == old stock.pearls
 
+  var tried: Size = 0
   for width in beam_widths {
-    var effort = 0
-    for design in designs {
-      if fill(edit stock, design, width, edit effort) is some(found) { return found }
-      if effort >= max_effort { break }
-    }
+    if fill_first(edit stock, designs, width, edit tried) is some(found) { return found }
+  }
+
+  if tried == designs.size { return none }
+  plenty = Plenty(stock.pearls, stock.tolerance, stock.palette.blend)
+  fill_first(edit stock, plenty.best_first(designs[tried..]), beam_widths[0], edit tried)
+}
+
+// Raises `tried` to the number of designs that it began.
+fn fill_first(edit stock: Stock, designs: [Design], width: Int, edit tried: Size) -> Arrangement? {
+  claim if result is some(found) { designs.has(found.design) and stock.supplies(found.pearls) }
+  claim if result is some(found) { (old stock).keeps_apart(found.pearls) }
+  claim stock.pearls == old stock.pearls
+
+  var effort = 0
+  for at, design in designs {
+    tried = max(tried, at + 1)
+    if fill(edit stock, design, width, edit effort) is some(found) { return found }
+    if effort >= max_effort { break }
   }
 
   none

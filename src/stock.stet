@@ -63,7 +63,7 @@ pub data Seat { pearl: Pearl, hold: Hold }
 pub data SeatShelf { shelf: ShelfIndex, pearl: PearlIndex, hold: Hold }
 
 pub type Stock {
-  tolerance: Tolerance,
+  pub readonly tolerance: Tolerance,
   pub readonly palette: Palette,
   pub readonly pearls: List<Pearl>,
   pub readonly lots: List<Lot> = [],
