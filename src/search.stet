@@ -411,24 +411,29 @@ fn draw(
   claim every (left, right, _) in result { around.allow(stock, left, right) }
 
   var drawn = List<(PearlIndex, PearlIndex, Int)>()
-  edit shortlist = shortlists.beside(stock, around.left, around.right)
+  shortlist = shortlists.beside(stock, around.left, around.right)
   for n in 0..offer.matches.best_first.size {
-    lots = shortlist.nth_match(stock, offer.matches, n) else break
-    lefts = shortlist.left.choices(
+    lots = shortlists.nth_match(stock, shortlist, offer.matches, n) else break
+    lefts = shortlists.sides[shortlist.left].choices(
       stock,
       lots.left,
       limit,
       left => not is_used[left] and stock.may_touch(left, around.left),
     )
     for left in lefts {
-      rights = shortlist.right.choices(stock, lots.right, limit - drawn.size, right => {
-        if is_used[right] or right == left { return false }
-        if around.is_pair {
-          stock.may_touch(right, [left])
-        } else {
-          stock.may_touch(right, around.right)
-        }
-      })
+      rights = shortlists.sides[shortlist.right].choices(
+        stock,
+        lots.right,
+        limit - drawn.size,
+        right => {
+          if is_used[right] or right == left { return false }
+          if around.is_pair {
+            stock.may_touch(right, [left])
+          } else {
+            stock.may_touch(right, around.right)
+          }
+        },
+      )
 
       for right in rights { drawn.push((left, right, lots.cost)) }
       if drawn.size >= limit { return drawn }

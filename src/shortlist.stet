@@ -10,48 +10,59 @@ import ./stock { LotIndex, Match, Matches, PearlIndex, ShelfIndex, Stock }
 // share one.
 const many_rejections = 256
 
-// This limits their memory, if hundreds of pearls have that many.
-const max_shortlists = 256
+// These limit their memory, if hundreds of pearls have that many.
+const max_sides = 1_024
+const max_match_sieves = 4_096
 
+// The positions of the Sides for a rank's two places. Position 0 is for the usual place, with no
+// such pearl beside it.
+pub data Shortlist { left: Size, right: Size }
+
+// A Side serves every shortlist that has its neighbors on either hand.
 pub type Shortlists {
-  everything: Shortlist,  // For the usual rank, with no such pearl beside it.
-  by_neighbors: Map<(List<PearlIndex>, List<PearlIndex>), Shortlist> = Map(),
+  pub sides: List<Side> = [Side([])],
+  side_by_neighbors: Map<List<PearlIndex>, Size> = Map(),
+  by_matches: Map<(Size, Size, (ShelfIndex, ShelfIndex), Coloring), Sieve> = Map(),
 }
 
-pub fn Shortlists.new() -> Shortlists {
-  Shortlists { everything: Shortlist { left: Side([]), right: Side([]) } }
-}
+pub fn Shortlists.new() -> Shortlists { Shortlists {} }
 
-// Returns the shortlist for a rank whose left and right places have these pearls beside them.
+// Returns the shortlist for a rank whose left and right places have these pearls beside them. It's
+// good until the next call.
 pub fn Shortlists.beside(
   edit self,
   stock: Stock,
   left: [PearlIndex],
   right: [PearlIndex],
-) -> edit Shortlist {
-  key = (much_rejected(stock, left), much_rejected(stock, right))
-  if key.0.is_empty() and key.1.is_empty() { return @everything }
-  if @by_neighbors.size >= max_shortlists and not @by_neighbors.has(key) { @by_neighbors.clear() }
-  @by_neighbors.get_or_insert_by(key, () => Shortlist { left: Side(key.0), right: Side(key.1) })
+) -> Shortlist {
+  if @sides.size >= max_sides { self = Shortlists() }
+  if @by_matches.size >= max_match_sieves { @by_matches.clear() }
+  Shortlist { left: @side_for(stock, left), right: @side_for(stock, right) }
 }
 
-fn much_rejected(stock: Stock, pearls: [PearlIndex]) -> List<PearlIndex> {
-  pearls.filter(pearl => stock.rejection_counts[pearl] >= many_rejections)
-}
-
-pub type Shortlist {
-  pub left: Side,
-  pub right: Side,
-  by_matches: Map<((ShelfIndex, ShelfIndex), Coloring), Sieve> = Map(),
+fn Shortlists.side_for(edit self, stock: Stock, neighbors: [PearlIndex]) -> Size {
+  much_rejected = neighbors.filter(pearl => stock.rejection_counts[pearl] >= many_rejections)
+  if much_rejected.is_empty() { return 0 }
+  if @side_by_neighbors.get(much_rejected) is some(known) { return known }
+  @sides.push(Side(much_rejected))
+  @side_by_neighbors[much_rejected] = @sides.size - 1
+  @sides.size - 1
 }
 
 // Returns the nth of the matches in which each lot has a pearl for its side.
-pub fn Shortlist.nth_match(edit self, stock: Stock, matches: Matches, n: Size) -> Match? {
-  if @left.neighbors.is_empty() and @right.neighbors.is_empty() { return matches.best_first.get(n) }
-  @by_matches.get_or_insert((matches.shelves, matches.coloring), Sieve {}).nth(
+pub fn Shortlists.nth_match(
+  edit self,
+  stock: Stock,
+  shortlist: Shortlist,
+  matches: Matches,
+  n: Size,
+) -> Match? {
+  Shortlist { left, right } = shortlist
+  if left == 0 and right == 0 { return matches.best_first.get(n) }
+  @by_matches.get_or_insert((left, right, matches.shelves, matches.coloring), Sieve {}).nth(
     matches.best_first,
     n,
-    lots => @left.has_any(stock, lots.left) and @right.has_any(stock, lots.right),
+    lots => @sides[left].has_any(stock, lots.left) and @sides[right].has_any(stock, lots.right),
   )
 }
 

@@ -31,7 +31,7 @@ test "shortlists skip just what can't lie beside their pearls, in whatever order
     matches = groups[turn % groups.size]
     left: List<PearlIndex> = List.filled_by(rng.below(3), _ => rng.below(4))
     right: List<PearlIndex> = List.filled_by(rng.below(3), _ => rng.below(4))
-    edit shortlist = shortlists.beside(stock, left, right)
+    shortlist = shortlists.beside(stock, left, right)
 
     usable = matches.best_first.filter(lots => {
       not plain_choices(stock, lots.left, left).is_empty()
@@ -39,12 +39,12 @@ test "shortlists skip just what can't lie beside their pearls, in whatever order
     })
 
     n = rng.below(matches.best_first.size + 1)
-    expect shortlist.nth_match(stock, matches, n) == usable.get(n)
+    expect shortlists.nth_match(stock, shortlist, matches, n) == usable.get(n)
 
     (lot, limit) = (rng.below(stock.lots.size), 1 + rng.below(40))
-    expect shortlist.left.choices(stock, lot, limit, _ => true)
+    expect shortlists.sides[shortlist.left].choices(stock, lot, limit, _ => true)
       == plain_choices(stock, lot, left).first_items(limit)
-    expect shortlist.right.choices(stock, lot, limit, _ => true)
+    expect shortlists.sides[shortlist.right].choices(stock, lot, limit, _ => true)
       == plain_choices(stock, lot, right).first_items(limit)
   }
 }
