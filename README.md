@@ -117,7 +117,7 @@ If another grader has changed, confirmed or discarded the draft that you're insp
 
 A removed pearl's rejections stay under its name. The server can't tell what's in your hand, so whichever pearl is entered by ADD under that name is taken to be the removed one. It gets those rejections, and takes them along if it's renamed. **If you enter the wrong pearl under such a name, REMOVE it, and don't RENAME it.**
 
-The search isn't exhaustive, so `ERR nomatch` means that it found nothing, and not that nothing exists. With hardly a pearl to spare, it can miss a strand or a repair, or change more places than it has to. A blended STRAND can also give up early as a large harvest runs down, and adding `size=` or `color=` may then find more. A necklace from 5,000 pearls takes about 20 ms, or up to 0.2 s with a blend and loose tolerances. A search at the limits takes up to about 3 s, even next to a pearl that has been rejected beside thousands of others. Other graders' changes wait during a search.
+The search isn't exhaustive, so `ERR nomatch` means that it found nothing, and not that nothing exists. With hardly a pearl to spare, it can miss a strand or a repair, or change more places than it has to. A blended STRAND can also give up early as a large harvest runs down, and adding `size=` or `color=` may then find more. A necklace from 5,000 pearls takes about 20 ms, or up to 0.2 s with a blend and loose tolerances. A search at the limits takes up to about 3 s, however many pearls have been rejected beside one another. It gives up once it has done that much work, so where most pairs are rejected it can miss a long strand or a repair. Other graders' changes wait during a search.
 
 ## How sure it is
 The proofs begin with a command that has been parsed, and end with what's saved. They take the store's own code on trust. They don't say that a command is accepted, so that's tested. Two more limits apply to several of the rules below:
@@ -159,5 +159,5 @@ The first two are proved from an empty data folder onward, and follow the pearls
 - That the search finds a strand when there is one, against brute force on five places, and on longer strands that are planted in a harvest. Both are also tested with blends, the second among more lustrous colors that run out, with a size given or not.
 - That a PIN, a REJECT or a BLEND is repaired when it can be, and changes the fewest pearls, against brute force on pairs and on strands of five and seven, with one rejection to part or several. On necklaces, just two things are tested, with no blend: that pins which a strand could have are accepted when there's plenty of every size, and that a repair changes one pearl for each rejection when one spare would do. On a blended strand of 13 in a rich harvest, a REJECT and a `BLEND 0` are tested to change the fewest. These are samples, and the search does now and then miss a repair, or the smallest one, even in a large harvest.
 - That a valid command is accepted, and that a refused one gets the right code and saves nothing, against a plain model with two graders and eight pearls that differ only in color. Its graders rename pearls too, and often ask for a removed one's name.
-- That searches next to much-rejected pearls take under 3 s, on necklaces of 45.
+- That searches next to much-rejected pearls take under 3 s, on necklaces of 45, and on strands of up to 1,500 mm among a few hundred pearls with over nine in ten pairs rejected.
 - That saved changes survive crashes, and several graders at once, and that data folders from earlier releases open, with their rejections.

@@ -2,6 +2,7 @@
 //
 // This is a beam search. It only proposes, and piece.stet checks what it finds. It may miss an
 // arrangement that exists, since it keeps only some of the partial strands at each rank.
+import ./budget { Budget }
 import ./design { Design, leeway }
 import ./outlook { Outlook, Reach, size_count }
 import ./palette { Coloring }
@@ -16,8 +17,14 @@ const beam_widths = [256, 2_048]
 const tries_per_partial = 64
 
 // Once a beam has worked through this many partial strands and offers, it begins no more designs.
-// That takes about a second, during which other graders' changes wait.
+// That leaves time for the other beam.
 const max_effort = 300_000
+
+// Among many rejections, even one design could take far too long. So the two beams stop wherever
+// they are after this much work, which takes one or two seconds. The plentiful designs get what's
+// left and a little more.
+const work_for_beams = 1_000_000_000
+const work_for_plenty = 300_000_000
 
 // The cost of each tenth of a millimeter by which a strand is heading well away from its length.
 const cost_per_drift = 2
@@ -57,39 +64,60 @@ pub fn arrange(edit stock: Stock, designs: [Design]) -> Arrangement? {
   claim if result is some(found) { (old stock).keeps_apart(found.pearls) }
   claim stock.pearls == old stock.pearls
 
-  var tried: Size = 0
+  var tried: Size = 0, budget = Budget(work_for_beams)
   for width in beam_widths {
-    if fill_first(edit stock, designs, width, edit tried) is some(found) { return found }
+    if fill_first(edit stock, designs, width, edit tried, edit budget) is some(found) {
+      return found
+    }
   }
 
   if tried == designs.size { return none }
   plenty = Plenty(stock.pearls, stock.tolerance, stock.palette.blend)
-  fill_first(edit stock, plenty.best_first(designs[tried..]), beam_widths[0], edit tried)
+  budget.add(work_for_plenty)
+  fill_first(
+    edit stock,
+    plenty.best_first(designs[tried..]),
+    beam_widths[0],
+    edit tried,
+    edit budget,
+  )
 }
 
 // Raises `tried` to the number of designs that it began.
-fn fill_first(edit stock: Stock, designs: [Design], width: Int, edit tried: Size) -> Arrangement? {
+fn fill_first(
+  edit stock: Stock,
+  designs: [Design],
+  width: Int,
+  edit tried: Size,
+  edit budget: Budget,
+) -> Arrangement? {
   claim if result is some(found) { designs.has(found.design) and stock.supplies(found.pearls) }
   claim if result is some(found) { (old stock).keeps_apart(found.pearls) }
   claim stock.pearls == old stock.pearls
 
   var effort = 0
   for at, design in designs {
+    if effort >= max_effort or budget.is_spent() { break }
     tried = max(tried, at + 1)
-    if fill(edit stock, design, width, edit effort) is some(found) { return found }
-    if effort >= max_effort { break }
+    if fill(edit stock, design, width, edit effort, edit budget) is some(found) { return found }
   }
 
   none
 }
 
-fn fill(edit stock: Stock, design: Design, width: Int, edit effort: Int) -> Arrangement? {
+fn fill(
+  edit stock: Stock,
+  design: Design,
+  width: Int,
+  edit effort: Int,
+  edit budget: Budget,
+) -> Arrangement? {
   claim if result is some(found) { found.design == design and stock.supplies(found.pearls) }
   claim if result is some(found) { (old stock).keeps_apart(found.pearls) }
   claim stock.pearls == old stock.pearls
 
   offers_by_rank = try all_offers(edit stock, design, edit effort)
-  var beam = centers(stock, design, width), shortlists = Shortlists()
+  var beam = centers(stock, design, width, edit budget), shortlists = Shortlists()
   for rank in 1..design.ranks + 1 {
     // No strand in the beam ever has rejected neighbors, so the one that's chosen has none.
     invariant every partial in beam { partial.is_sound(stock, design, rank - 1) }
@@ -98,8 +126,16 @@ fn fill(edit stock: Stock, design: Design, width: Int, edit effort: Int) -> Arra
     effort += beam.size
     offers = offers_by_rank[rank]
     if is_crowded(offers) { beam.sort_by_int(partial => partial.cost) }
-    beam =
-      extend(stock, design, rank, beam, offers, width_for(design, offers, width), edit shortlists)
+    beam = extend(
+      stock,
+      design,
+      rank,
+      beam,
+      offers,
+      width_for(design, offers, width),
+      edit shortlists,
+      edit budget,
+    )
   }
 
   best = try beam.min_by(partial => partial.cost)
@@ -144,7 +180,7 @@ fn change_cost(seat: SeatShelf?, shelf: ShelfIndex) -> Int {
   if own.hold is :stand_in { cost_of_declining_a_swap } else { cost_per_change }
 }
 
-fn centers(stock: Stock, design: Design, width: Int) -> List<Partial> {
+fn centers(stock: Stock, design: Design, width: Int, edit budget: Budget) -> List<Partial> {
   claim every partial in result { partial.is_sound(stock, design, 0) }
 
   if not design.has_center() { return [Partial {}] }
@@ -163,12 +199,7 @@ fn centers(stock: Stock, design: Design, width: Int) -> List<Partial> {
       goal = found.size + max(width / (shelves.size * by_color.size), 1)
       for lot in lots.sorted_by(lot => stock.lots[lot].cost) {
         if found.size >= goal { break }
-        for center in side.choices(
-          stock,
-          lot,
-          goal - found.size,
-          pearl => stock.may_touch(pearl, pins),
-        ) {
+        for center in side.choices(stock, lot, goal - found.size, pins, edit budget, _ => true) {
           found.push(Partial {
             pearls: [center],
             length: shelf.diameter,
@@ -244,6 +275,7 @@ fn extend(
   offers: [Offer],
   width: Int,
   edit shortlists: Shortlists,
+  edit budget: Budget,
 ) -> List<Partial> {
   proved require 1 <= rank <= design.ranks
   proved require every partial in beam { partial.is_sound(stock, design, rank - 1) }
@@ -262,6 +294,8 @@ fn extend(
   for parent, partial in beam {
     invariant are_sound(steps_by_offer, stock, beam)
 
+    if budget.is_spent() { return [] }
+    budget.spend(:rank, rank)
     for index in partial.pearls { is_used[index] = true }
     signature = partial.signature()
     around = Surroundings(stock, design, rank, partial)
@@ -277,7 +311,8 @@ fn extend(
       if not can_finish(design, length, offer.beyond, slack) { continue }
       drift = drift_cost(design, length + ideal_beyond)
 
-      drawn = draw_sparing(stock, offer, is_used, around, outer, tries, edit shortlists)
+      drawn =
+        draw_sparing(stock, offer, is_used, around, outer, tries, edit shortlists, edit budget)
       for (left, right, match_cost) in drawn {
         rations[at].spend(spent)
         cost = partial.cost + offer.cost + match_cost
@@ -384,10 +419,11 @@ fn draw_sparing(
   outer: OuterSeats,
   limit: Int,
   edit shortlists: Shortlists,
+  edit budget: Budget,
 ) -> List<(PearlIndex, PearlIndex, Int)> {
   claim every (left, right, _) in result { around.allow(stock, left, right) }
 
-  drawn = draw(stock, offer, is_used, around, limit, edit shortlists)
+  drawn = draw(stock, offer, is_used, around, limit, edit shortlists, edit budget)
   if drawn.all(((left, right, _)) => outer.count_ousted(stock, left, right) == 0) { return drawn }
   wider = Surroundings {
     ..around,
@@ -395,7 +431,7 @@ fn draw_sparing(
     right: around.right + outer.right,
   }
 
-  drawn + draw(stock, offer, is_used, wider, limit, edit shortlists)
+  drawn + draw(stock, offer, is_used, wider, limit, edit shortlists, edit budget)
 }
 
 // Returns up to `limit` ways to take two unused pearls from an offer, best first, each with its
@@ -407,36 +443,37 @@ fn draw(
   around: Surroundings,
   limit: Int,
   edit shortlists: Shortlists,
+  edit budget: Budget,
 ) -> List<(PearlIndex, PearlIndex, Int)> {
   claim every (left, right, _) in result { around.allow(stock, left, right) }
 
   var drawn = List<(PearlIndex, PearlIndex, Int)>()
   shortlist = shortlists.beside(stock, around.left, around.right)
+  budget.spend(:draw)
   for n in 0..offer.matches.best_first.size {
-    lots = shortlists.nth_match(stock, shortlist, offer.matches, n) else break
+    lots = shortlists.nth_match(stock, shortlist, offer.matches, n, edit budget) else break
+    budget.spend(:lots)
     lefts = shortlists.sides[shortlist.left].choices(
       stock,
       lots.left,
       limit,
-      left => not is_used[left] and stock.may_touch(left, around.left),
+      around.left,
+      edit budget,
+      left => not is_used[left],
     )
     for left in lefts {
+      beside = if around.is_pair { [left][..] } else { around.right[..] }
       rights = shortlists.sides[shortlist.right].choices(
         stock,
         lots.right,
         limit - drawn.size,
-        right => {
-          if is_used[right] or right == left { return false }
-          if around.is_pair {
-            stock.may_touch(right, [left])
-          } else {
-            stock.may_touch(right, around.right)
-          }
-        },
+        beside,
+        edit budget,
+        right => not is_used[right] and right != left,
       )
 
       for right in rights { drawn.push((left, right, lots.cost)) }
-      if drawn.size >= limit { return drawn }
+      if drawn.size >= limit or budget.is_spent() { return drawn }
     }
   }
 

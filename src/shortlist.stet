@@ -3,6 +3,7 @@
 // Thousands of partial strands may end in the same such pearl, and each would otherwise go through
 // all the pearls that it can't touch. A shortlist only skips what the search would have turned
 // down, and keeps the order of the rest, so it doesn't change what's found.
+import ./budget { Budget }
 import ./palette { Coloring }
 import ./stock { LotIndex, Match, Matches, PearlIndex, ShelfIndex, Stock }
 
@@ -56,13 +57,15 @@ pub fn Shortlists.nth_match(
   shortlist: Shortlist,
   matches: Matches,
   n: Size,
+  edit budget: Budget,
 ) -> Match? {
   Shortlist { left, right } = shortlist
   if left == 0 and right == 0 { return matches.best_first.get(n) }
   @by_matches.get_or_insert((left, right, matches.shelves, matches.coloring), Sieve {}).nth(
     matches.best_first,
     n,
-    lots => @sides[left].has_any(stock, lots.left) and @sides[right].has_any(stock, lots.right),
+    lots => @sides[left].has_any(stock, lots.left, edit budget)
+      and @sides[right].has_any(stock, lots.right, edit budget),
   )
 }
 
@@ -71,37 +74,64 @@ pub type Side { neighbors: List<PearlIndex>, by_lot: Map<LotIndex, Sieve> = Map(
 
 pub fn Side.new(neighbors: [PearlIndex]) -> Side { Side { neighbors } }
 
-// Returns up to `limit` of a lot's usable members that differ in a way that matters.
+// Returns up to `limit` of a lot's members that are free, may touch the pearls `beside` the place,
+// and differ in a way that matters.
 pub fn Side.choices(
   edit self,
   stock: Stock,
   index: LotIndex,
   limit: Int,
-  is_usable: fn(PearlIndex) -> Bool,
+  beside: [PearlIndex],
+  edit budget: Budget,
+  is_free: fn(PearlIndex) -> Bool,
 ) -> List<PearlIndex> {
-  claim every member in result { is_usable(member) }
+  claim every member in result { stock.may_touch(member, beside) }
 
   lot = stock.lots[index]
   var found = List<PearlIndex>()
-  if lot.members[..lot.plain_count].first_where(is_usable) is some(plain) { found.push(plain) }
+  for plain in lot.members[..lot.plain_count] {
+    budget.spend(:look)
+    if is_free(plain) and may_touch(stock, plain, beside, edit budget) {
+      found.push(plain)
+      break
+    }
+  }
+
   for n in 0..lot.members.size - lot.plain_count {
     if found.size >= limit { break }
-    member = @nth_with_rejections(stock, index, n) else break
-    if is_usable(member) { found.push(member) }
+    member = @nth_with_rejections(stock, index, n, edit budget) else break
+    budget.spend(:look)
+    if is_free(member) and may_touch(stock, member, beside, edit budget) { found.push(member) }
   }
 
   found
 }
 
-fn Side.has_any(edit self, stock: Stock, index: LotIndex) -> Bool {
-  stock.lots[index].plain_count > 0 or @nth_with_rejections(stock, index, 0) is not none
+fn Side.has_any(edit self, stock: Stock, index: LotIndex, edit budget: Budget) -> Bool {
+  stock.lots[index].plain_count > 0
+    or @nth_with_rejections(stock, index, 0, edit budget) is not none
 }
 
-fn Side.nth_with_rejections(edit self, stock: Stock, index: LotIndex, n: Size) -> PearlIndex? {
+fn Side.nth_with_rejections(
+  edit self,
+  stock: Stock,
+  index: LotIndex,
+  n: Size,
+  edit budget: Budget,
+) -> PearlIndex? {
   lot = stock.lots[index]
   if @neighbors.is_empty() { return lot.members.get(lot.plain_count + n) }
-  @by_lot.get_or_insert(index, Sieve {})
-    .nth(lot.members[lot.plain_count..], n, member => stock.may_touch(member, @neighbors))
+  budget.spend(:test)
+  @by_lot.get_or_insert(index, Sieve {}).nth(
+    lot.members[lot.plain_count..],
+    n,
+    member => may_touch(stock, member, @neighbors, edit budget),
+  )
+}
+
+fn may_touch(stock: Stock, pearl: PearlIndex, others: [PearlIndex], edit budget: Budget) -> Bool {
+  budget.spend(:test)
+  stock.may_touch(pearl, others)
 }
 
 // Filters a list only as far as it's asked to, and never tests an item twice.

@@ -24,7 +24,7 @@ test "shortlists skip just what can't lie beside their pearls, in whatever order
   }
 
   var stock = Stock(samples.brief(:pair), Pool { loose, rejected }, blend: each(none, some(1)))
-  var shortlists = Shortlists()
+  var shortlists = Shortlists(), budget = Budget(0)
   [shelf] = stock.shelves_between(10, 10) else panic("there's one diameter")
   groups = stock.matches(shelf, shelf)
   for turn in 0..50 {
@@ -39,12 +39,12 @@ test "shortlists skip just what can't lie beside their pearls, in whatever order
     })
 
     n = rng.below(matches.best_first.size + 1)
-    expect shortlists.nth_match(stock, shortlist, matches, n) == usable.get(n)
+    expect shortlists.nth_match(stock, shortlist, matches, n, edit budget) == usable.get(n)
 
     (lot, limit) = (rng.below(stock.lots.size), 1 + rng.below(40))
-    expect shortlists.sides[shortlist.left].choices(stock, lot, limit, _ => true)
+    expect shortlists.sides[shortlist.left].choices(stock, lot, limit, [], edit budget, _ => true)
       == plain_choices(stock, lot, left).first_items(limit)
-    expect shortlists.sides[shortlist.right].choices(stock, lot, limit, _ => true)
+    expect shortlists.sides[shortlist.right].choices(stock, lot, limit, [], edit budget, _ => true)
       == plain_choices(stock, lot, right).first_items(limit)
   }
 }
