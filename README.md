@@ -113,7 +113,7 @@ A blend is saved with the strand, and every repair keeps it. The summary gives i
 
 A renamed pearl keeps its tray, grades, place, pin and rejections, and its old name is free. The reply is `OK renamed a to b`, with no rows. The inspection goes on with no need to SHOW, but for other graders the draft has changed. After `ERR bad` and the refusals for an outdated draft, below, a RENAME gets `ERR missing` if there's no such pearl, `ERR exists` if any pearl has the new name or a removed one still has rejections under it, `ERR final` if it's in a confirmed piece, `ERR mode` if it's in a draft that you aren't inspecting, and `ERR changed` if another grader has changed that draft. It works even when the quotas are used up, and takes about a second for a pearl with 100,000 rejections. Pieces and trays can't be renamed.
 
-If another grader has changed, confirmed or discarded the draft that you're inspecting since you were shown it, its names may no longer mean the pearls that you saw. So a REJECT with either name from it, or a RENAME with its first name from it, gets what your CONFIRM would: `ERR changed`, `ERR final` or `ERR missing`. That comes straight after `ERR bad`, and lasts until you SHOW or LEAVE. **Every other REJECT and RENAME goes by what the names mean now.** So if you read a name in a listing, or in a draft that you've left, and another grader has since given it to a different pearl, yours lands on that one.
+If another grader has changed, confirmed or discarded the draft that you're inspecting since you were shown it, its names may no longer mean the pearls that you saw. So a REJECT with either name from it, or a RENAME with its first name from it, gets what your CONFIRM would: `ERR changed`, `ERR final` or `ERR missing`. That comes straight after `ERR bad`, saves nothing, and lasts until you LEAVE or are shown a piece again. **Every other REJECT and RENAME goes by what the names mean now.** So if you read a name in a listing, or in a draft that you've left, and another grader has since given it to a different pearl, yours lands on that one.
 
 A removed pearl's rejections stay under its name. The server can't tell what's in your hand, so whichever pearl is entered by ADD under that name is taken to be the removed one. It gets those rejections, and takes them along if it's renamed. **If you enter the wrong pearl under such a name, REMOVE it, and don't RENAME it.**
 
@@ -135,7 +135,7 @@ The first two are proved from an empty data folder onward, and follow the pearls
 - An ADD that's accepted saves that pearl, which keeps its tray and grades until it's removed.
 - A RENAME that's accepted gives that pearl a name that wasn't in use, and frees its old one, so no two pearls have the same name. Every pearl keeps its tray, grades, place and pin, and the grader who renamed it needn't be shown the draft again.
 - A renamed pearl's rejections all go to its new name, and no others change. So two rejected pearls stay rejected through any renaming, and only a REJECT sets two pearls against each other.
-- A removed pearl's rejections stay under its name, and only an ADD gives that name to a pearl. So a RENAME never gives them to another pearl.
+- A removed pearl's rejections stay under its name, and while it has any, only an ADD gives that name to a pearl. So a RENAME never gives them to another pearl.
 - A draft is only changed by a grader who last saw it just as it is now. Only DISCARD removes it.
 - A REJECT that's accepted is saved, and only REJECT and RENAME change which names are rejected. That a REJECT with no repair is accepted, and that summaries name what's still to part, is only tested.
 - Two pearls that are side by side are only rejected by a grader who last saw their piece just as it is now.
